@@ -1,4 +1,5 @@
 // Trees for tests, written by the species' initials, as in "((bd)h)".
+import ./kinship { Trio }
 import ./species { Species }
 import ./tree { Tree }
 
@@ -32,4 +33,9 @@ pub fn written(branch: Tree) -> Text {
     :tip(species) => initials([species])
     :fork(fork) => "({written(fork.left)}{written(fork.right)})"
   }
+}
+
+// The subject's initial comes first.
+pub fn trio(text: Str) -> Trio {
+  Trio { subject: by_initial(text[0]), first: by_initial(text[1]), second: by_initial(text[2]) }
 }

@@ -26,6 +26,8 @@ pub spec fn descends(tree: Tree, species: Species, ancestor: Ancestor) -> Bool {
 
 // Whether `a` and `b` share an ancestor that `outsider` doesn't descend from.
 pub spec fn sets_apart(tree: Tree, a: Species, b: Species, outsider: Species) -> Bool {
+  claim if result { holds(tree, a) and holds(tree, b) }
+
   if holds(tree, a) and holds(tree, b) and not holds(tree, outsider) { return true }
   :fork(fork) = tree else return false
   sets_apart(fork.left, a, b, outsider) or sets_apart(fork.right, a, b, outsider)

@@ -1,0 +1,110 @@
+// What a tree really says about its species. Nothing here looks at how the tree is drawn.
+import ./species { Species }
+import ./tree { Tree, holds, same_history, sets_apart }
+
+// Asks which of `first` and `second` is the closer relative of `subject`.
+pub data Trio { subject: Species, first: Species, second: Species }
+
+pub type Closer = first | second | tie
+
+pub fn Trio.members(self) -> List<Species> { [@subject, @first, @second] }
+
+spec fn holds_all(tree: Tree, trio: Trio) -> Bool {
+  holds(tree, trio.subject) and holds(tree, trio.first) and holds(tree, trio.second)
+}
+
+// The most recent common ancestor of `a` and `b`, with all that descends from it. That's also the
+// smallest complete branch that has them both.
+pub fn common_branch(tree: Tree, a: Species, b: Species) -> Tree {
+  // It has just those species that no ancestor of the two leaves out.
+  claim if holds(tree, a) and holds(tree, b) {
+    every other: Species { holds(result, other) == not sets_apart(tree, a, b, other) }
+  }
+
+  :fork(fork) = tree else return tree
+  if fork.left.has(a) and fork.left.has(b) { return common_branch(fork.left, a, b) }
+  if fork.right.has(a) and fork.right.has(b) { return common_branch(fork.right, a, b) }
+  tree
+}
+
+pub fn closer(tree: Tree, trio: Trio) -> Closer {
+  // A relative is closer just when it shares an ancestor with the subject that the other doesn't
+  // descend from. If neither does, it's a tie.
+  claim if holds_all(tree, trio) {
+    (result == :first) == sets_apart(tree, trio.subject, trio.first, trio.second)
+      and (result == :second) == sets_apart(tree, trio.subject, trio.second, trio.first)
+  }
+
+  proof at_most_one_is_closer(tree, trio.subject, trio.first, trio.second)
+  if not common_branch(tree, trio.subject, trio.first).has(trio.second) { return :first }
+  if not common_branch(tree, trio.subject, trio.second).has(trio.first) { return :second }
+  :tie
+}
+
+proof fn at_most_one_is_closer(tree: Tree, subject: Species, a: Species, b: Species) {
+  claim not (sets_apart(tree, subject, a, b) and sets_apart(tree, subject, b, a))
+}
+
+// Every trio of three different species on the tree.
+pub fn trios(tree: Tree) -> List<Trio> {
+  members = tree.members()
+  var found = List<Trio>()
+  for subject in members {
+    for first in members {
+      for second in members {
+        if subject != first and subject != second and first != second {
+          found.push(Trio { subject, first, second })
+        }
+      }
+    }
+  }
+
+  found
+}
+
+// Whether the two trees have the same species, and group them in the same way.
+pub fn agree(one: Tree, other: Tree) -> Bool {
+  claim result == every a: Species {
+    holds(one, a) == holds(other, a) and every b: Species { grouped_alike(one, other, a, b) }
+  }
+
+  Species.all.all(a => one.has(a) == other.has(a))
+    and Species.all.all(a => Species.all.all(b => same_common_branch(one, other, a, b)))
+}
+
+spec fn grouped_alike(one: Tree, other: Tree, a: Species, b: Species) -> Bool {
+  every outsider: Species {
+    sets_apart(one, a, b, outsider) == sets_apart(other, a, b, outsider)
+  }
+}
+
+fn same_common_branch(one: Tree, other: Tree, a: Species, b: Species) -> Bool {
+  claim if holds(one, a) == holds(other, a) and holds(one, b) == holds(other, b) {
+    result == grouped_alike(one, other, a, b)
+  }
+
+  if not one.has(a) or not one.has(b) { return true }
+  (here, there) = (common_branch(one, a, b), common_branch(other, a, b))
+  Species.all.all(c => here.has(c) == there.has(c))
+}
+
+// No answer depends on which way the branches hang.
+pub proof fn answers_follow_history(one: Tree, other: Tree, trio: Trio) {
+  require same_history(one, other), holds_all(one, trio)
+  claim closer(one, trio) == closer(other, trio)
+  claim every species: Species {
+    holds(common_branch(one, trio.subject, trio.first), species)
+      == holds(common_branch(other, trio.subject, trio.first), species)
+  }
+
+  claim agree(one, other)
+}
+
+// The order in which two relatives are offered never decides between them.
+pub proof fn neither_choice_is_favored(tree: Tree, trio: Trio) {
+  require holds_all(tree, trio)
+
+  spec swapped = Trio { ..trio, first: trio.second, second: trio.first }
+  claim (closer(tree, trio) == :first) == (closer(tree, swapped) == :second)
+  claim (closer(tree, trio) == :tie) == (closer(tree, swapped) == :tie)
+}

@@ -1,0 +1,32 @@
+import ./samples { initials, parse, trio }
+
+test "the closer relative is the one with the more recent common ancestor" {
+  // Hazo is printed beside Jiro, and is fewer forks from it than from Bika.
+  branch = parse("((((bd)k)h)j)")
+  expect closer(branch, trio("hbj")) == :first
+  expect closer(branch, trio("hjb")) == :second
+}
+
+test "two relatives that meet the subject at the same ancestor tie" {
+  expect closer(parse("((((bd)k)h)j)"), trio("jhb")) == :tie
+  expect closer(parse("((bd)(hj))"), trio("dhj")) == :tie
+}
+
+test "a common branch has everything that descends from the pair's ancestor, and no more" {
+  branch = parse("((((bd)k)h)j)")
+  expect initials(common_branch(branch, :dova, :kely).members()) == "bdk"
+  expect initials(common_branch(branch, :dova, :bika).members()) == "bd"
+  expect initials(common_branch(branch, :hazo, :jiro).members()) == "bdhjk"
+}
+
+test "trees agree by their branches, whatever order their tips are in" {
+  expect agree(parse("(((bd)k)(hj))"), parse("((jh)(k(bd)))"))
+  expect not agree(parse("(((bd)k)(hj))"), parse("((b(dk))(hj))"))
+  expect not agree(parse("((bd)k)"), parse("((bd)h)"))
+  expect not agree(parse("((bd)k)"), parse("(((bd)k)h)"))
+}
+
+test "four species make 24 trios" {
+  found = trios(parse("((bd)(hj))"))
+  expect found.size == 24 and found.has(trio("jbh"))
+}
