@@ -49,14 +49,10 @@ pub fn Drawing.after_all(self, moves: [Move]) -> Drawing {
 // slanted lines straight and stops them from crossing.
 pub fn height(branch: Tree) -> Int { branch.tips().size - 1 }
 
-// How far a species' own branch runs on past the line on which plain tips would stand.
-pub fn Drawing.stem(self, species: Species) -> Int {
-  match @detail {
-    :plain => 0
-    :stretched(stretches) => stretches.get(species) else 0
-    // Every stem has room for the fossils, so that the tips stay level.
-    :fossils(_) => max_fossils
-  }
+// How much further a species' own branch runs than an unstretched one.
+pub fn Drawing.stretch(self, species: Species) -> Int {
+  :stretched(stretches) = @detail else return 0
+  stretches.get(species) else 0
 }
 
 pub fn Drawing.fossil_count(self, species: Species) -> Int {
@@ -81,5 +77,5 @@ pub fn Drawing.forks_between(self, a: Species, b: Species) -> Int {
 
 // How long the branches are from one species back to their common ancestor and out to the other.
 pub fn Drawing.length_between(self, a: Species, b: Species) -> Int {
-  2 * height(kinship.common_branch(@tree, a, b)) + @stem(a) + @stem(b)
+  2 * height(kinship.common_branch(@tree, a, b)) + @stretch(a) + @stretch(b)
 }

@@ -11,11 +11,11 @@ test "a plain drawing is measured in places, forks and lengths" {
   expect sample().length_between(:hazo, :jiro) == 10
 }
 
-test "fossils add forks, and leave the tips level" {
+test "fossils add forks, and no length" {
   drawing = sample().after(:show(:fossils(Map.of([Species.dova], it => (it, FossilCount(2))))))
   expect drawing.forks_between(:bika, :dova) == 3
   expect drawing.forks_between(:bika, :kely) == 2
-  expect drawing.stem(:bika) == drawing.stem(:dova)
+  expect drawing.length_between(:bika, :dova) == sample().length_between(:bika, :dova)
 }
 
 test "a stretched branch is longer, and has no more forks" {
