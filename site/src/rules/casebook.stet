@@ -1,0 +1,116 @@
+// A student's answers, and the false methods that they're evidence for.
+import ./method { Method }
+import ./question { Answer, Question }
+
+// "Several" answers have to support a method before it's named.
+pub const clues_to_name = 3
+
+// A habit is broken by this many right answers in a row to questions that would catch it out.
+pub const escapes_to_break = 3
+
+// An answer, marked once so that nothing has to be worked out again.
+pub type Attempt {
+  pub readonly question: Question,
+  pub readonly answer: Answer,
+  pub readonly is_right: Bool,
+  pub readonly exposes: List<Method>,
+  pub readonly supports: Method?,
+}
+  // A right answer never counts against anyone.
+  claim @supports is none or not @is_right
+
+pub fn Attempt.new(take question: Question, take answer: Answer) -> Attempt {
+  claim result.question == question and result.answer == answer
+  claim result.is_right == (answer == question.right_answer())
+  claim every method: Method { result.exposes.has(method) == method.is_exposed_by(question) }
+  claim every method: Method {
+    (result.supports == some(method))
+      == (method.is_exposed_by(question) and method.answer(question) == some(answer))
+  }
+
+  is_right = answer == question.right_answer()
+  exposes = Method.all.filter(method => method.is_exposed_by(question))
+  supports = exposes.first_where(method => method.answer(question) == some(answer))
+  Attempt { question, answer, is_right, exposes, supports }
+}
+
+// `named` is in the order of naming. The page only says a method's name if it's in there.
+pub type Casebook { pub readonly attempts: List<Attempt>, pub readonly named: List<Method> }
+  claim every method in @named { clues(@attempts, method) >= 3 }
+
+pub fn Casebook.new() -> Casebook {
+  claim result.attempts.is_empty() and result.named.is_empty()
+
+  Casebook { attempts: [], named: [] }
+}
+
+// How many answers support the method.
+pub fn clues(attempts: [Attempt], method: Method) -> Int {
+  attempts.count(attempt => attempt.supports == some(method))
+}
+
+// How many answers could have supported it.
+pub fn chances(attempts: [Attempt], method: Method) -> Int {
+  attempts.count(attempt => attempt.exposes.has(method))
+}
+
+// Adds an answer, and returns the method that it leads to naming, if any. A few slips among many
+// right answers aren't a habit, so the method must have been followed more often than not.
+pub fn Casebook.record(edit self, take attempt: Attempt) -> Method? {
+  claim @attempts == old @attempts + [attempt]
+  claim if result is some(method) { @named == old @named + [method] } else { @named == old @named }
+  claim every method: Method {
+    (result == some(method))
+      == (attempt.supports == some(method)
+        and not (old @named).has(method)
+        and clues(@attempts, method) >= 3
+        and 2 * clues(@attempts, method) > chances(@attempts, method))
+  }
+
+  supported = attempt.supports
+  @attempts.push(attempt)
+  method = try supported
+  count = clues(@attempts, method)
+  if @named.has(method) or count < clues_to_name or 2 * count <= chances(@attempts, method) {
+    return none
+  }
+
+  @named.push(method)
+  method
+}
+
+// Someone who has made fewer than three mistakes is never told that they have a false method.
+pub proof fn careful_students_are_not_accused(book: Casebook) {
+  claim if book.attempts.count(attempt => not attempt.is_right) < 3 { book.named.is_empty() }
+}
+
+// How many of the latest questions that would catch the method out were answered rightly.
+pub fn Casebook.escapes(self, method: Method) -> Int {
+  var count = 0
+  for attempt in @attempts {
+    if attempt.exposes.has(method) {
+      count = if attempt.is_right { count + 1 } else { 0 }
+    }
+  }
+
+  count
+}
+
+pub fn Casebook.has_broken(self, method: Method) -> Bool { @escapes(method) >= escapes_to_break }
+
+// The method named most recently, of those that the student hasn't shaken off.
+pub fn Casebook.favorite(self) -> Method? { @named.last_where(method => not @has_broken(method)) }
+
+// The best supported of the methods that aren't named, while its evidence is worth following up.
+pub fn Casebook.suspect(self) -> Method? {
+  Method.all
+    .filter(method => not @named.has(method) and @is_plausible(method))
+    .max_by(method => clues(@attempts, method))
+}
+
+fn Casebook.is_plausible(self, method: Method) -> Bool {
+  count = clues(@attempts, method)
+  count > 0 and 2 * count >= chances(@attempts, method)
+}
+
+pub fn Casebook.score(self) -> Int { @attempts.count(attempt => attempt.is_right) }
