@@ -4,7 +4,7 @@ import ./species { Species }
 import ./tree { Ancestor, Tree, same_history }
 
 pub const max_stretch = 6
-pub const max_fossils = 2
+pub const max_fossils = 3
 
 pub type Shape = square | slanted | curved
 

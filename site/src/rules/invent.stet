@@ -1,0 +1,74 @@
+// Makes up trees and drawings at random.
+import random { Rng }
+import ./drawing { Detail, Drawing, Facing, FossilCount, Move, Shape, Stretch }
+import ./species { Species }
+import ./tree { Ancestor, Tree }
+
+pub type TreeSize = Int where 5 <= it <= 7
+
+pub fn pick<T: Copy>(edit rng: Rng, choices: [T]) -> T {
+  rng.choice(choices) else panic("there's always something to choose from")
+}
+
+pub fn new_tree(edit rng: Rng, size: TreeSize) -> Tree {
+  grow(edit rng, rng.sample(Species.all, size), 1)
+}
+
+// The ancestors are numbered from `first` on, and a branch of n tips uses n - 1 numbers.
+fn grow(edit rng: Rng, tips: [Species], first: Ancestor) -> Tree {
+  if tips is [only] { return :tip(only) }
+  cut = rng.between(1, tips.size - 1)
+  left = grow(edit rng, tips[..cut], first + 1)
+  tree.join(first, left, grow(edit rng, tips[cut..], first + cut))
+}
+
+// A different history, which is easy to take for the same one. A branch moves from one neighbor
+// to the other, so the tips stay in order.
+pub fn lookalike(edit rng: Rng, original: Tree) -> Tree {
+  forks = original.forks().filter(fork => fork.members().size > 2)
+  regrafted(original, pick(edit rng, forks).ancestor)
+}
+
+fn regrafted(branch: Tree, at: Ancestor) -> Tree {
+  :fork(fork) = branch else return branch
+  if fork.ancestor != at {
+    return tree.join(fork.ancestor, regrafted(fork.left, at), regrafted(fork.right, at))
+  }
+
+  match (fork.left, fork.right) {
+    (:fork(inner), right) =>
+      tree.join(at, inner.left, tree.join(inner.ancestor, inner.right, right))
+    (left, :fork(inner)) => tree.join(at, tree.join(inner.ancestor, left, inner.left), inner.right)
+    else => branch
+  }
+}
+
+// Spins of `count` different forks.
+pub fn spins(edit rng: Rng, branch: Tree, count: Size) -> List<Move> {
+  rng.sample(branch.forks(), count).map(fork => Move.spin(fork.ancestor))
+}
+
+// A change to the lines or to the direction, which is never the one that the drawing has already.
+pub fn restyle(edit rng: Rng, current: Drawing) -> Move {
+  if rng.chance(0.5) {
+    :reshape(pick(edit rng, Shape.all.filter(shape => shape != current.shape)))
+  } else {
+    :face(pick(edit rng, Facing.all.filter(facing => facing != current.facing)))
+  }
+}
+
+// One species in the tree gets the longest stretch and another gets none, so that it's plain to
+// see that the lengths differ.
+pub fn stretches(edit rng: Rng, branch: Tree, longest: Species, shortest: Species) -> Detail {
+  var amounts = Map.of(branch.members(), it => (it, Stretch(rng.below(drawing.max_stretch))))
+  amounts[longest] = drawing.max_stretch
+  amounts[shortest] = 0
+  :stretched(amounts)
+}
+
+pub fn fossils(edit rng: Rng, branch: Tree, most: Species, fewest: Species) -> Detail {
+  var counts = Map.of(branch.members(), it => (it, FossilCount(rng.below(2))))
+  counts[most] = drawing.max_fossils
+  counts[fewest] = 0
+  :fossils(counts)
+}

@@ -1,0 +1,28 @@
+import ./kinship
+
+test "a new tree has the size that was asked for, and its own number for each ancestor" (
+  seed: u32,
+  size: TreeSize,
+) {
+  var rng = random.new(seed)
+  grown = new_tree(edit rng, size)
+  expect grown.members().size == size
+  expect grown.forks().map(fork => fork.ancestor) == List.filled_by(size - 1, i => i + 1)
+}
+
+test "a lookalike has the same tips in the same order, and another history" (
+  seed: u32,
+  size: TreeSize,
+) {
+  var rng = random.new(seed)
+  original = new_tree(edit rng, size)
+  other = lookalike(edit rng, original)
+  expect other.tips() == original.tips()
+  expect not kinship.agree(original, other)
+}
+
+test "a restyling always changes the picture" (seed: u32, shape: Shape, facing: Facing) {
+  var rng = random.new(seed)
+  start = Drawing { tree: new_tree(edit rng, 5), shape, facing }
+  expect start.after(restyle(edit rng, start)) != start
+}
