@@ -1,0 +1,57 @@
+// Redraws a tree, one move at a time, until a false method that was right goes wrong.
+import random { Rng }
+import ./drawing { Drawing, Move }
+import ./invent
+import ./kinship { Closer, Trio }
+import ./method { Method }
+
+// Far more than any tree needs.
+const max_tries = 3000
+
+// The trio's `first` is always the closer relative.
+pub data Ambush { method: Method, trio: Trio, start: Drawing, moves: List<Move> }
+
+pub fn Ambush.drawing_after(self, steps: Int) -> Drawing { @start.after_all(@moves[..steps]) }
+
+// What the method says once that many of the moves have been made.
+pub fn Ambush.reading_after(self, steps: Int) -> Closer {
+  @method.closer(@drawing_after(steps), @trio)
+}
+
+// The method picks the right relative until the last move, and then picks the wrong one.
+pub fn Ambush.springs(self) -> Bool {
+  if kinship.closer(@start.tree, @trio) != :first { return false }
+  for steps in 0..@moves.size {
+    if @reading_after(steps) != :first { return false }
+  }
+
+  @reading_after(@moves.size) == :second
+}
+
+pub fn plan(edit rng: Rng, method: Method, shown: Drawing) -> Ambush? {
+  claim if result is some(ambush) { ambush.method == method and ambush.springs() }
+  claim if result is some(ambush) { ambush.start.tree == shown.tree }
+
+  start = Drawing { ..shown, detail: :plain }
+  trios = kinship.trios(start.tree).filter(trio => kinship.closer(start.tree, trio) == :first)
+  for _ in 0..max_tries {
+    trio = invent.pick(edit rng, trios)
+    ambush = Ambush { method, trio, start, moves: propose_moves(edit rng, method, start, trio) }
+    if ambush.springs() { return ambush }
+  }
+
+  none
+}
+
+// No spin changes how many forks or how much branch lies between two species, so it takes a change
+// of style to upset those methods.
+fn propose_moves(edit rng: Rng, method: Method, start: Drawing, trio: Trio) -> List<Move> {
+  spins = invent.spins(edit rng, start.tree, 2)
+  last: Move = match method {
+    :tips => spins[1]
+    :forks => :show(invent.fossils(edit rng, start.tree, trio.first, trio.second))
+    :lengths => :show(invent.stretches(edit rng, start.tree, trio.first, trio.second))
+  }
+
+  [spins[0], invent.restyle(edit rng, start), last]
+}
