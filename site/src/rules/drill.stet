@@ -1,0 +1,77 @@
+// One run of the drill, from its first screen to its results.
+import random
+import ./ambush { Ambush }
+import ./casebook { Attempt, Casebook }
+import ./examiner
+import ./method { Method }
+import ./question { Answer, Question }
+
+pub const usual_length = 12
+
+// The drill runs on while a habit is unbroken, but no further than this.
+pub const longest = 18
+
+pub type Stage = asking(Question) | explaining(newly_named: Method?) | naming(Method) | finished
+
+pub type Step = answer(Answer) | advance
+
+pub type Drill { seed: u32, pub readonly book: Casebook, pub readonly stage: Stage }
+  claim if @stage is :naming(method) { @book.named.has(method) }
+  claim if @stage is :explaining(some(method)) { @book.named.has(method) }
+
+pub fn Drill.new(seed: u32) -> Drill {
+  book = Casebook()
+  Drill { seed, stage: next_stage(seed, book), book }
+}
+
+// A step that doesn't fit the stage does nothing, so that no question is answered twice.
+pub fn Drill.take_step(edit self, step: Step) {
+  claim if step is :answer(answer)
+      and old @stage is :asking(question)
+      and answer.kind() == question.kind() {
+    @book.attempts == old @book.attempts + [Attempt(question, answer)] and @stage is :explaining(_)
+  } else {
+    identical(@book, old @book)
+  }
+
+  match (step, @stage) {
+    (:answer(answer), :asking(question)) if answer.kind() == question.kind() => {
+      attempt = Attempt(question, answer)
+      @stage = :explaining(@book.record(attempt))
+    }
+    (:advance, :explaining(some(method))) => @stage = :naming(method)
+    (:advance, :explaining(none) | :naming(_)) => @stage = next_stage(@seed, @book)
+    else => {}
+  }
+}
+
+fn next_stage(seed: u32, book: Casebook) -> Stage {
+  claim result is :asking(_) | :finished
+
+  if is_complete(book) { return :finished }
+  var rng = random.stream(seed, book.attempts.size)
+  :asking(examiner.next_question(edit rng, book))
+}
+
+pub fn is_complete(book: Casebook) -> Bool {
+  asked = book.attempts.size
+  asked >= longest or (asked >= usual_length and book.favorite() is none)
+}
+
+// Shows a named method going wrong, on the tree that was asked about last.
+pub fn Drill.ambush(self, method: Method) -> Ambush? {
+  claim if result is some(found) { found.method == method and @book.named.has(method) }
+
+  if not @book.named.has(method) { return none }
+  var rng = random.new(@seed)
+  ambush.plan(edit rng, method, (try @book.attempts.last()).question.drawing())
+}
+
+// A drill is saved as what the student did. The questions follow from that and the seed.
+pub data Log { seed: u32, steps: List<Step> = [] }
+
+pub fn Log.replay(self) -> Drill {
+  var drill = Drill(@seed)
+  for step in @steps { drill.take_step(step) }
+  drill
+}

@@ -1,0 +1,50 @@
+import ./students { answer_by, sit }
+
+test "a careful student finishes in twelve questions, with nothing named" (seed: u32) {
+  book = sit(seed, none).book
+  expect book.attempts.size == 12 and book.score() == 12 and book.named == []
+}
+
+test "a student who keeps to one method has that one named, and no other" (
+  seed: u32,
+  method: Method,
+) {
+  book = sit(seed, method).book
+  expect book.named == [method] and book.favorite() == some(method)
+  expect book.attempts.size == 18
+}
+
+test "a student who learns from the naming breaks the habit" (seed: u32, method: Method) {
+  book = sit(seed, method, learns: true).book
+  expect book.named == [method] and book.has_broken(method)
+  expect book.score() == book.attempts.size - 3
+}
+
+test "the naming comes between an explanation and the next question" {
+  var run = Drill(1)
+  for number in 1..=3 {
+    expect run.ambush(:tips) is none
+    :asking(question) = run.stage else panic("no question")
+    run.take_step(:answer(answer_by(:tips, question)))
+    expect run.stage == :explaining(if number == 3 { some(:tips) } else { none })
+    run.take_step(:advance)
+  }
+
+  expect run.stage == :naming(:tips)
+  expect run.ambush(:tips) is not none and run.ambush(:forks) is none
+  run.take_step(:advance)
+  expect run.stage is :asking(_)
+}
+
+test "a question can't be skipped, answered twice or given another kind of answer" {
+  asked = Log { seed: 1 }.replay()
+  expect Log { seed: 1, steps: [:advance, :answer(:agree(true))] }.replay() == asked
+
+  once = Log { seed: 1, steps: [:answer(:closer(:tie))] }.replay()
+  expect once.book.attempts.size == 1
+  expect Log { seed: 1, steps: [:answer(:closer(:tie)), :answer(:closer(:first))] }.replay() == once
+}
+
+test "any log can be replayed" (log: Log) {
+  expect log.replay().book.attempts.size <= log.steps.count(step => step is :answer(_))
+}

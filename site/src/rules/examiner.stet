@@ -1,0 +1,135 @@
+// Chooses each question, to catch out the method that the student seems to be using.
+import random { Rng }
+import ./casebook { Casebook, chances }
+import ./drawing { Detail, Drawing, Move }
+import ./invent { TreeSize, pick }
+import ./kinship { Closer, Trio }
+import ./method { Method }
+import ./question { Kind, Question }
+
+// Each tree is asked about this many times, and is redrawn in between.
+pub const questions_per_tree = 4
+
+const usual_kinds = [Kind.closer, Kind.closer, Kind.branch, Kind.agree]
+
+// If every draft misses, another is asked anyway. It's a fair question, but may not be a trap.
+const max_drafts = 300
+
+// Lengths are judged by eye, so a trap that rests on them has to be obvious.
+const plain_length_gap = 2
+
+// Ties make the easiest traps, and would crowd out the other answers if they were left to chance.
+// So the right answer to a question about relatives is drawn first.
+data Plan { kind: Kind, target: Method?, closer: Closer }
+
+pub fn next_question(edit rng: Rng, book: Casebook) -> Question {
+  start = starting_point(edit rng, book)
+  is_first = book.attempts.is_empty()
+
+  // Some trees have no fresh trap left with the answer that's drawn first, so the others follow.
+  for closer in rng.sample(Closer.all, 3) {
+    plan = plan_for(book, closer)
+    for _ in 0..max_drafts {
+      question = draft(edit rng, plan, start, is_first: is_first)
+      if is_fresh(question, book) and suits(question, plan) { return question }
+    }
+  }
+
+  draft(edit rng, plan_for(book, :tie), start, is_first: is_first)
+}
+
+fn plan_for(book: Casebook, closer: Closer) -> Plan {
+  kind = usual_kinds[book.attempts.size % questions_per_tree]
+  if (book.favorite() else book.suspect()) is some(method) {
+    return Plan {
+      kind: if method.applies_to(kind) { kind } else { :closer },
+      target: method,
+      closer,
+    }
+  }
+
+  // With nothing to go on, each method is tried in turn. Comparisons are left to chance, so that
+  // going against the look of a picture doesn't become a method of its own.
+  target: Method? = match kind {
+    :closer => Method.all.min_by(method => chances(book.attempts, method))
+    :branch => Method.tips
+    :agree => none
+  }
+
+  Plan { kind, target, closer }
+}
+
+// The last question's picture, or a new and larger tree when that one has been used up.
+fn starting_point(edit rng: Rng, book: Casebook) -> Drawing {
+  asked = book.attempts.size
+  previous = book.attempts.last()?.question.drawing()
+  if previous is some(shown) and asked % questions_per_tree != 0 {
+    return Drawing { ..shown, detail: :plain }
+  }
+
+  Drawing { tree: invent.new_tree(edit rng, TreeSize(min(5 + asked / questions_per_tree, 7))) }
+}
+
+fn draft(edit rng: Rng, plan: Plan, start: Drawing, is_first: Bool = false) -> Question {
+  trio = pick_trio(edit rng, start)
+  var moves = invent.spins(edit rng, start.tree, rng.between(1, 3))
+  if not is_first { moves.push(invent.restyle(edit rng, start)) }
+  moves.push(:show(lure(edit rng, plan, start, trio)))
+
+  match plan.kind {
+    :closer => :closer(start.after_all(moves), trio)
+    :branch => :branch(start.after_all(moves), trio.subject, trio.first)
+    :agree => :agree(start, second_drawing(edit rng, start, moves))
+  }
+}
+
+fn pick_trio(edit rng: Rng, shown: Drawing) -> Trio {
+  chosen = rng.sample(shown.tree.members(), 3)
+  Trio { subject: chosen[0], first: chosen[1], second: chosen[2] }
+}
+
+// Extra detail that may mislead someone who uses the targeted method.
+fn lure(edit rng: Rng, plan: Plan, shown: Drawing, trio: Trio) -> Detail {
+  pair = rng.sample([trio.first, trio.second], 2)
+  match plan.target {
+    some(:lengths) => invent.stretches(edit rng, shown.tree, pair[0], pair[1])
+    some(:forks) if rng.chance(0.3) => invent.fossils(edit rng, shown.tree, pair[0], pair[1])
+    else => :plain
+  }
+}
+
+// The second picture may show another history, and may keep its tips in the first one's order.
+fn second_drawing(edit rng: Rng, start: Drawing, moves: [Move]) -> Drawing {
+  history = if rng.chance(0.5) { invent.lookalike(edit rng, start.tree) } else { start.tree }
+  keeps_order = rng.chance(0.5)
+  Drawing { ..start, tree: history }.after_all(
+    moves.filter(move => not keeps_order or move is not :spin(_))
+  )
+}
+
+fn suits(question: Question, plan: Plan) -> Bool {
+  if plan.target is some(method) and not method.is_exposed_by(question) { return false }
+  match question {
+    :closer(shown, trio) => kinship.closer(shown.tree, trio) == plan.closer
+      and (plan.target != some(:lengths) or length_gap(shown, trio) >= plain_length_gap)
+    // A branch of just the two, or of the whole tree, is too easy to guess.
+    :branch(shown, a, b) =>
+      2 < kinship.common_branch(shown.tree, a, b).members().size < shown.tree.members().size
+    :agree(..) => true
+  }
+}
+
+fn length_gap(shown: Drawing, trio: Trio) -> Int {
+  (
+    shown.length_between(trio.subject, trio.first) - shown.length_between(trio.subject, trio.second)
+  ).abs()
+}
+
+// The explanation of one question mustn't give away the next.
+fn is_fresh(question: Question, book: Casebook) -> Bool {
+  :closer(_, trio) = question else return true
+  on_this_tree = book.attempts.last_items(book.attempts.size % questions_per_tree)
+  not on_this_tree.any(attempt => {
+    attempt.question is :closer(_, earlier) and Set.of(earlier.members()) == Set.of(trio.members())
+  })
+}
