@@ -1,0 +1,129 @@
+// Works out where each part of a drawing goes.
+import ../rules/drawing { Drawing, Shape, height, max_fossils }
+import ../rules/species { Species }
+import ../rules/tree { Tree }
+import ./canvas
+import ./figure { Figure, Joint, Line, Tip, Twig, node_of }
+import ./point { Point, mix }
+
+pub const portrait_radius = 25.0
+
+const root_stub = 0.7
+const twig_length = 21.0
+const twig_radians = 1.0
+const quarter_turn = 1.5707963267948966
+
+// Every line has the same number of points, so that one shape can melt into another.
+const points_in_a_bend = 16
+
+// A place on the tree before it's put on the canvas. Each tip has a lane, counted from 0. Plain
+// tips have an age of 0, forks are older, and a stem runs on into negative ages.
+data Spot { age: F64, lane: F64 }
+
+data Layout { drawing: Drawing, oldest: F64, youngest: F64, last_lane: F64 }
+
+pub fn figure_of(shown: Drawing) -> Figure {
+  members = shown.tree.members()
+  layout = Layout {
+    drawing: shown,
+    oldest: F64(height(shown.tree)) + root_stub,
+    youngest: -F64(members.map(species => stem(shown, species)).max() else 0),
+    last_lane: F64(members.size - 1),
+  }
+
+  root = Spot { ..layout.spot_of(shown.tree), age: layout.oldest }
+  Figure {
+    lines: layout.lines(root, shown.tree).sorted_by(line => line.node.id()),
+    joints: shown.tree.forks()
+      .map(fork => Joint { ancestor: fork.ancestor, at: layout.point(layout.spot_of(:fork(fork))) })
+      .sorted_by(joint => joint.ancestor),
+    tips: members.map(species => layout.tip(species)),
+    twigs: members.flat_map(species => layout.twigs(species)),
+    root_label: beside(layout.point(root), layout.outward(root), -6.0),
+  }
+}
+
+// How far a species' line runs on past the age of 0. If there are fossils, every stem has room for
+// them, so that the tips stay level.
+fn stem(shown: Drawing, species: Species) -> Int {
+  if shown.detail is :fossils(_) { max_fossils } else { shown.stretch(species) }
+}
+
+fn Layout.spot_of(self, branch: Tree) -> Spot {
+  lanes = branch.tips().map(species => F64(@drawing.place(species)))
+  lane = match branch {
+    :fork(fork) if @drawing.shape != :slanted =>
+      mix(@spot_of(fork.left).lane, @spot_of(fork.right).lane, 0.5)
+    else => lanes.sum() / F64(lanes.size)
+  }
+
+  Spot { age: F64(height(branch)), lane }
+}
+
+// Where the line to a branch ends, which for a tip is at the end of its stem.
+fn Layout.end_of(self, branch: Tree) -> Spot {
+  spot = @spot_of(branch)
+  if branch is :tip(species) { Spot { ..spot, age: -F64(stem(@drawing, species)) } } else { spot }
+}
+
+fn Layout.point(self, spot: Spot) -> Point {
+  along = (@oldest - spot.age) / (@oldest - @youngest)
+  canvas.project(@drawing.facing, along, spot.lane / @last_lane)
+}
+
+fn Layout.outward(self, spot: Spot) -> Point {
+  canvas.outward(@drawing.facing, spot.lane / @last_lane)
+}
+
+// The line from `parent` to `branch`, and all the lines beyond it.
+fn Layout.lines(self, parent: Spot, branch: Tree) -> List<Line> {
+  spot = @spot_of(branch)
+  var points = List.filled_by(points_in_a_bend + 1, i => {
+    @point(bend(@drawing.shape, parent, spot, F64(i) / F64(points_in_a_bend)))
+  })
+
+  points.push(@point(@end_of(branch)))
+
+  own = Line { node: node_of(branch), points }
+  :fork(fork) = branch else return [own]
+  [own] + @lines(spot, fork.left) + @lines(spot, fork.right)
+}
+
+// A place part of the way from a fork over to the lane of one of its branches.
+fn bend(shape: Shape, from: Spot, to: Spot, share: F64) -> Spot {
+  match shape {
+    :square => Spot { age: from.age, lane: mix(from.lane, to.lane, share) }
+    :slanted => Spot { age: mix(from.age, to.age, share), lane: mix(from.lane, to.lane, share) }
+    // The curve is over before the next fork, which is what keeps it clear of the other branch.
+    :curved => Spot {
+      age: from.age - min(1.0, from.age - to.age) * (1.0 - (share * quarter_turn).cos()),
+      lane: mix(from.lane, to.lane, (share * quarter_turn).sin()),
+    }
+  }
+}
+
+fn Layout.tip(self, species: Species) -> Tip {
+  end = @end_of(:tip(species))
+  portrait = @point(end).moved(@outward(end), portrait_radius)
+  Tip { species, portrait, label: beside(portrait, @outward(end), portrait_radius + 5.0) }
+}
+
+// The middle of a short word that's `gap` away from `anchor`. A negative gap puts it behind.
+fn beside(anchor: Point, direction: Point, gap: F64) -> Point {
+  (half_width, half_height) = if gap < 0.0 { (-20.0, -10.0) } else { (29.0, 13.0) }
+  Point {
+    x: anchor.x + direction.x * (gap + half_width),
+    y: anchor.y + direction.y * (gap + half_height),
+  }
+}
+
+// The twigs are spread along the stem, and sprout from each side in turn.
+fn Layout.twigs(self, species: Species) -> List<Twig> {
+  (base, end) = (@spot_of(:tip(species)), @end_of(:tip(species)))
+  List.filled_by(max_fossils, i => {
+    from = @point(base).toward(@point(end), F64(i) / F64(max_fossils))
+    direction = @outward(base).turned(if i % 2 == 0 { twig_radians } else { -twig_radians })
+    growth = if i < @drawing.fossil_count(species) { 1.0 } else { 0.0 }
+    Twig { species, from, to: from.moved(direction, twig_length * growth), growth }
+  })
+}

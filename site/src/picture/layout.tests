@@ -1,0 +1,115 @@
+import random
+import ../rules/drawing { Facing }
+import ../rules/invent { TreeSize }
+import ../rules/samples { parse }
+
+type Extra = nothing | stretches | fossils
+
+data Recipe { seed: u32, size: TreeSize, shape: Shape, facing: Facing, extra: Extra }
+
+fn Recipe.drawing(self) -> Drawing {
+  var rng = random.new(@seed)
+  grown = invent.new_tree(edit rng, @size)
+  pair = rng.sample(grown.members(), 2)
+  detail: drawing.Detail = match @extra {
+    :nothing => :plain
+    :stretches => invent.stretches(edit rng, grown, pair[0], pair[1])
+    :fossils => invent.fossils(edit rng, grown, pair[0], pair[1])
+  }
+
+  Drawing { tree: grown, shape: @shape, facing: @facing, detail }
+}
+
+fn line_to(drawn: Figure, branch: Tree) -> List<Point> {
+  (drawn.lines.first_where(line => line.node == node_of(branch)) else panic("no line")).points
+}
+
+fn is_near(a: Point?, b: Point?) -> Bool {
+  a is some(p) and b is some(q) and p.distance_to(q) < 0.01
+}
+
+// Which side of the line from `a` to `b` the point is on, or 0 if it's on the line.
+fn side(a: Point, b: Point, p: Point) -> Int {
+  area = (b.x - a.x) * (p.y - a.y) - (b.y - a.y) * (p.x - a.x)
+  if area > 0.001 { 1 } else if area < -0.001 { -1 } else { 0 }
+}
+
+fn crosses(one: [Point], other: [Point]) -> Bool {
+  for i in 1..one.size {
+    for j in 1..other.size {
+      (a, b, c, d) = (one[i - 1], one[i], other[j - 1], other[j])
+      if side(a, b, c) * side(a, b, d) < 0 and side(c, d, a) * side(c, d, b) < 0 { return true }
+    }
+  }
+
+  false
+}
+
+test "a small square tree is where it was worked out to be by hand" {
+  drawn = figure_of(Drawing { tree: parse("((bd)h)") })
+  expect drawn.tips.map(tip => tip.portrait.written())
+    == ["501.0 42.0", "501.0 232.0", "501.0 422.0"]
+  expect drawn.joints.map(joint => joint.at.written()) == ["164.9 279.5", "320.4 137.0"]
+}
+
+test "both of a fork's lines start at that fork, and each tip's line ends at its portrait" (
+  recipe: Recipe,
+) {
+  shown = recipe.drawing()
+  drawn = figure_of(shown)
+  for fork in shown.tree.forks() {
+    joint = drawn.joints.first_where(it => it.ancestor == fork.ancestor)?.at
+    expect is_near(line_to(drawn, :fork(fork)).last(), joint)
+    expect is_near(line_to(drawn, fork.left).first(), joint)
+    expect is_near(line_to(drawn, fork.right).first(), joint)
+  }
+
+  for tip in drawn.tips {
+    end = line_to(drawn, :tip(tip.species)).last() else panic("no points")
+    expect (end.distance_to(tip.portrait) - portrait_radius).abs() < 0.01
+  }
+}
+
+test "no two lines cross" (recipe: Recipe) {
+  lines = figure_of(recipe.drawing()).lines
+  for i, line in lines {
+    expect not lines[..i].any(other => crosses(line.points, other.points))
+  }
+}
+
+test "portraits and names fit the canvas, and portraits don't overlap" (recipe: Recipe) {
+  tips = figure_of(recipe.drawing()).tips
+  for i, tip in tips {
+    expect 25.0 <= tip.portrait.x <= 575.0 and 25.0 <= tip.portrait.y <= 435.0
+    expect 26.0 <= tip.label.x <= 574.0 and 10.0 <= tip.label.y <= 450.0
+    expect tips[..i].all(other => other.portrait.distance_to(tip.portrait) > 50.0)
+  }
+}
+
+test "each species has as many twigs as the fork count allows for" (recipe: Recipe) {
+  shown = recipe.drawing()
+  grown = figure_of(shown).twigs.filter(twig => twig.growth == 1.0)
+  for species in shown.tree.members() {
+    expect grown.count(twig => twig.species == species) == shown.fossil_count(species)
+  }
+}
+
+test "the drawn lengths are in proportion to the ones that are measured" (recipe: Recipe) {
+  shown = Drawing { ..Recipe { ..recipe, extra: :stretches }.drawing(), facing: :right }
+  drawn = figure_of(shown)
+  unit = 420.0 / (F64(recipe.size - 1 + 6) + 0.7)
+  for fork in shown.tree.forks() {
+    (a, b) = (fork.left.tips()[0], fork.right.tips()[0])
+    ends = [Tree.fork(fork), :tip(a), :tip(b)].map(it => line_to(drawn, it).last()?.x else 0.0)
+    expect (ends[1] + ends[2] - 2.0 * ends[0] - unit * F64(shown.length_between(a, b))).abs() < 0.01
+  }
+}
+
+test "any two drawings of a tree melt into each other" (recipe: Recipe, moves: List<drawing.Move>) {
+  (from, to) = (figure_of(recipe.drawing()), figure_of(recipe.drawing().after_all(moves)))
+  expect from.matches(to)
+  for i, tip in from.toward(to, 0.5).tips {
+    expect tip.species == from.tips[i].species
+    expect (tip.portrait.x - (from.tips[i].portrait.x + to.tips[i].portrait.x) / 2.0).abs() < 0.01
+  }
+}
