@@ -1,0 +1,32 @@
+.tree { display: block; width: 100%; height: auto; overflow: visible; user-select: none; animation: appear .5s; }
+path { fill: none; stroke-linecap: round; stroke-linejoin: round; }
+text { text-anchor: middle; dominant-baseline: central; fill: var(--foreground); }
+
+.line { stroke: var(--bark); stroke-width: 3.5; }
+.root { font: italic 16px var(--font-heading); fill: var(--muted-foreground); }
+
+.glow, .walk { stroke: var(--tone); stroke-width: 11; animation: appear .5s; }
+.glow.broad, .walk.broad { stroke-width: 22; opacity: .5; }
+.glow { stroke: color-mix(in srgb, var(--tone) 72%, var(--card)); }
+
+.fossil path { stroke: var(--bark); stroke-width: 2.2; }
+.fossil circle, .dot { fill: var(--bark); }
+.fossil text { font: 15px var(--font-heading); fill: var(--muted-foreground); }
+
+.handle { fill: var(--card); fill-opacity: 0; stroke: var(--primary-text); stroke-width: 1.5; stroke-dasharray: 4 4; }
+.knot:hover .handle { fill: var(--primary); fill-opacity: .2; stroke-dasharray: none; }
+.flag circle { fill: var(--tone); stroke: var(--card); stroke-width: 2; }
+.flag text { font-size: 16px; font-weight: 700; fill: var(--card); }
+
+.lemur text { font: 19px var(--font-heading); }
+.ring { fill: color-mix(in srgb, var(--tone) 20%, var(--card)); stroke: var(--tone); stroke-width: 3; transition: fill .2s, stroke .2s; }
+.lemur:not(.tone-none) text { font-weight: 700; fill: var(--tone); }
+.tone-none .ring { fill: var(--card); stroke: var(--border); stroke-width: 1.5; }
+.tone-none[role=button] .ring { stroke: var(--primary-text); stroke-dasharray: 4 4; }
+.tone-none[role=button]:hover .ring { fill: var(--muted); stroke-dasharray: none; }
+.tone-wrong .ring { stroke-dasharray: 7 5; }
+
+[role=button] { cursor: pointer; outline: none; }
+[role=button]:focus-visible :is(.ring, .handle) { stroke: var(--foreground); stroke-width: 4; stroke-dasharray: none; }
+
+@keyframes appear { from { opacity: 0; } }

@@ -1,0 +1,9 @@
+.welcome { display: grid; grid-template-columns: minmax(0, 5fr) minmax(0, 7fr); gap: 3rem; align-items: center; padding-block: 2rem; }
+.pitch { display: grid; gap: 1.1rem; justify-items: start; font-size: 1.1rem; }
+h2 { font-size: clamp(2.2rem, 4.4vw, 3.5rem); line-height: 1.05; }
+h2 em { display: block; color: var(--primary-text); }
+
+@media (max-width: 860px) {
+  .welcome { grid-template-columns: minmax(0, 1fr); gap: 1.5rem; padding-block: 0; }
+  .pitch { font-size: 1rem; gap: .8rem; }
+}

@@ -1,0 +1,22 @@
+// Puts species and trees into words.
+import ./rules/species { Species }
+import ./rules/tree { Tree }
+
+// As in "Bika, Dova and Hazo".
+pub fn listed(group: [Species]) -> Text {
+  names = group.map(species => Text(species.label))
+  if names.size < 2 { return names.join("") }
+  "{names[..names.size - 1].join(", ")} and {names[names.size - 1]}"
+}
+
+// The branching, for someone who can't see the picture.
+pub fn bracketed(branch: Tree) -> Text {
+  match branch {
+    :tip(species) => species.label
+    :fork(fork) => "({bracketed(fork.left)}, {bracketed(fork.right)})"
+  }
+}
+
+expect listed([]) == ""
+expect listed([:bika]) == "Bika"
+expect listed([:bika, :dova, :hazo]) == "Bika, Dova and Hazo"
