@@ -88,6 +88,22 @@ fn same_common_branch(one: Tree, other: Tree, a: Species, b: Species) -> Bool {
   Species.all.all(c => here.has(c) == there.has(c))
 }
 
+// The smallest complete branch that has the whole group.
+pub fn branch_around(tree: Tree, group: [Species]) -> Tree {
+  :fork(fork) = tree else return tree
+  if group.all(species => fork.left.has(species)) { return branch_around(fork.left, group) }
+  if group.all(species => fork.right.has(species)) { return branch_around(fork.right, group) }
+  tree
+}
+
+// A complete branch of one tree whose species don't make a complete branch of the other.
+pub fn disputed_branch(one: Tree, other: Tree) -> Tree? {
+  branches = one.forks().map(fork => Tree.fork(fork))
+  branches.last_where(
+    branch => branch_around(other, branch.members()).members() != branch.members()
+  )
+}
+
 // No answer depends on which way the branches hang.
 pub proof fn answers_follow_history(one: Tree, other: Tree, trio: Trio) {
   require same_history(one, other), holds_all(one, trio)

@@ -1,4 +1,6 @@
-import ./samples { initials, parse, trio }
+import random
+import ./invent { TreeSize }
+import ./samples { initials, parse, trio, written }
 
 test "the closer relative is the one with the more recent common ancestor" {
   // Hazo is printed beside Jiro, and is fewer forks from it than from Bika.
@@ -29,4 +31,24 @@ test "trees agree by their branches, whatever order their tips are in" {
 test "four species make 24 trios" {
   found = trios(parse("((bd)(hj))"))
   expect found.size == 24 and found.has(trio("jbh"))
+}
+
+test "a disputed branch is complete in one tree, and takes in more in the other" {
+  (one, other) = (parse("(((bd)k)(hj))"), parse("((b(dk))(hj))"))
+  expect disputed_branch(one, other).map(written) == "(bd)"
+  expect written(branch_around(other, [:bika, :dova])) == "(b(dk))"
+}
+
+test "two trees of the same species have a disputed branch just when they disagree" (
+  seed: u32,
+  size: TreeSize,
+  regrafts: List<Bool>,
+) {
+  var rng = random.new(seed)
+  one = invent.new_tree(edit rng, size)
+  var other = one
+  for is_regraft in regrafts {
+    other = if is_regraft { invent.lookalike(edit rng, other) } else { other.spun(rng.below(size)) }
+    expect (disputed_branch(one, other) is none) == agree(one, other)
+  }
 }

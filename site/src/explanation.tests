@@ -1,0 +1,54 @@
+import ./rules/drawing { Drawing }
+import ./rules/samples { initials, parse, trio }
+
+// Its ancestors are 1 at the root, 2 for bdk, 3 for bd and 4 for hj.
+fn sample() -> Drawing { Drawing { tree: parse("(((bd)k)(hj))") } }
+
+fn flags(marks: Marks) -> List<Text> {
+  marks.flags.map(it => "{it.label}={it.ancestor} {it.tone.name}")
+}
+
+fn glows(marks: Marks) -> List<Text> {
+  marks.glows.map(glow => "{glow.tone.name}: {glow.nodes.map(it => it.id()).sorted().join(" ")}")
+}
+
+fn rings(marks: Marks, tone: Tone) -> Text {
+  initials(Species.all.filter(it => marks.rings.get(it) == some(tone)))
+}
+
+test "the closer pair meets at X, and the other further back at Y" {
+  shown = explain(Attempt(:closer(sample(), trio("khb")), :closer(:first)))
+  expect shown.text
+    == "Kely meets Bika at ancestor X, and only meets Hazo further back, at Y. So Kely and Bika are closer."
+  expect flags(shown.marks) == ["X=2 second", "Y=1 first"]
+  expect glows(shown.marks) == ["first: 2 4 hazo kely", "second: 3 bika kely"]
+}
+
+test "a tie has one ancestor" {
+  shown = explain(Attempt(:closer(sample(), trio("hkb")), :closer(:tie)))
+  expect shown.text == "Hazo meets both Kely and Bika at the same ancestor, X. So it's a tie."
+  expect flags(shown.marks) == ["X=1 subject"]
+}
+
+test "a wrong branch is told what it missed and what doesn't belong" {
+  shown =
+    explain(Attempt(:branch(sample(), :kely, :dova), :branch(Set.of([Species.dova, :kely, :hazo]))))
+  expect shown.text
+    == "Kely and Dova meet at ancestor X. Everything that descends from X makes the branch: Bika, Dova and Kely. You left out Bika. Hazo doesn't descend from X."
+  expect flags(shown.marks) == ["X=2 right"] and glows(shown.marks) == ["right: 3 bika dova kely"]
+  expect rings(shown.marks, :right) == "bdk" and rings(shown.marks, :wrong) == "h"
+}
+
+test "two histories are told apart by one branch" {
+  shown = explain(Attempt(:agree(sample(), Drawing { tree: parse("((b(dk))(hj))") }), :agree(true)))
+  expect shown.text
+    == "In A, Bika and Dova have ancestor X to themselves. In B they only meet at Y, which they share with Kely. No spin can change that."
+  expect flags(shown.marks) == ["X=3 first"] and flags(shown.other_marks) == ["Y=2 second"]
+  expect rings(shown.other_marks, :first) == "bd" and rings(shown.other_marks, :second) == "k"
+}
+
+test "an open question gives nothing away" {
+  marks = open_marks(:branch(sample(), :kely, :dova), Set.of([Species.hazo]))
+  expect rings(marks, :subject) == "dk" and rings(marks, :first) == "h"
+  expect marks.glows == [] and marks.flags == []
+}
