@@ -33,7 +33,21 @@ button.large { min-height: 3rem; padding-inline: 1.4rem; font-size: 1.05rem; }
 .plate { display: grid; gap: .5rem; padding: 1rem 1.25rem; background: var(--card); border: 1px solid var(--border); border-radius: 16px; box-shadow: 0 12px 30px -22px #3a2e26; }
 .plate figcaption { display: flex; flex-wrap: wrap; justify-content: center; align-items: baseline; gap: 0 .6rem; margin: 0; text-align: center; font-size: .9rem; color: var(--muted-foreground); }
 
+/* A picture with its heading and its controls beside it, or on a phone, above and below it. */
+.sheet { --tree-height: max(22rem, 100dvh - 13.5rem); display: grid; grid-template: "plate heading" auto "plate side" 1fr / minmax(0, 1fr) 23rem; gap: .9rem 2rem; align-items: start; }
+.sheet > header { grid-area: heading; display: grid; gap: .25rem; }
+.sheet > header h2 { font-size: 1.6rem; line-height: 1.15; outline: none; scroll-margin-top: 8rem; }
+.sheet > .plate { grid-area: plate; }
+.sheet > .side { grid-area: side; display: grid; gap: .9rem; }
+
+@media (min-width: 861px) {
+  .sheet.comparing { --tree-height: max(18rem, 100dvh - 24rem); grid-template: "heading" "plate" "side" / minmax(0, 1fr); gap: .7rem; }
+  .sheet.comparing > .side { grid-template-columns: minmax(0, 23rem) minmax(0, 3fr) minmax(11rem, 1fr); gap: .6rem 1.5rem; align-items: start; }
+}
+
 @media (max-width: 860px) {
+  .sheet { grid-template: "heading" "plate" "side" / minmax(0, 1fr); gap: .7rem; }
+  .sheet > header h2 { font-size: 1.3rem; }
   .page { padding-inline: .75rem; }
   .masthead h1 { font-size: 1.05rem; }
   .plate { padding: .6rem .4rem; }

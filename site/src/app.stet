@@ -1,3 +1,5 @@
+import ./session
+import ./views/drill_screen { DrillScreen }
 import ./views/portrait { Portrait }
 import ./views/welcome { Welcome }
 
@@ -6,6 +8,12 @@ view Page() {
     <header class="masthead">
       <h1><Portrait species={:bika}/>"Reading Family Trees of Species"</h1>
     </header>
-    <main><Welcome/></main>
+    <main>
+      if session.current is some(run) {
+        <DrillScreen run={run}/>
+      } else {
+        <Welcome on.start={session.start()}/>
+      }
+    </main>
   </div>
 }

@@ -1,4 +1,5 @@
 // Puts species and trees into words.
+import ./rules/drawing { Detail }
 import ./rules/species { Species }
 import ./rules/tree { Tree }
 
@@ -20,3 +21,9 @@ pub fn bracketed(branch: Tree) -> Text {
 expect listed([]) == ""
 expect listed([:bika]) == "Bika"
 expect listed([:bika, :dova, :hazo]) == "Bika, Dova and Hazo"
+
+pub table legend(detail: Detail) -> Str {
+  :plain        => "Time runs from the root to the tips."
+  :stretched(_) => "Here a longer branch means that a gene changed more."
+  :fossils(_)   => "Side branches marked † have died out."
+}

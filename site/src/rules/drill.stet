@@ -1,4 +1,5 @@
 // One run of the drill, from its first screen to its results.
+import json { Json }
 import random
 import ./ambush { Ambush }
 import ./casebook { Attempt, Casebook }
@@ -14,6 +15,7 @@ pub const longest = 18
 pub type Stage = asking(Question) | explaining(newly_named: Method?) | naming(Method) | finished
 
 pub type Step = answer(Answer) | advance
+pub Step is Json
 
 pub type Drill { seed: u32, pub readonly book: Casebook, pub readonly stage: Stage }
   claim if @stage is :naming(method) { @book.named.has(method) }
@@ -69,6 +71,7 @@ pub fn Drill.ambush(self, method: Method) -> Ambush? {
 
 // A drill is saved as what the student did. The questions follow from that and the seed.
 pub data Log { seed: u32, steps: List<Step> = [] }
+pub Log is Json
 
 pub fn Log.replay(self) -> Drill {
   var drill = Drill(@seed)

@@ -1,4 +1,5 @@
 // What a tree really says about its species. Nothing here looks at how the tree is drawn.
+import json { Json }
 import ./species { Species }
 import ./tree { Tree, holds, same_history, sets_apart }
 
@@ -6,6 +7,7 @@ import ./tree { Tree, holds, same_history, sets_apart }
 pub data Trio { subject: Species, first: Species, second: Species }
 
 pub type Closer = first | second | tie
+pub Closer is Json
 
 pub fn Trio.members(self) -> List<Species> { [@subject, @first, @second] }
 

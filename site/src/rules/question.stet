@@ -1,4 +1,5 @@
 // The three kinds of question, and their right answers.
+import json { Json }
 import ./drawing { Drawing }
 import ./kinship { Closer, Trio }
 import ./species { Species }
@@ -10,6 +11,7 @@ pub type Question =
   | agree(Drawing, Drawing)
 
 pub type Answer = closer(Closer) | branch(Set<Species>) | agree(Bool)
+pub Answer is Json
 
 pub type Kind = closer | branch | agree
 

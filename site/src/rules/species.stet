@@ -1,3 +1,5 @@
+import json { Json }
+
 // The invented lemurs. Each name begins with a different letter, and all are the same length, so
 // that a name is easy to find on a tree and says nothing about kinship.
 pub table Species | label: Str {
@@ -12,3 +14,5 @@ pub table Species | label: Str {
   sira            | "Sira"
   vato            | "Vato"
 }
+
+pub Species is Json

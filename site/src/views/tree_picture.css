@@ -1,8 +1,8 @@
-.tree { display: block; width: 100%; height: auto; overflow: visible; user-select: none; animation: appear .5s; }
+.tree { display: block; width: 100%; height: auto; max-height: var(--tree-height, none); overflow: visible; user-select: none; animation: appear .5s; }
 path { fill: none; stroke-linecap: round; stroke-linejoin: round; }
 text { text-anchor: middle; dominant-baseline: central; fill: var(--foreground); }
 
-.line { stroke: var(--bark); stroke-width: 3.5; }
+.lines { stroke: var(--bark); stroke-width: 3.5; }
 .root { font: italic 16px var(--font-heading); fill: var(--muted-foreground); }
 
 .glow, .walk { stroke: var(--tone); stroke-width: 11; animation: appear .5s; }

@@ -17,7 +17,7 @@ pub fn prefers_stillness() -> Bool { Window.matches_media("(prefers-reduced-moti
 pub view TreePicture(
   shown: Drawing,
   marks: Marks = Marks {},
-  can_pick: Bool = false,
+  pickable: [Species] = [],
   can_spin: Bool = false,
   on.pick: Species,
   on.spin: Ancestor,
@@ -45,13 +45,15 @@ pub view TreePicture(
   <svg
     class="tree"
     viewBox="0 0 {canvas.width} {canvas.height}"
-    role={if can_pick or can_spin { "group" } else { "img" }}
+    role={if can_spin or not pickable.is_empty() { "group" } else { "img" }}
     aria-label="A tree that branches as {words.bracketed(shown.tree)}"
     data-shape={shown.shape.name}
     data-facing={shown.facing.name}
   >
     <Highlights figure={@figure} marks={marks}/>
-    for line in @figure.lines key line.node.id() { <path class="line" d={path(line.points)}/> }
+    <g class="lines">
+      for line in @figure.lines key line.node.id() { <path d={path(line.points)}/> }
+    </g>
     for i, twig in @figure.twigs key i {
       if twig.growth > 0.0 { <Fossil twig={twig}/> }
     }
@@ -68,7 +70,7 @@ pub view TreePicture(
       <Lemur
         tip={tip}
         ring={marks.rings.get(tip.species)}
-        can_pick={can_pick}
+        can_pick={pickable.has(tip.species)}
         on.press={on.pick(tip.species)}
       />
     }

@@ -1,0 +1,89 @@
+// Takes the drill in a page test, going only by what's on the screen.
+import test_tabs { BrowserTab, css, open_blank_tab, wait }
+import ./reading { Reading, read_tree }
+
+pub type Way = by_ancestors | by_tips | by_forks | by_lengths
+
+pub fn open_drill(seed: Int) -> BrowserTab {
+  tab = open_blank_tab()
+  tab.set_frame_rate(4)
+  tab.visit("/")
+  tab.store(:local, "drill", "\{\"log\":\{\"seed\":{seed}}}")
+  tab.reload()
+  tab
+}
+
+pub fn text_of(tab: BrowserTab, selector: Str) -> Text { tab.texts(css(selector)).join(" | ") }
+
+// Lets a tree finish gliding.
+pub fn settle() { wait(2s) }
+
+pub fn distance(tree: Reading, way: Way, a: Str, b: Str) -> F64 {
+  match way {
+    :by_ancestors => -F64(tree.shared_ancestors(a, b))
+    :by_tips => F64(tree.places(a, b))
+    :by_forks => F64(tree.forks(a, b))
+    :by_lengths => tree.length(a, b)
+  }
+}
+
+// Returns -1 if `first` seems the closer, 1 if `second` does, and 0 for a tie.
+pub fn compare(tree: Reading, way: Way, subject: Str, first: Str, second: Str) -> Int {
+  difference = distance(tree, way, subject, first) - distance(tree, way, subject, second)
+  if difference < -0.9 { -1 } else if difference > 0.9 { 1 } else { 0 }
+}
+
+pub fn answer(tab: BrowserTab, way: Way) {
+  settle()
+  tree = read_tree(tab, "#drawing")
+  prompt = text_of(tab, "#prompt")
+  if prompt.starts_with("Which pair") {
+    pairs = tab.texts(css(".choice"))
+    tab.click(match compare(tree, way, pairs[0][..4], pairs[0][9..], pairs[1][9..]) {
+      -1 => pairs[0]
+      1 => pairs[1]
+      else => "They're equally close"
+    })
+  } else if prompt.starts_with("Do these") {
+    is_same = seem_alike(read_tree(tab, "#drawing-a"), tree, way)
+    tab.click(if is_same { "The same history" } else { "Different histories" })
+  } else {
+    pair = prompt.bytes.last_items(14).utf8() else panic("not text")
+    pick_branch(tab, tree, way, pair[..4], pair[9..13])
+  }
+}
+
+fn seem_alike(one: Reading, other: Reading, way: Way) -> Bool {
+  if way == :by_lengths and one.is_level() != other.is_level() { return false }
+  for a in one.names() {
+    for b in one.names() {
+      if a == b { continue }
+      is_alike = match way {
+        :by_tips | :by_forks => distance(one, way, a, b) == distance(other, way, a, b)
+        else => one.branch_of(a, b) == other.branch_of(a, b)
+      }
+
+      if not is_alike { return false }
+    }
+  }
+
+  true
+}
+
+fn pick_branch(tab: BrowserTab, tree: Reading, way: Way, a: Str, b: Str) {
+  for name in tree.names() {
+    is_between = tree.places(a, name) + tree.places(name, b) == tree.places(a, b)
+    belongs = if way == :by_tips { is_between } else { tree.branch_of(a, b).has(name) }
+    if belongs and name != a and name != b { tab.click(name) }
+  }
+
+  tab.click("Check this branch")
+}
+
+// Answers that many questions, and goes on past each one's explanation.
+pub fn play(tab: BrowserTab, way: Way, count: Int) {
+  for _ in 0..count {
+    answer(tab, way)
+    tab.click(css(".side > .primary"))
+  }
+}

@@ -1,0 +1,111 @@
+// Reads a tree back from the coordinates on the page, as a student has to. It shares no code with
+// the page, so it gives a second opinion on every answer.
+import test_tabs { BrowserTab, css }
+
+data Spot { x: F64, y: F64 }
+
+// `forks` runs from the root out to the tip.
+data Lineage { name: Text, end: Spot, forks: List<Spot>, fossil_count: Int }
+
+pub data Reading { lineages: List<Lineage>, facing: Text, root: Spot }
+
+fn spot(text: Str) -> Spot {
+  numbers = text.words().list().filter_map(word => word.to_float())
+  Spot { x: numbers[0], y: numbers[1] }
+}
+
+fn gap(a: Spot, b: Spot) -> F64 { (a.x - b.x).hypot(a.y - b.y) }
+
+fn attribute(tab: BrowserTab, selector: Str, name: Str) -> Text {
+  tab.attribute(css(selector), name) else panic("{selector} has no {name}")
+}
+
+pub fn read_tree(tab: BrowserTab, within: Str) -> Reading {
+  lines = List.filled_by(tab.count(css("{within} .lines path")), i => {
+    points = attribute(tab, "{within} .lines path:nth-child({i + 1})", "d")[1..]
+      .split('L')
+      .list()
+      .map(spot)
+    (points[0], points[points.size - 1])
+  })
+
+  var lineages = List<Lineage>(), root = Spot { x: 0.0, y: 0.0 }
+  for name in tab.texts(css("{within} .lemur > text")) {
+    species = "[data-species={name.lower_ascii()}]"
+    place = attribute(tab, "{within} .lemur{species} .head", "transform")
+    portrait = spot(place["translate(".size..place.size - 1])
+    (start, end) = lines.min_by(((_, to)) => gap(to, portrait)) else panic("no lines")
+
+    var forks = [start].list()
+    while lines.first_where(((_, to)) => gap(to, forks[0]) < 0.2) is some((from, _)) {
+      forks.insert(0, from)
+    }
+
+    root = forks.remove(0)
+    lineages.push(Lineage {
+      name,
+      end,
+      forks,
+      fossil_count: tab.count(css("{within} .fossil{species}")),
+    })
+  }
+
+  Reading { lineages, facing: attribute(tab, "{within} .tree", "data-facing"), root }
+}
+
+pub fn Reading.names(self) -> List<Text> { @lineages.map(it => it.name).sorted() }
+
+fn Reading.lineage(self, name: Str) -> Lineage {
+  @lineages.first_where(it => it.name == name) else panic("{name} isn't on the tree")
+}
+
+pub fn Reading.shared_ancestors(self, a: Str, b: Str) -> Int {
+  @lineage(a).forks.count(fork => @lineage(b).forks.any(other => gap(fork, other) < 0.2))
+}
+
+pub fn Reading.branch_of(self, a: Str, b: Str) -> List<Text> {
+  @names().filter(name => @shared_ancestors(a, name) >= @shared_ancestors(a, b))
+}
+
+// The names in the order that they're printed.
+pub fn Reading.row(self) -> List<Text> {
+  @lineages
+    .sorted_by(it => match @facing {
+      "left" | "right" => it.end.y
+      "fan" => (it.end.x - @root.x).atan2(@root.y - it.end.y)
+      else => it.end.x
+    })
+    .map(it => it.name)
+}
+
+pub fn Reading.places(self, a: Str, b: Str) -> Int {
+  ((@row().find(a) else 0) - (@row().find(b) else 0)).abs()
+}
+
+pub fn Reading.forks(self, a: Str, b: Str) -> Int {
+  (one, other) = (@lineage(a), @lineage(b))
+  one.forks.size
+    + other.forks.size
+    - 2 * @shared_ancestors(a, b)
+    + 1
+    + one.fossil_count
+    + other.fossil_count
+}
+
+// In pixels, in the direction of growth.
+pub fn Reading.length(self, a: Str, b: Str) -> F64 {
+  meeting = @lineage(a).forks[@shared_ancestors(a, b) - 1]
+  @reach(@lineage(a).end) + @reach(@lineage(b).end) - 2.0 * @reach(meeting)
+}
+
+pub fn Reading.is_level(self) -> Bool {
+  @lineages.all(it => (@reach(it.end) - @reach(@lineages[0].end)).abs() < 1.0)
+}
+
+fn Reading.reach(self, to: Spot) -> F64 {
+  match @facing {
+    "left" | "right" => (to.x - @root.x).abs()
+    "fan" => gap(to, @root)
+    else => (to.y - @root.y).abs()
+  }
+}

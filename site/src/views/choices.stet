@@ -1,0 +1,93 @@
+// The controls that answer a question.
+import icons { Icon }
+import ../rules/kinship { Closer }
+import ../rules/question { Answer, Question }
+import ../rules/species { Species }
+import ../words
+import ./portrait { Portrait }
+
+// `picked` has the species that have been pressed on the tree, for a question about a branch.
+pub view Choices(question: Question, given: Answer?, picked: Set<Species>, on.answer: Answer) {
+  match question {
+    :closer(_, trio) => <div class="choices">
+      for (closer, relative) in [(Closer.first, trio.first), (Closer.second, trio.second)]
+          key closer {
+        <Choice
+          answer={:closer(closer)}
+          question={question}
+          given={given}
+          on.choose={on.answer(value)}
+        >
+          <span class="faces">
+            <Portrait species={trio.subject}/><Portrait species={relative}/>
+          </span>
+          {words.listed([trio.subject, relative])}
+        </Choice>
+      }
+      <Choice answer={:closer(:tie)} question={question} given={given} on.choose={on.answer(value)}>
+        <span class="faces"><Icon name={icons.scale}/></span>"They're equally close"
+      </Choice>
+    </div>
+    :branch(_, a, b) => {
+      group = if given is some(:branch(answered)) { answered } else { with_both(picked, a, b) }
+      <BranchChoice group={group} is_open={given is none} on.check={on.answer(:branch(group))}/>
+    }
+    :agree(..) => <div class="choices">
+      <Choice answer={:agree(true)} question={question} given={given} on.choose={on.answer(value)}>
+        <span class="faces"><Icon name={icons.equal}/></span>"The same history"
+      </Choice>
+      <Choice answer={:agree(false)} question={question} given={given} on.choose={on.answer(value)}>
+        <span class="faces"><Icon name={icons.equal_not}/></span>"Different histories"
+      </Choice>
+    </div>
+  }
+}
+
+fn with_both(take group: Set<Species>, a: Species, b: Species) -> Set<Species> {
+  group.add(a)
+  group.add(b)
+  group
+}
+
+view Choice(
+  answer: Answer,
+  question: Question,
+  given: Answer?,
+  on.choose: Answer,
+  children: view(),
+) {
+  is_right = given is not none and answer == question.right_answer()
+  is_given = given == some(answer)
+
+  <button
+    class="choice"
+    class.tone-right={is_right}
+    class.tone-wrong={is_given and not is_right}
+    disabled={given is not none}
+    on.click={on.choose(answer)}
+  >
+    children()
+    if is_given { <small>"Your answer"</small> } else if is_right { <small>"Right answer"</small> }
+  </button>
+}
+
+view BranchChoice(group: Set<Species>, is_open: Bool, on.check) {
+  <div class="choices">
+    if is_open {
+      <p class="muted">
+        "A complete branch is one ancestor and all its descendants. Press each lemur on the tree that belongs in it."
+      </p>
+    }
+    <div class="tray">
+      <p class="eyebrow">"Your branch"</p>
+      <ul>
+        for species in Species.all if group.has(species) key species {
+          <li><Portrait species={species}/>{species.label}</li>
+        }
+      </ul>
+    </div>
+    if is_open {
+      <button class="primary large" on.click={on.check()}>"Check this branch"</button>
+    }
+  </div>
+}
