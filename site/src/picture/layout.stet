@@ -9,9 +9,12 @@ import ./point { Point, mix }
 pub const portrait_radius = 25.0
 
 const root_stub = 0.7
+const word_half_width = 27.0
+const word_half_height = 15.0
 const twig_length = 21.0
 const twig_radians = 1.0
-const quarter_turn = 1.5707963267948966
+const half_turn = 3.141592653589793
+const quarter_turn = half_turn / 2.0
 
 // Every line has the same number of points, so that one shape can melt into another.
 const points_in_a_bend = 16
@@ -39,7 +42,11 @@ pub fn figure_of(shown: Drawing) -> Figure {
       .sorted_by(joint => joint.ancestor),
     tips: members.map(species => layout.tip(species)),
     twigs: members.flat_map(species => layout.twigs(species)),
-    root_label: beside(layout.point(root), layout.outward(root), -6.0),
+    root_label: beside(
+      layout.point(root),
+      canvas.outward(shown.facing, 0.5).turned(half_turn),
+      0.0,
+    ),
   }
 }
 
@@ -105,16 +112,15 @@ fn bend(shape: Shape, from: Spot, to: Spot, share: F64) -> Spot {
 fn Layout.tip(self, species: Species) -> Tip {
   end = @end_of(:tip(species))
   portrait = @point(end).moved(@outward(end), portrait_radius)
-  Tip { species, portrait, label: beside(portrait, @outward(end), portrait_radius + 5.0) }
+  Tip { species, portrait, label: beside(portrait, @outward(end), portrait_radius + 4.0) }
 }
 
-// The middle of a short word that's `gap` away from `anchor`. A negative gap puts it behind.
+// The middle of a short word whose nearest edge is `gap` away from `anchor`.
 fn beside(anchor: Point, direction: Point, gap: F64) -> Point {
-  (half_width, half_height) = if gap < 0.0 { (-20.0, -10.0) } else { (29.0, 13.0) }
-  Point {
-    x: anchor.x + direction.x * (gap + half_width),
-    y: anchor.y + direction.y * (gap + half_height),
-  }
+  anchor.moved(
+    direction,
+    gap + direction.x.abs() * word_half_width + direction.y.abs() * word_half_height,
+  )
 }
 
 // The twigs are spread along the stem, and sprout from each side in turn.
