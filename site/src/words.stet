@@ -4,10 +4,11 @@ import ./rules/species { Species }
 import ./rules/tree { Tree }
 
 // As in "Bika, Dova and Hazo".
-pub fn listed(group: [Species]) -> Text {
-  names = group.map(species => Text(species.label))
-  if names.size < 2 { return names.join("") }
-  "{names[..names.size - 1].join(", ")} and {names[names.size - 1]}"
+pub fn listed(group: [Species]) -> Text { in_a_row(group.map(species => Text(species.label))) }
+
+pub fn in_a_row(items: [Text]) -> Text {
+  if items.size < 2 { return items.join("") }
+  "{items[..items.size - 1].join(", ")} and {items[items.size - 1]}"
 }
 
 // The branching, for someone who can't see the picture.

@@ -113,4 +113,11 @@ fn Casebook.is_plausible(self, method: Method) -> Bool {
   count > 0 and 2 * count >= chances(@attempts, method)
 }
 
+// The numbers of the questions whose answers support the method, counted from 1.
+pub fn Casebook.clue_numbers(self, method: Method) -> List<Int> {
+  List
+    .filled_by(@attempts.size, i => i + 1)
+    .filter(number => @attempts[number - 1].supports == some(method))
+}
+
 pub fn Casebook.score(self) -> Int { @attempts.count(attempt => attempt.is_right) }

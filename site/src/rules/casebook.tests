@@ -60,3 +60,5 @@ test "the latest habit is worked on first" {
   expect book_of("tttfffFFF").favorite() == some(:tips)
   expect book_of("tttfffFFF").score() == 3
 }
+
+expect book_of("TtfxtT").clue_numbers(:tips) == [2, 5]

@@ -2,11 +2,39 @@
 import icons { Icon }
 import ../rules/drill { Drill, Step }
 import ../rules/examiner { questions_per_tree }
+import ../rules/method { Method }
 import ../rules/question { Question }
 import ../session
+import ./ambush_sheet { AmbushSheet }
 import ./worksheet { Worksheet }
 
 pub view DrillScreen(run: Drill) {
+  if run.stage is :naming(method) {
+    <Naming run={run} method={method}/>
+  } else {
+    <CurrentQuestion run={run}/>
+  }
+}
+
+view Naming(run: Drill, method: Method) {
+  live found = run.ambush(method)
+
+  if @found is some(ambush) {
+    <AmbushSheet ambush={ambush} clues={run.book.clue_numbers(method)}>
+      <Onward label="Carry on"/>
+    </AmbushSheet>
+  } else {
+    <Onward label="Carry on"/>
+  }
+}
+
+view Onward(label: Str) {
+  <button class="primary large" on.click={take_step(:advance)}>
+    {label} <Icon name={icons.arrow_right}/>
+  </button>
+}
+
+view CurrentQuestion(run: Drill) {
   attempt = if run.stage is :asking(_) { none } else { run.book.attempts.last() }
   question = if run.stage is :asking(asked) { asked } else { attempt?.question else return }
   index = run.book.attempts.size - Int(attempt is not none)
@@ -18,9 +46,7 @@ pub view DrillScreen(run: Drill) {
     heading={heading(index, question)}
     on.answer={take_step(:answer(value), focus: "verdict")}
   >
-    <button class="primary large" on.click={take_step(:advance)}>
-      "Next" <Icon name={icons.arrow_right}/>
-    </button>
+    <Onward label={if run.stage is :explaining(some(_)) { "Show me my shortcut" } else { "Next" }}/>
   </Worksheet>
 }
 

@@ -5,9 +5,10 @@ text { text-anchor: middle; dominant-baseline: central; fill: var(--foreground);
 .lines { stroke: var(--bark); stroke-width: 3.5; }
 .root { font: italic 16px var(--font-heading); fill: var(--muted-foreground); }
 
-.glow, .walk { stroke: var(--tone); stroke-width: 11; animation: appear .5s; }
-.glow.broad, .walk.broad { stroke-width: 22; opacity: .5; }
-.glow { stroke: color-mix(in srgb, var(--tone) 72%, var(--card)); }
+.glow { stroke: color-mix(in srgb, var(--tone) 72%, var(--card)); stroke-width: 11; animation: appear .5s; }
+.glow.broad { stroke-width: 22; opacity: .5; }
+.walk { stroke: color-mix(in srgb, var(--tone) 45%, var(--card)); stroke-width: 30; }
+.walk.broad { stroke-width: 46; }
 
 .fossil path { stroke: var(--bark); stroke-width: 2.2; }
 .fossil circle, .dot { fill: var(--bark); }

@@ -1,0 +1,84 @@
+import test_tabs { BrowserTab, css }
+import ../playing { Way, answer, compare, open_drill, settle, text_of }
+import ../reading { read_tree }
+
+with test_tabs
+
+const titles = ["Reading along the tips", "Counting forks", "Measuring the branches"]
+
+// Returns the numbers of the questions that were marked wrong on the way.
+fn play_until_named(tab: BrowserTab, way: Way) -> List<Int> {
+  var mistakes = List<Int>()
+  for number in 1..=12 {
+    answer(tab, way)
+    for title in titles {
+      expect not tab.screen().lower_ascii().contains(title.lower_ascii())
+    }
+
+    if text_of(tab, "#verdict h3") == "Not quite" { mistakes.push(number) }
+    if tab.is_visible("Show me my shortcut") { break }
+    tab.click("Next")
+  }
+
+  tab.click("Show me my shortcut")
+  mistakes
+}
+
+test "someone who goes by the look of the picture is told how, after three mistakes" {
+  set_time_limit(120s)
+  (way, title) =
+    each((Way.by_tips, titles[0]), (Way.by_forks, titles[1]), (Way.by_lengths, titles[2]))
+  tab = open_drill(each(4, 5))
+  [a, b, c] = play_until_named(tab, way) else panic("it took some other number of mistakes")
+  expect text_of(tab, "#prompt") == title
+  expect text_of(tab, ".evidence").ends_with("to questions {a}, {b} and {c}.")
+}
+
+test "the tree is redrawn until the method fails, and the gauge follows the picture" {
+  set_time_limit(120s)
+  way = each(Way.by_tips, Way.by_forks, Way.by_lengths)
+  tab = open_drill(6)
+  _ = play_until_named(tab, way)
+  pairs = tab.texts(css(".measure > span:first-child"))
+  (subject, near, far) = (pairs[0][..4], pairs[0][8..], pairs[1][8..])
+  start = read_tree(tab, ".plate")
+
+  for step in 0..=3 {
+    settle()
+    tree = read_tree(tab, ".plate")
+    expect tree.names()
+      .all(a => tree.names().all(b => tree.branch_of(a, b) == start.branch_of(a, b)))
+    expect compare(tree, :by_ancestors, subject, near, far) == -1
+    expect compare(tree, way, subject, near, far) == if step < 3 { -1 } else { 1 }
+    expect tab.texts(css(".gauge dd"))
+      == [if step < 3 { near } else { far }, near].map(it => Text(it))
+    expect tab.is_visible("Carry on") == (step == 3)
+
+    amounts = tab.texts(css(".measure b")).filter_map(it => it.cut(' ').0.to_int())
+    match way {
+      :by_tips => expect amounts == [tree.places(subject, near), tree.places(subject, far)]
+      :by_forks => expect amounts == [tree.forks(subject, near), tree.forks(subject, far)]
+      else => {
+        ratio = tree.length(subject, near) / tree.length(subject, far)
+        expect (F64(amounts[0]) / F64(amounts[1]) - ratio).abs() < 0.02
+      }
+    }
+
+    tab.click(css(".story + button"))
+  }
+
+  // The last press was on "Watch it again".
+  settle()
+  expect read_tree(tab, ".plate") == start
+}
+
+test "a reload during the naming comes back to it" {
+  tab = open_drill(2)
+  _ = play_until_named(tab, :by_tips)
+  tab.click("Spin a branch")
+  tab.reload()
+  expect text_of(tab, "#prompt") == "Reading along the tips"
+  for _ in 0..3 { tab.click(css(".story + button")) }
+  tab.click("Carry on")
+  expect text_of(tab, ".sheet > header .eyebrow").starts_with("Question 4")
+}
