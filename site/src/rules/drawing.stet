@@ -26,13 +26,16 @@ pub data Drawing {
 
 pub type Move = spin(Ancestor) | reshape(Shape) | face(Facing) | show(Detail)
 
+// A fan has no room for detail, so whichever of the two comes later displaces the other.
 pub fn Drawing.after(take self, move: Move) -> Drawing {
   claim same_history(result.tree, @tree)
 
   match move {
     :spin(ancestor) => Drawing { ..self, tree: @tree.spun(ancestor) }
     :reshape(shape) => Drawing { ..self, shape }
+    :face(:fan) => Drawing { ..self, facing: :fan, detail: :plain }
     :face(facing) => Drawing { ..self, facing }
+    :show(detail) if @facing == :fan and detail != :plain => Drawing { ..self, facing: :up, detail }
     :show(detail) => Drawing { ..self, detail }
   }
 }

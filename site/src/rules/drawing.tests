@@ -34,3 +34,10 @@ test "any moves leave each ancestor with the same descendants" (moves: List<Move
   forks = sample().after_all(moves).tree.forks().sorted_by(fork => fork.ancestor)
   expect forks.map(fork => initials(fork.members())) == ["bdhjkm", "bdhk", "bdk", "bd", "jm"]
 }
+
+test "a fan is never drawn with detail" {
+  detail = Detail.fossils(Map())
+  expect sample().after_all([:show(detail), :face(:fan)]) == Drawing { ..sample(), facing: :fan }
+  expect sample().after_all([:face(:fan), :show(detail)])
+    == Drawing { ..sample(), facing: :up, detail }
+}
