@@ -97,7 +97,7 @@ fn of_branch(branch: Tree, pair: [Species], picked: Set<Species>) -> Explanation
 
 fn of_comparison(one: Tree, other: Tree) -> Explanation {
   disputed = kinship.disputed_branch(one, other) else return Explanation {
-    text: "Every complete branch in A is a complete branch in B. It's one history, drawn twice.",
+    text: "The same lemurs make up each complete branch in A and in B. It's one history, drawn twice.",
     marks: Marks {},
   }
 

@@ -46,7 +46,7 @@ pub fn answer(tab: BrowserTab, way: Way) {
     })
   } else if prompt.starts_with("Do these") {
     is_same = seem_alike(read_tree(tab, "#drawing-a"), tree, way)
-    tab.click(if is_same { "The same history" } else { "Different histories" })
+    tab.click(if is_same { "They agree" } else { "They disagree" })
   } else {
     pair = prompt.bytes.last_items(14).utf8() else panic("not text")
     pick_branch(tab, tree, way, pair[..4], pair[9..13])

@@ -34,10 +34,10 @@ pub view Choices(question: Question, given: Answer?, picked: Set<Species>, on.an
     }
     :agree(..) => <div class="choices">
       <Choice answer={:agree(true)} question={question} given={given} on.choose={on.answer(value)}>
-        <span class="faces"><Icon name={icons.equal}/></span>"The same history"
+        <span class="faces"><Icon name={icons.equal}/></span>"They agree"
       </Choice>
       <Choice answer={:agree(false)} question={question} given={given} on.choose={on.answer(value)}>
-        <span class="faces"><Icon name={icons.equal_not}/></span>"Different histories"
+        <span class="faces"><Icon name={icons.equal_not}/></span>"They disagree"
       </Choice>
     </div>
   }

@@ -114,7 +114,7 @@ fn prompt(question: Question) -> Text {
   match question {
     :closer(..) => "Which pair is more closely related?"
     :branch(_, a, b) => "What's the smallest complete branch with both {a.label} and {b.label}?"
-    :agree(..) => "Do these two drawings show the same history?"
+    :agree(..) => "Do these two drawings agree on how the lemurs are related?"
   }
 }
 
