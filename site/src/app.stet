@@ -1,3 +1,4 @@
+import widgets/dialog
 import ./session
 import ./views/drill_screen { DrillScreen }
 import ./views/portrait { Portrait }
@@ -12,8 +13,9 @@ view Page() {
       if session.current is some(run) {
         <DrillScreen run={run}/>
       } else {
-        <Welcome on.start={session.start()}/>
+        <Welcome on.start={drill_screen.start()}/>
       }
     </main>
+    <dialog.ConfirmDialog/>
   </div>
 }

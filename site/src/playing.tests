@@ -87,3 +87,9 @@ pub fn play(tab: BrowserTab, way: Way, count: Int) {
     tab.click(css(".side > .primary"))
   }
 }
+
+// Goes through the screen that names a method, from its start.
+pub fn watch_ambush(tab: BrowserTab) {
+  for _ in 0..3 { tab.click(css(".story + button")) }
+  tab.click("Carry on")
+}

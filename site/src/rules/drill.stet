@@ -17,7 +17,7 @@ pub type Stage = asking(Question) | explaining(newly_named: Method?) | naming(Me
 pub type Step = answer(Answer) | advance
 pub Step is Json
 
-pub type Drill { seed: u32, pub readonly book: Casebook, pub readonly stage: Stage }
+pub type Drill { pub readonly seed: u32, pub readonly book: Casebook, pub readonly stage: Stage }
   claim if @stage is :naming(method) { @book.named.has(method) }
   claim if @stage is :explaining(some(method)) { @book.named.has(method) }
 
@@ -58,6 +58,13 @@ fn next_stage(seed: u32, book: Casebook) -> Stage {
 pub fn is_complete(book: Casebook) -> Bool {
   asked = book.attempts.size
   asked >= longest or (asked >= usual_length and book.favorite() is none)
+}
+
+// The methods whose names the page may show. A new one is held back until its own screen.
+pub fn Drill.revealed(self) -> List<Method> {
+  claim every method in result { casebook.clues(@book.attempts, method) >= 3 }
+
+  @book.named.filter(method => @stage != :explaining(some(method)))
 }
 
 // Shows a named method going wrong, on the tree that was asked about last.

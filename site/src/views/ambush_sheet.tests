@@ -1,5 +1,5 @@
 import test_tabs { BrowserTab, css }
-import ../playing { Way, answer, compare, open_drill, settle, text_of }
+import ../playing { Way, answer, compare, open_drill, settle, text_of, watch_ambush }
 import ../reading { read_tree }
 
 with test_tabs
@@ -78,7 +78,6 @@ test "a reload during the naming comes back to it" {
   tab.click("Spin a branch")
   tab.reload()
   expect text_of(tab, "#prompt") == "Reading along the tips"
-  for _ in 0..3 { tab.click(css(".story + button")) }
-  tab.click("Carry on")
+  watch_ambush(tab)
   expect text_of(tab, ".sheet > header .eyebrow").starts_with("Question 4")
 }

@@ -1,0 +1,77 @@
+import test_tabs { css, open_tab }
+import ../playing { answer, open_drill, play, text_of, watch_ambush }
+
+with test_tabs
+
+test "clues are counted without a name, and then dodges are counted with one" {
+  tab = open_drill(2)
+  expect text_of(tab, ".findings li") == ""
+  answer(tab, :by_tips)
+  expect text_of(tab, ".remark")
+    == "A common shortcut gives that very answer. It's noted as a clue."
+  expect text_of(tab, ".findings li") == "On the trail of a shortcut: 1 clue"
+  tab.click("Next")
+  play(tab, :by_tips, 1)
+  expect text_of(tab, ".findings li") == "On the trail of a shortcut: 2 clues"
+  answer(tab, :by_tips)
+  expect text_of(tab, ".findings li") == "A shortcut has been spotted"
+  tab.click("Show me my shortcut")
+  watch_ambush(tab)
+
+  answer(tab, :by_ancestors)
+  expect text_of(tab, ".remark") == "Reading along the tips would have got this one wrong."
+  expect text_of(tab, ".findings li") == "Reading along the tips dodged 1 of 3 times"
+  tab.click("Next")
+  answer(tab, :by_tips)
+  expect text_of(tab, ".remark") == "Reading along the tips gives that very answer."
+  expect text_of(tab, ".findings li") == "Reading along the tips dodged 0 of 3 times"
+  tab.click("Next")
+  play(tab, :by_ancestors, 3)
+  expect text_of(tab, ".findings li") == "Reading along the tips is shaken off"
+  expect text_of(tab, ".bead")
+    == "1: wrong | 2: wrong | 3: wrong | 4: right | 5: wrong | 6: right | 7: right | 8: right | 9 | 10 | 11 | 12"
+  expect text_of(tab, "[aria-current=step]") == "9"
+}
+
+test "a reload or a second tab finds the drill where it was, and can't answer again" {
+  tab = open_drill(2)
+  other = open_tab("/")
+  tab.click("Rano and Sira")
+  expect text_of(other, ".choice.tone-wrong") == "Rano and Sira Your answer"
+  expect other.count(css(".choice:enabled")) == 0
+
+  other.click("Next")
+  tab.reload()
+  expect text_of(tab, ".sheet > header .eyebrow") == "Question 2 · the same tree, redrawn"
+  expect text_of(tab, ".bead.marked") == "1: wrong"
+}
+
+test "starting over asks first, and then forgets everything" {
+  tab = open_drill(2)
+  play(tab, :by_tips, 2)
+  tab.click("Hazo")
+  tab.click("Start over")
+  tab.press("escape")
+  expect tab.count(css(".bead.marked")) == 2 and tab.count(css(".tray li")) == 3
+
+  tab.click("Start over")
+  tab.click("Yes, start over")
+  expect text_of(tab, ".sheet > header .eyebrow") == "Question 1 · a new tree"
+  expect tab.count(css(".bead.marked, .findings li")) == 0
+  expect tab.is_focused(css("#prompt"))
+}
+
+test "a drill can be taken when the browser won't save it" {
+  tab = open_tab("/")
+  tab.set_storage_full(true)
+  tab.click("Start the drill")
+  play(tab, :by_ancestors, 2)
+  expect text_of(tab, ".bead.marked") == "1: right | 2: right"
+}
+
+test "a damaged save leads back to the first screen" {
+  tab = open_tab("/")
+  tab.store(:local, "drill", `{"log":{"seed":-1}}`)
+  tab.reload()
+  expect tab.is_visible("Start the drill")
+}
