@@ -7,7 +7,7 @@ import ../words
 import ./portrait { Portrait }
 
 // `picked` has the species that have been pressed on the tree, for a question about a branch.
-pub view Choices(question: Question, given: Answer?, picked: Set<Species>, on.answer: Answer) {
+pub view Choices(question: Question, given: read Answer?, picked: Set<Species>, on.answer: Answer) {
   match question {
     :closer(_, trio) => <div class="choices">
       for (closer, relative) in [(Closer.first, trio.first), (Closer.second, trio.second)]
@@ -52,7 +52,7 @@ fn with_both(take group: Set<Species>, a: Species, b: Species) -> Set<Species> {
 view Choice(
   answer: Answer,
   question: Question,
-  given: Answer?,
+  given: read Answer?,
   on.choose: Answer,
   children: view(),
 ) {

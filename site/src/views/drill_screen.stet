@@ -1,16 +1,32 @@
 // The drill, at whichever stage it has reached.
 import icons { Icon }
 import widgets/dialog
-import ../rules/drill { Drill, Step }
+import ../rules/casebook { Attempt }
+import ../rules/drill { Drill }
 import ../rules/examiner { questions_per_tree }
 import ../rules/method { Method }
-import ../rules/question { Question }
+import ../rules/question { Answer, Question }
 import ../session
 import ./ambush_sheet { AmbushSheet }
 import ./notebook { Findings, Progress, Remark }
+import ./results { Results }
 import ./worksheet { Worksheet }
 
 pub view DrillScreen(run: Drill) {
+  match run.stage {
+    :asking(_) | :explaining(_) => {
+      <Bar run={run}/>
+      <CurrentQuestion run={run}/>
+    }
+    :naming(method) => {
+      <Bar run={run}/>
+      <Naming run={run} method={method}/>
+    }
+    :finished => <Results run={run} on.restart={start()}/>
+  }
+}
+
+view Bar(run: Drill) {
   <div class="bar">
     <Progress
       book={run.book}
@@ -21,11 +37,6 @@ pub view DrillScreen(run: Drill) {
       <Icon name={icons.rotate_ccw}/>"Start over"
     </button>
   </div>
-  if run.stage is :naming(method) {
-    <Naming run={run} method={method}/>
-  } else {
-    <CurrentQuestion run={run}/>
-  }
 }
 
 view Naming(run: Drill, method: Method) {
@@ -41,13 +52,13 @@ view Naming(run: Drill, method: Method) {
 }
 
 view Onward(label: Str) {
-  <button class="primary large" on.click={take_step(:advance)}>
+  <button class="primary large" on.click={advance()}>
     {label} <Icon name={icons.arrow_right}/>
   </button>
 }
 
 view CurrentQuestion(run: Drill) {
-  attempt = if run.stage is :asking(_) { none } else { run.book.attempts.last() }
+  attempt: read Attempt? = if run.stage is :asking(_) { none } else { run.book.attempts.last() }
   question = if run.stage is :asking(asked) { asked } else { attempt?.question else return }
   index = run.book.attempts.size - Int(attempt is not none)
 
@@ -56,11 +67,17 @@ view CurrentQuestion(run: Drill) {
     question={question}
     attempt={attempt}
     heading={heading(index, question)}
-    on.answer={take_step(:answer(value), focus: "verdict")}
+    on.answer={give(value)}
   >
     if attempt is some(marked) { <Remark attempt={marked} named={run.revealed()}/> }
-    <Onward label={if run.stage is :explaining(some(_)) { "Show me my shortcut" } else { "Next" }}/>
+    <Onward label={onward_label(run)}/>
   </Worksheet>
+}
+
+fn onward_label(run: Drill) -> Str {
+  if run.stage is :explaining(some(_)) { return "Show me my shortcut" }
+  if drill.is_complete(run.book) { return "See my results" }
+  if run.book.attempts.size >= drill.usual_length { "One more, to shake it off" } else { "Next" }
 }
 
 fn heading(index: Int, question: Question) -> Text {
@@ -76,9 +93,14 @@ fn heading(index: Int, question: Question) -> Text {
 }
 
 // The button that was pressed is about to go, so the focus moves to what should be read next.
-fn take_step(step: Step, focus: Str = "prompt") {
-  session.take_step(step)
-  Window.focus(focus)
+fn give(answer: Answer) {
+  session.take_step(:answer(answer))
+  Window.focus("verdict")
+}
+
+fn advance() {
+  session.take_step(:advance)
+  Window.focus(if session.current?.stage == some(:finished) { "results" } else { "prompt" })
 }
 
 fn start_over() {

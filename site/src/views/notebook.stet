@@ -19,7 +19,7 @@ pub view Progress(book: Casebook, current: Int?) {
   </ol>
 }
 
-pub view Bead(number: Int, attempt: Attempt?) {
+pub view Bead(number: Int, attempt: read Attempt?) {
   if attempt is some(marked) {
     <span class="bead marked tone-{if marked.is_right { "right" } else { "wrong" }}">
       <Icon name={if marked.is_right { icons.check } else { icons.x }}/>

@@ -21,7 +21,7 @@ data Scribbles {
 // `children` follow the explanation.
 pub view Worksheet(
   question: Question,
-  attempt: Attempt?,
+  attempt: read Attempt?,
   heading: Str,
   on.answer: Answer,
   children: view(),

@@ -1,0 +1,128 @@
+// The end of a drill: the score, the habits that were found, and a way back to each question.
+import icons { Icon }
+import ../habits
+import ../rules/casebook { Casebook, chances, clues }
+import ../rules/drill { Drill }
+import ../rules/method { Method }
+import ../rules/question { Kind }
+import ./ambush_sheet { AmbushSheet }
+import ./notebook { Bead, Remark }
+import ./worksheet { Worksheet }
+
+type Review = question(index: Int) | ambush(Method)
+
+table topic(kind: Kind) -> Str {
+  :closer => "Closer pairs"
+  :branch => "Complete branches"
+  :agree  => "Two drawings"
+}
+
+pub view Results(run: Drill, on.restart) {
+  var review = Review.question(run.book.attempts.find_where(attempt => not attempt.is_right) else 0)
+
+  fn open(chosen: Review) {
+    @review = chosen
+    Window.scroll_into_view("review")
+  }
+
+  <div class="results">
+    <section class="summary">
+      <p class="eyebrow">"Your results"</p>
+      <h2 id="results" tabindex="-1">"{run.book.score()} of {run.book.attempts.size} right"</h2>
+      <p class="outcome">{outcome(run.book)}</p>
+      <Scores book={run.book}/>
+      <button class="primary large" on.click={on.restart()}>
+        "Take a new drill" <Icon name={icons.arrow_right}/>
+      </button>
+    </section>
+    <section class="notes">
+      for method in run.revealed() key method {
+        <Habit book={run.book} method={method} on.watch={open(:ambush(method))}/>
+      }
+      <TheRule/>
+    </section>
+  </div>
+  <section id="review">
+    <div class="look-back">
+      <h3>"Look back at a question"</h3>
+      for index, attempt in run.book.attempts key index {
+        <button
+          class="ghost small"
+          aria-label="Question {index + 1}, {if attempt.is_right { "right" } else { "wrong" }}"
+          aria-pressed={@review == :question(index)}
+          on.click={open(:question(index))}
+        >
+          "{index + 1}" <Bead number={index + 1} attempt={attempt}/>
+        </button>
+      }
+    </div>
+    <Revisit key={@review} run={run} review={@review}/>
+  </section>
+}
+
+fn outcome(book: Casebook) -> Str {
+  if book.score() == book.attempts.size {
+    "No redrawing fooled you. To see the page catch someone out, take it again and use a shortcut on purpose."
+  } else if book.named.is_empty() {
+    "No one shortcut fit your answers often enough to be named."
+  } else if book.favorite() is none {
+    "The picture had you fooled, and then you saw through it."
+  } else {
+    "The look of the picture is still steering you. Watch the shortcut fail, and then have another go."
+  }
+}
+
+view Scores(book: Casebook) {
+  <dl class="scores">
+    for kind in Kind.all key kind {
+      asked = book.attempts.filter(attempt => attempt.question.kind() == kind)
+      if asked.is_empty() { continue }
+      <div>
+        <dt>{topic(kind)}</dt><dd>"{asked.count(attempt => attempt.is_right)} of {asked.size}"</dd>
+      </div>
+    }
+  </dl>
+}
+
+view Habit(book: Casebook, method: Method, on.watch) {
+  is_broken = book.has_broken(method)
+
+  <article class="note habit tone-{if is_broken { "right" } else { "wrong" }}">
+    <p class="eyebrow">
+      if is_broken { "Shaken off" } else { "Still to shake off" }
+    </p>
+    <h3>{habits.title(method)}</h3>
+    <p class="tally">
+      "You gave its answer to {clues(book.attempts, method)} of the {chances(book.attempts, method)} questions that could catch it out."
+    </p>
+    <p>{habits.flaw(method)}</p>
+    <button class="small" aria-label="Watch it fail: {habits.title(method)}" on.click={on.watch()}>
+      "Watch it fail"
+    </button>
+  </article>
+}
+
+view TheRule() {
+  <article class="note tone-subject">
+    <p class="eyebrow">"What always works"</p>
+    <h3>"Find the most recent common ancestor"</h3>
+    <p>
+      "Follow two species back toward the root until their lines meet. Of two relatives, the one that's met sooner is the closer. If both are met at the same fork, it's a tie."
+    </p>
+  </article>
+}
+
+view Revisit(run: Drill, review: Review) {
+  match review {
+    :question(index) => {
+      attempt = run.book.attempts.get(index) else return
+      <Worksheet question={attempt.question} attempt={attempt} heading="Question {index + 1}">
+        <Remark attempt={attempt} named={run.revealed()}/>
+      </Worksheet>
+    }
+    :ambush(method) => {
+      ambush = run.ambush(method) else return
+      <AmbushSheet ambush={ambush} clues={run.book.clue_numbers(method)}/>
+    }
+  }
+}

@@ -1,0 +1,75 @@
+import test_tabs { BrowserTab, css }
+import ../playing { answer, open_drill, play, text_of, watch_ambush }
+import ../reading { read_tree }
+
+with test_tabs
+
+fn fall_for_the_tips() -> BrowserTab {
+  tab = open_drill(2)
+  play(tab, :by_tips, 3)
+  watch_ambush(tab)
+  tab
+}
+
+test "a perfect drill names no shortcut" {
+  tab = open_drill(7)
+  play(tab, :by_ancestors, 11)
+  answer(tab, :by_ancestors)
+  tab.click("See my results")
+  expect text_of(tab, "#results") == "12 of 12 right" and tab.is_focused(css("#results"))
+  expect text_of(tab, ".scores dd") == "6 of 6 | 3 of 3 | 3 of 3"
+  expect text_of(tab, ".outcome").starts_with("No redrawing fooled you.")
+  expect tab.count(css(".habit")) == 0
+
+  tab.click("Take a new drill")
+  expect text_of(tab, ".sheet > header .eyebrow") == "Question 1 · a new tree"
+}
+
+test "two mistakes are too few to name, even at the end" {
+  tab = open_drill(2)
+  play(tab, :by_tips, 2)
+  play(tab, :by_ancestors, 10)
+  expect text_of(tab, "#results") == "10 of 12 right"
+  expect text_of(tab, ".outcome") == "No one shortcut fit your answers often enough to be named."
+  tab.click("Question 2, wrong")
+  expect text_of(tab, ".remark").starts_with("A common shortcut")
+  expect tab.count(css(".habit")) == 0
+}
+
+test "a habit that was shaken off is reported, and its questions can be looked at again" {
+  tab = fall_for_the_tips()
+  play(tab, :by_ancestors, 9)
+  expect text_of(tab, "#results") == "9 of 12 right"
+  expect text_of(tab, ".scores dd") == "4 of 6 | 2 of 3 | 3 of 3"
+  expect text_of(tab, ".habit .eyebrow, .habit h3") == "Shaken off | Reading along the tips"
+  expect text_of(tab, ".outcome") == "The picture had you fooled, and then you saw through it."
+
+  tab.click("Question 1, wrong")
+  expect read_tree(tab, "#drawing").row() == ["Dova", "Jiro", "Rano", "Sira", "Hazo"]
+  expect text_of(tab, ".choice.tone-wrong") == "Rano and Sira Your answer"
+  expect text_of(tab, ".remark") == "Reading along the tips gives that very answer."
+
+  tab.click("Watch it fail: Reading along the tips")
+  expect text_of(tab, ".evidence").ends_with("to questions 1, 2 and 3.")
+}
+
+test "an unbroken habit earns extra questions, up to eighteen" {
+  tab = fall_for_the_tips()
+  play(tab, :by_tips, 8)
+  answer(tab, :by_tips)
+  tab.click("One more, to shake it off")
+  expect tab.count(css(".bead")) == 13
+  play(tab, :by_tips, 4)
+  play(tab, :by_ancestors, 2)
+  expect text_of(tab, "#results") == "2 of 18 right"
+  expect text_of(tab, ".habit .eyebrow") == "Still to shake off"
+  expect text_of(tab, ".tally")
+    == "You gave its answer to 16 of the 18 questions that could catch it out."
+}
+
+test "the extra questions stop as soon as the habit is broken" {
+  tab = fall_for_the_tips()
+  play(tab, :by_tips, 8)
+  play(tab, :by_ancestors, 3)
+  expect text_of(tab, "#results") == "3 of 14 right"
+}
