@@ -41,7 +41,7 @@ button.large { min-height: 3rem; padding-inline: 1.4rem; font-size: 1.05rem; }
 .sheet > .side { grid-area: side; display: grid; gap: .9rem; }
 
 @media (min-width: 861px) {
-  .sheet.comparing { --tree-height: max(18rem, 100dvh - 24rem); grid-template: "heading" "plate" "side" / minmax(0, 1fr); gap: .7rem; }
+  .sheet.comparing { --tree-height: max(18rem, 100dvh - 25.5rem); grid-template: "heading" "plate" "side" / minmax(0, 1fr); gap: .7rem; }
   .sheet.comparing > .side > button { grid-area: 1 / 3; }
   .sheet.comparing > .side > p { grid-area: 2 / 2; }
   .sheet.comparing > .side > :first-child { grid-row: span 2; }

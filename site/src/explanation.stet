@@ -108,7 +108,7 @@ fn of_comparison(one: Tree, other: Tree) -> Explanation {
   for intruder in intruders { other_marks.rings[intruder] = :second }
 
   Explanation {
-    text: "In A, {listed(disputed.members())} have ancestor X to themselves. In B they only meet at Y, which they share with {listed(intruders)}. No spin can change that.",
+    text: "Drawing A gives {listed(disputed.members())} an ancestor of their own, X. In drawing B they only meet at Y, which they share with {listed(intruders)}. No spin can change that.",
     marks: branch_marks(disputed, "X", :first),
     other_marks,
   }

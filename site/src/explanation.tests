@@ -42,7 +42,7 @@ test "a wrong branch is told what it missed and what doesn't belong" {
 test "two histories are told apart by one branch" {
   shown = explain(Attempt(:agree(sample(), Drawing { tree: parse("((b(dk))(hj))") }), :agree(true)))
   expect shown.text
-    == "In A, Bika and Dova have ancestor X to themselves. In B they only meet at Y, which they share with Kely. No spin can change that."
+    == "Drawing A gives Bika and Dova an ancestor of their own, X. In drawing B they only meet at Y, which they share with Kely. No spin can change that."
   expect flags(shown.marks) == ["X=3 first"] and flags(shown.other_marks) == ["Y=2 second"]
   expect rings(shown.other_marks, :first) == "bd" and rings(shown.other_marks, :second) == "k"
 }

@@ -20,11 +20,11 @@ test "clues are counted without a name, and then dodges are counted with one" {
 
   answer(tab, :by_ancestors)
   expect text_of(tab, ".remark") == "Reading along the tips would have got this one wrong."
-  expect text_of(tab, ".findings li") == "Reading along the tips dodged 1 of 3 times"
+  expect text_of(tab, ".findings li") == "Reading along the tips takes 2 more dodges to shake off"
   tab.click("Next")
   answer(tab, :by_tips)
   expect text_of(tab, ".remark") == "Reading along the tips gives that very answer."
-  expect text_of(tab, ".findings li") == "Reading along the tips dodged 0 of 3 times"
+  expect text_of(tab, ".findings li") == "Reading along the tips takes 3 more dodges to shake off"
   tab.click("Next")
   play(tab, :by_ancestors, 3)
   expect text_of(tab, ".findings li") == "Reading along the tips is shaken off"

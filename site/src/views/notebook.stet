@@ -51,7 +51,7 @@ pub view Findings(book: Casebook, named: [Method]) {
 
 pub fn standing(book: Casebook, method: Method) -> Text {
   if book.has_broken(method) { return "is shaken off" }
-  "dodged {book.escapes(method)} of {escapes_to_break} times"
+  "takes {(escapes_to_break - book.escapes(method)).with_noun("more dodge", "more dodges")} to shake off"
 }
 
 // What one answer says about the student's method.
