@@ -1,20 +1,42 @@
 import widgets/dialog
+import widgets/tabs
 import ./session
 import ./views/drill_screen { DrillScreen }
+import ./views/playground { Playground }
 import ./views/portrait { Portrait }
 import ./views/welcome { Welcome }
+
+table Section | label: Str {
+  drill       | "Drill"
+  playground  | "Playground"
+}
+
+var section = Section.drill
 
 view Page() {
   <div class="page">
     <header class="masthead">
       <h1><Portrait species={:bika}/>"Reading Family Trees of Species"</h1>
+      <tabs.Tabs
+        id="sections"
+        aria-label="Sections"
+        items={Section.all}
+        selected={@section}
+        on.select={@section = value}
+      >
+        view label(item) { {item.label} }
+      </tabs.Tabs>
     </header>
     <main>
-      if session.current is some(run) {
-        <DrillScreen run={run}/>
-      } else {
-        <Welcome on.start={drill_screen.start()}/>
-      }
+      <tabs.Panel id="sections">
+        // The drill is only hidden, so that a half-picked branch is still there afterward.
+        if session.current is some(run) {
+          <div hidden={@section != :drill}><DrillScreen run={run}/></div>
+        } else if @section == :drill {
+          <Welcome on.start={drill_screen.start()}/>
+        }
+        if @section == :playground { <Playground named={session.current?.revealed() else []}/> }
+      </tabs.Panel>
     </main>
     <dialog.ConfirmDialog/>
   </div>

@@ -1,0 +1,46 @@
+// A tree to play with outside the drill.
+import ./drawing { Drawing, Move }
+import ./kinship { Trio }
+import ./species { Species }
+import ./tree { Tree, same_history }
+
+// `picked` is in the order of picking, and `orders_seen` has each row of tips that's been drawn.
+pub type Bench {
+  original: Tree,
+  pub readonly shown: Drawing,
+  pub readonly picked: List<Species>,
+  pub readonly orders_seen: Set<List<Species>>,
+}
+  claim same_history(@shown.tree, @original)
+
+pub fn Bench.new(shown: Drawing) -> Bench {
+  Bench { original: shown.tree, shown, picked: [], orders_seen: Set.of([shown.tree.tips()]) }
+}
+
+pub fn Bench.redraw(edit self, moves: [Move]) {
+  @shown = @shown.after_all(moves)
+  @orders_seen.add(@shown.tree.tips())
+}
+
+// Each fork can hang in two ways.
+pub fn Bench.possible_orders(self) -> Int { 1 << @original.forks().size }
+
+// Three species are as many as can be compared, so a fourth takes the place of the third.
+pub fn Bench.toggle(edit self, species: Species) {
+  if @picked.has(species) {
+    @picked.retain(other => other != species)
+  } else {
+    @picked.truncate(2)
+    @picked.push(species)
+  }
+}
+
+pub fn Bench.trio(self) -> Trio? {
+  [subject, first, second] = @picked else return none
+  Trio { subject, first, second }
+}
+
+// The species that share each ancestor, read afresh from the tree as it hangs now.
+pub fn Bench.branches(self) -> List<List<Species>> {
+  @shown.tree.forks().sorted_by(fork => fork.ancestor).map(fork => fork.members())
+}

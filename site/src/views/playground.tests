@@ -1,0 +1,95 @@
+import test_tabs { BrowserTab, css, open_tab }
+import ../playing { compare, open_drill, play, settle, text_of }
+import ../reading { Reading, read_tree }
+
+with test_tabs
+
+fn open_playground() -> BrowserTab {
+  tab = open_tab("/")
+  tab.set_frame_rate(4)
+  tab.click("Playground")
+  tab
+}
+
+fn drawn_branches(tree: Reading) -> Set<Text> {
+  var found = Set<Text>()
+  for a in tree.names() {
+    for b in tree.names() {
+      if a != b { found.add(words.in_a_row(tree.branch_of(a, b))) }
+    }
+  }
+
+  found
+}
+
+test "the ledger matches the drawn lines through every spin and style" {
+  tab = open_playground()
+  ledger = tab.texts(css(".ledger li"))
+  expect ledger.size == 6
+  styles = [
+    "Slanted",
+    "Point up",
+    "Fossils",
+    "Point left",
+    "Lengths",
+    "Fan out",
+    "Square",
+    "Point down",
+    "Shuffle the picture",
+  ]
+  var rows = Set.of([read_tree(tab, ".playground").row()])
+  for index, style in styles {
+    for label in ["Spin the branch of {ledger[index % 6]}", Text(style)] {
+      tab.click(label)
+      settle()
+      tree = read_tree(tab, ".playground")
+      rows.add(tree.row())
+      expect drawn_branches(tree) == Set.of(ledger) and tab.texts(css(".ledger li")) == ledger
+    }
+  }
+
+  expect text_of(tab, ".ledger p").starts_with("You've seen {rows.size} of the 64 orders")
+}
+
+test "two lemurs show their branch, and three are compared" {
+  tab = open_playground()
+  tree = read_tree(tab, ".playground")
+  [a, b, c, ..] = tree.names() else panic("too few lemurs")
+  tab.click(a)
+  tab.click(b)
+  expect text_of(tab, ".reason")
+    .contains("makes the branch: {words.in_a_row(tree.branch_of(a, b))}.")
+  expect tab.texts(css(".lemur[aria-pressed=true]")) == [a, b]
+  tab.click(c)
+  expect text_of(tab, ".reason").ends_with(match compare(tree, :by_ancestors, a, b, c) {
+    -1 => "So {a} and {b} are closer."
+    1 => "So {a} and {c} are closer."
+    else => "So it's a tie."
+  })
+
+  expect tab.count(css(".gauge")) == 0
+
+  tab.click("New tree")
+  expect text_of(tab, ".reason") == "Press two lemurs to find their most recent common ancestor."
+  expect text_of(tab, ".ledger p").starts_with("You've seen 1 of")
+}
+
+test "a method can be tried out only once it's been named, and the drill waits meanwhile" {
+  tab = open_drill(2)
+  play(tab, :by_tips, 2)
+  tab.click("Dova")
+  tab.click("Playground")
+  for name in read_tree(tab, ".playground").names()[..3] {
+    tab.click(css(".playground .lemur[aria-label={name}]"))
+  }
+
+  expect tab.count(css(".gauge")) == 0
+
+  tab.click("Drill")
+  expect text_of(tab, ".tray li") == "Dova | Jiro | Sira"
+  tab.click("Dova")
+  play(tab, :by_tips, 1)
+  tab.click("Playground")
+  expect text_of(tab, ".playground .side > h3") == "Reading along the tips"
+  expect tab.count(css(".playground .gauge")) == 1
+}
