@@ -43,7 +43,7 @@ pub fn Drawing.after(take self, move: Move) -> Drawing {
 pub fn Drawing.after_all(self, moves: [Move]) -> Drawing {
   claim same_history(result.tree, @tree)
 
-  var drawing = self
+  var drawing = copy self
   for move in moves { drawing = drawing.after(move) }
   drawing
 }

@@ -33,8 +33,8 @@ view Bar(run: Drill) {
       current={if run.stage is :asking(_) { run.book.attempts.size } else { none }}
     />
     <Findings book={run.book} named={run.revealed()}/>
-    <button class="ghost small end" on.click={await start_over()}>
-      <Icon name={icons.rotate_ccw}/>"Start over"
+    <button class="ghost small end" aria-label="Start over" on.click={await start_over()}>
+      <Icon name={icons.rotate_ccw}/><span class="wide-only">"Start over"</span>
     </button>
   </div>
 }

@@ -10,3 +10,10 @@ li { margin: 0; }
 
 .remark { display: flex; gap: .45rem; font: italic 1rem var(--font-heading); color: var(--muted-foreground); }
 .remark > :global(svg) { flex: none; margin-top: .1em; }
+
+@media (max-width: 700px) {
+  .beads { flex: 1; gap: .15rem; }
+  .beads .bead { width: 1.35rem; height: 1.35rem; }
+  .findings { order: 1; flex-basis: 100%; }
+  .findings li { font-size: .8rem; }
+}

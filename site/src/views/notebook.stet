@@ -35,7 +35,7 @@ pub view Findings(book: Casebook, named: [Method]) {
   <ul class="findings" aria-label="Shortcuts">
     for method in named key method {
       <li class="tone-{if book.has_broken(method) { "right" } else { "wrong" }}">
-        <b>{habits.title(method)}</b> " " {standing(book, method)}
+        <span><b>{habits.title(method)}</b> " " {standing(book, method)}</span>
       </li>
     }
     if named.size < book.named.size {
@@ -49,7 +49,7 @@ pub view Findings(book: Casebook, named: [Method]) {
   </ul>
 }
 
-pub fn standing(book: Casebook, method: Method) -> Text {
+fn standing(book: Casebook, method: Method) -> Text {
   if book.has_broken(method) { return "is shaken off" }
   "takes {(escapes_to_break - book.escapes(method)).with_noun("more dodge", "more dodges")} to shake off"
 }

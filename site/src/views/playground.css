@@ -3,7 +3,9 @@ h3 { font-size: 1.05rem; }
 .side > h3 { margin-bottom: -.5rem; }
 
 /* There's room for the longest reason, so the rest of the column stays put. */
-.reason { min-height: 4lh; }
+@media (min-width: 861px) {
+  .reason { min-height: 4lh; }
+}
 
 .ledger { display: grid; gap: .5rem; padding: .8rem .9rem; background: var(--card); border: 1px solid var(--border); border-radius: var(--radius); }
 .ledger ul { margin: 0; padding-inline-start: 1.1rem; font-size: .92rem; }

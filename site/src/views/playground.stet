@@ -67,13 +67,13 @@ pub view Playground(named: [Method]) {
           <Gauge method={method} shown={@current.shown} trio={trio}/>
         }
       }
-      <Ledger/>
       <div class="row">
         <button class="primary" on.click={shuffle()}>
           <Icon name={icons.shuffle}/>"Shuffle the picture"
         </button>
         <button on.click={grow_another()}><Icon name={icons.sprout}/>"New tree"</button>
       </div>
+      <Ledger/>
     </div>
   </div>
 }

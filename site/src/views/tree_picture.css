@@ -30,4 +30,12 @@ text { text-anchor: middle; dominant-baseline: central; fill: var(--foreground);
 [role=button] { cursor: pointer; outline: none; }
 [role=button]:focus-visible :is(.ring, .handle) { stroke: var(--foreground); stroke-width: 4; stroke-dasharray: none; }
 
+/* The picture is drawn small on a phone, so its words and its targets are enlarged. */
+@media (max-width: 500px) {
+  .lemur text { font-size: 22px; }
+  .root { font-size: 19px; }
+  .flag { scale: 1.2; }
+  .handle { r: 20px; }
+}
+
 @keyframes appear { from { opacity: 0; } }
