@@ -4,6 +4,7 @@ import ../rules/kinship { Closer }
 import ../rules/question { Answer, Question }
 import ../rules/species { Species }
 import ../words
+import ./clicks { is_deliberate }
 import ./portrait { Portrait }
 
 // `picked` has the species that have been pressed on the tree, for a question about a branch.
@@ -64,20 +65,20 @@ view Choice(
     class.tone-right={is_right}
     class.tone-wrong={is_given and not is_right}
     disabled={given is not none}
-    on.click={on.choose(answer)}
+    on.click={if is_deliberate(event) { on.choose(answer) }}
   >
     children()
     if is_given { <small>"Your answer"</small> } else if is_right { <small>"Right answer"</small> }
   </button>
 }
 
+// Everything stays in place once the branch is checked, so that nothing new slides under the
+// pointer.
 view BranchChoice(group: Set<Species>, is_open: Bool, on.check) {
   <div class="choices">
-    if is_open {
-      <p class="muted">
-        "A complete branch is one ancestor and all its descendants. Press each lemur on the tree that belongs in it."
-      </p>
-    }
+    <p class="muted">
+      "A complete branch is one ancestor and all its descendants. Press each lemur on the tree that belongs in it."
+    </p>
     <div class="tray">
       <p class="eyebrow">"Your branch"</p>
       <ul>
@@ -86,8 +87,13 @@ view BranchChoice(group: Set<Species>, is_open: Bool, on.check) {
         }
       </ul>
     </div>
-    if is_open {
-      <button class="primary large" on.click={on.check()}>"Check this branch"</button>
-    }
+    <button
+      class="large"
+      class.primary={is_open}
+      disabled={not is_open}
+      on.click={if is_deliberate(event) { on.check() }}
+    >
+      "Check this branch"
+    </button>
   </div>
 }

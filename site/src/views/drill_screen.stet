@@ -8,6 +8,7 @@ import ../rules/method { Method }
 import ../rules/question { Answer, Question }
 import ../session
 import ./ambush_sheet { AmbushSheet }
+import ./clicks { is_deliberate }
 import ./notebook { Findings, Progress, Remark }
 import ./results { Results }
 import ./worksheet { Worksheet }
@@ -52,7 +53,7 @@ view Naming(run: Drill, method: Method) {
 }
 
 view Onward(label: Str) {
-  <button class="primary large" on.click={advance()}>
+  <button class="primary large" on.click={if is_deliberate(event) { advance() }}>
     {label} <Icon name={icons.arrow_right}/>
   </button>
 }

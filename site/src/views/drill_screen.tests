@@ -75,3 +75,18 @@ test "a damaged save leads back to the first screen" {
   tab.reload()
   expect tab.is_visible("Start the drill")
 }
+
+test "a double click doesn't skip an explanation" {
+  tab = open_drill(2)
+  tab.resize(1366, 768)
+  play(tab, :by_ancestors, 2)
+
+  // "Next" once appeared under the lower edge of this button.
+  tab.point_at("Check this branch", 100, 46)
+  for _ in 0..2 {
+    tab.pointer_down()
+    tab.pointer_up()
+  }
+
+  expect text_of(tab, "#verdict h3") == "Not quite"
+}

@@ -6,6 +6,7 @@ import ../rules/drill { Drill }
 import ../rules/method { Method }
 import ../rules/question { Kind }
 import ./ambush_sheet { AmbushSheet }
+import ./clicks { is_deliberate }
 import ./notebook { Bead, Remark }
 import ./worksheet { Worksheet }
 
@@ -31,7 +32,7 @@ pub view Results(run: Drill, on.restart) {
       <h2 id="results" tabindex="-1">"{run.book.score()} of {run.book.attempts.size} right"</h2>
       <p class="outcome">{outcome(run.book)}</p>
       <Scores book={run.book}/>
-      <button class="primary large" on.click={on.restart()}>
+      <button class="primary large" on.click={if is_deliberate(event) { on.restart() }}>
         "Take a new drill" <Icon name={icons.arrow_right}/>
       </button>
     </section>
