@@ -54,8 +54,24 @@ pub fn chances(attempts: [Attempt], method: Method) -> Int {
   attempts.count(attempt => attempt.exposes.has(method))
 }
 
-// Adds an answer, and returns the method that it leads to naming, if any. A few slips among many
-// right answers aren't a habit, so the method must have been followed more often than not.
+// How many mistakes there are that none of the named methods accounts for.
+fn open_mistakes(attempts: [Attempt], named: [Method]) -> Int {
+  attempts.count(attempt => {
+    not attempt.is_right and not (attempt.supports is some(method) and named.has(method))
+  })
+}
+
+// A few slips among many right answers aren't a habit, so the method must have been followed more
+// often than not. Nor are a few coincidences among many guesses, so it must account for at least
+// two in three of the open mistakes.
+fn is_convincing(attempts: [Attempt], named: [Method], method: Method) -> Bool {
+  count = clues(attempts, method)
+  count >= clues_to_name
+    and 2 * count > chances(attempts, method)
+    and 3 * count >= 2 * open_mistakes(attempts, named)
+}
+
+// Adds an answer, and returns the method that it leads to naming, if any.
 pub fn Casebook.record(edit self, take attempt: Attempt) -> Method? {
   claim @attempts == old @attempts + [attempt]
   claim if result is some(method) { @named == old @named + [method] } else { @named == old @named }
@@ -63,17 +79,13 @@ pub fn Casebook.record(edit self, take attempt: Attempt) -> Method? {
     (result == some(method))
       == (attempt.supports == some(method)
         and not (old @named).has(method)
-        and clues(@attempts, method) >= 3
-        and 2 * clues(@attempts, method) > chances(@attempts, method))
+        and is_convincing(@attempts, old @named, method))
   }
 
   supported = attempt.supports
   @attempts.push(attempt)
   method = try supported
-  count = clues(@attempts, method)
-  if @named.has(method) or count < clues_to_name or 2 * count <= chances(@attempts, method) {
-    return none
-  }
+  if @named.has(method) or not is_convincing(@attempts, @named, method) { return none }
 
   @named.push(method)
   method

@@ -3,7 +3,7 @@ import ./samples { parse, trio }
 
 // Each letter is an answer. A capital is right, and a small letter follows the false method: t and
 // T are on a question that catches out the tips, and f and F on one that catches out the forks.
-// An x is wrong in a way that no method explains.
+// An x or a y is wrong on those questions in a way that no method explains.
 fn attempt_for(letter: u8) -> Attempt {
   for_tips = Question.closer(Drawing { tree: parse("((bd)(hj))") }, trio("dhj"))
   for_forks = Question.closer(Drawing { tree: parse("((h(b(d(km))))j)") }, trio("hdj"))
@@ -12,6 +12,7 @@ fn attempt_for(letter: u8) -> Attempt {
     'T' => Attempt(for_tips, :closer(:tie))
     'f' => Attempt(for_forks, :closer(:second))
     'F' => Attempt(for_forks, :closer(:first))
+    'y' => Attempt(for_forks, :closer(:tie))
     else => Attempt(for_tips, :closer(:second))
   }
 }
@@ -40,6 +41,13 @@ test "a method has to be followed more often than not" {
   expect book_of("TTTttt").named == []
   expect book_of("TTTtttt").named == [:tips]
   expect book_of("FFFFttt").named == [:tips]
+}
+
+test "a method has to explain two in three of the mistakes that aren't explained already" {
+  expect book_of("yttt").named == [:tips]
+  expect book_of("yyttt").named == []
+  expect book_of("yytttt").named == [:tips]
+  expect book_of("ffffttt").named == [:forks, :tips]
 }
 
 test "the suspect has the most clues, and is dropped when right answers outweigh them" {

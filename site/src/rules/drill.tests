@@ -48,3 +48,24 @@ test "a question can't be skipped, answered twice or given another kind of answe
 test "any log can be replayed" (log: Log) {
   expect log.replay().book.attempts.size <= log.steps.count(step => step is :answer(_))
 }
+
+// How many of 200 such students have some method named that isn't theirs, and how many have theirs.
+fn count_namings(method: Method?, guesses: F64) -> (Int, Int) {
+  named = List.filled_by(200, seed => sit(u32(seed), method, guesses: guesses).book.named)
+  (
+    named.count(it => it.any(found => some(found) != method)),
+    named.count(it => it.any(found => some(found) == method)),
+  )
+}
+
+test "guesses seldom hide a student's method, or give them one that they don't have" {
+  set_time_limit(120s)
+  expect count_namings(none, 0.2).0 <= 4
+
+  // Someone who only guesses will now and then match one method three times running.
+  expect count_namings(none, 1.0).0 <= 60
+  for method in Method.all {
+    (wrongly, rightly) = count_namings(method, 0.2)
+    expect wrongly <= 4 and rightly >= 180
+  }
+}
