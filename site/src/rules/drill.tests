@@ -1,3 +1,4 @@
+import ./samples { written }
 import ./students { answer_by, sit }
 
 test "a careful student finishes in twelve questions, with nothing named" (seed: u32) {
@@ -68,4 +69,14 @@ test "guesses seldom hide a student's method, or give them one that they don't h
     (wrongly, rightly) = count_namings(method, 0.2)
     expect wrongly <= 4 and rightly >= 180
   }
+}
+
+// A save has only the answers. If this test fails, they would be replayed against other questions,
+// so give the slot in session.stet a new name along with the new figures.
+test "a seed still gives the questions that it gave when it was saved" {
+  last_trees = Method.all.map(method => {
+    written(sit(1, method, learns: true).book.attempts[11].question.drawing().tree)
+  })
+
+  expect last_trees == ["((v((hr)j))(m(sn)))", "(((sn)m)(v((rh)j)))", "(((sn)m)(v((rh)j)))"]
 }
