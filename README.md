@@ -58,7 +58,7 @@ is on a tree twice, and that a demonstration's method is right until the last mo
 - **What each false method answers,** and that the page shows a name only once it's been earned.
 - **That the traps are found.** Each method gets a demonstration on all 188 shapes of tree that the
   page can draw, and simulated students who keep to a method have that one named and no other.
-- **Every word and figure on the screen,** saving, a second tab, and fitting a phone.
+- **The words, figures and highlights on the screen,** saving, a second tab, and fitting a phone.
 
 Three answers are evidence and not certainty. Of simulated students who keep to a method but guess
 one question in five, over nine in ten have it named. About a quarter of those who guess every answer

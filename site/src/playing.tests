@@ -93,3 +93,9 @@ pub fn watch_ambush(tab: BrowserTab) {
   for _ in 0..3 { tab.click(css(".story + button")) }
   tab.click("Carry on")
 }
+
+// The lemurs whose own lines are painted in the tone, in alphabetical order.
+pub fn glowing(tab: BrowserTab, tree: Reading, tone: Str) -> List<Text> {
+  tree.names()
+    .filter(name => tab.count(css(".glow.tone-{tone} [data-to={name.lower_ascii()}]")) > 0)
+}

@@ -1,6 +1,6 @@
 import test_tabs { BrowserTab, css }
-import ../playing { Way, answer, compare, open_drill, settle, text_of, watch_ambush }
-import ../reading { read_tree }
+import ../playing { Way, answer, compare, glowing, open_drill, settle, text_of, watch_ambush }
+import ../reading { Reading, read_tree }
 
 with test_tabs
 
@@ -22,6 +22,26 @@ fn play_until_named(tab: BrowserTab, way: Way) -> List<Int> {
 
   tab.click("Show me my shortcut")
   mistakes
+}
+
+// The picture should mark out just what the method measures between the two.
+fn expect_lens(tab: BrowserTab, tree: Reading, way: Way, a: Str, b: Str, tone: Str) {
+  if way == :by_tips {
+    walk = tab.attribute(css(".walk.tone-{tone}"), "d") else ""
+    expect walk.bytes.count(byte => byte == 'L') == tree.places(a, b)
+    for name in [a, b] {
+      place =
+        tab.attribute(css(".lemur[data-species={name.lower_ascii()}] .head"), "transform") else ""
+      expect walk.contains(place["translate(".size..place.size - 1])
+    }
+  } else {
+    expect glowing(tab, tree, tone) == [Text(a), Text(b)].sorted()
+  }
+}
+
+fn bar_width(tab: BrowserTab, tone: Str) -> Int {
+  style = tab.attribute(css(".measure.tone-{tone} .track span"), "style") else ""
+  style.bytes.filter(byte => byte.is_digit()).utf8()?.to_int() else panic("no width")
 }
 
 test "someone who goes by the look of the picture is told how, after three mistakes" {
@@ -64,6 +84,11 @@ test "the tree is redrawn until the method fails, and the gauge follows the pict
       }
     }
 
+    expect_lens(tab, tree, way, subject, near, "first")
+    expect_lens(tab, tree, way, subject, far, "second")
+    expect (bar_width(tab, "first") < bar_width(tab, "second")) == (step < 3)
+    expect text_of(tab, "figcaption").contains("†") == (tab.count(css(".fossil")) > 0)
+    expect text_of(tab, "figcaption").contains("longer branch") == not tree.is_level()
     tab.click(css(".story + button"))
   }
 

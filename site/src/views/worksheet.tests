@@ -1,5 +1,5 @@
 import test_tabs { css, wait }
-import ../playing { answer, open_drill, play, settle, text_of }
+import ../playing { answer, glowing, open_drill, play, settle, text_of, watch_ambush }
 import ../reading { read_tree }
 
 with test_tabs
@@ -30,6 +30,8 @@ test "a wrong pair is shown beside the right answer, and can't be changed" {
     == "Rano meets both Sira and Hazo at the same ancestor, X. So it's a tie."
   expect text_of(tab, ".knot[aria-label='Spin the branch of Hazo, Jiro, Rano and Sira']") == "X"
   expect tab.count(css(".choice:disabled")) == 3
+  expect glowing(tab, read_tree(tab, "#drawing"), "first") == ["Rano", "Sira"]
+  expect glowing(tab, read_tree(tab, "#drawing"), "second") == ["Hazo", "Rano"]
 }
 
 test "spins after an answer move the tips and keep the ancestors, even in mid-glide" {
@@ -85,4 +87,20 @@ test "a drawing of the same history can be turned into the other, and back" {
   tab.click("Put B back")
   settle()
   expect read_tree(tab, "#drawing") == b
+}
+
+test "drawings that disagree each show the branch in dispute" {
+  tab = open_drill(2)
+  play(tab, :by_tips, 3)
+  watch_ambush(tab)
+  play(tab, :by_tips, 1)
+  play(tab, :by_ancestors, 7)
+  answer(tab, :by_ancestors)
+  expect text_of(tab, ".choice.tone-right") == "They disagree Your answer"
+  expect not tab.is_visible("Turn B into A")
+
+  (a, b) = (read_tree(tab, "#drawing-a"), read_tree(tab, "#drawing"))
+  expect glowing(tab, a, "first") == a.branch_of("Hazo", "Kely")
+  expect glowing(tab, b, "second") == b.branch_of("Hazo", "Kely")
+  expect text_of(tab, "#drawing-a .flag") == "X" and text_of(tab, "#drawing .flag") == "Y"
 }
