@@ -44,8 +44,9 @@ about. Only reading along the tips is taken to have an answer to a question abou
   trees are judged to agree exactly when they have the same species and group every three alike.
 - An answer is marked right exactly when it's that answer. It's recorded once, and only while its
   question is open.
-- A method is named exactly when rule 3 says so. A right answer never supports a method, and nobody
-  with fewer than three mistakes has one named.
+- No method is named without three answers that support it. A right answer never supports one, so
+  nobody with fewer than three mistakes has one named. A method is named at the first supporting
+  answer that passes the test of the evidence, but that test's two proportions are only tested.
 
 The proofs are about calls that return. Two more things are checked on every call: that no species
 is on a tree twice, and that a demonstration's method is right until the last move and then wrong.
