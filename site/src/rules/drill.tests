@@ -1,4 +1,6 @@
-import ./samples { written }
+import crc
+import ./drawing { Drawing }
+import ./samples { initials, written }
 import ./students { answer_by, sit }
 
 test "a careful student finishes in twelve questions, with nothing named" (seed: u32) {
@@ -79,4 +81,35 @@ test "a seed still gives the questions that it gave when it was saved" {
   })
 
   expect last_trees == ["((v((hr)j))(m(sn)))", "(((sn)m)(v((rh)j)))", "(((sn)m)(v((rh)j)))"]
+}
+
+fn pictured(shown: Drawing) -> Text {
+  details = shown.tree.tips().map(it => "{shown.stretch(it)}{shown.fossil_count(it)}")
+  "{written(shown.tree)} {shown.shape.name} {shown.facing.name} {details.join("")}"
+}
+
+fn worded(question: Question) -> Text {
+  match question {
+    :closer(shown, trio) => "{pictured(shown)} closer {initials(trio.members())}"
+    :branch(shown, a, b) => "{pictured(shown)} branch {initials([a, b])}"
+    :agree(one, other) => "{pictured(one)} agree {pictured(other)}"
+  }
+}
+
+// The same goes for this test, which also sees the styles, who is asked about, the extra questions
+// and the way that mixed answers steer the drill.
+test "every question of a saved drill comes back as it was asked" {
+  set_time_limit(120s)
+  var sum = u32(0)
+  for seed in 0..40 {
+    for method in Method.all {
+      for guesses in [0.0, 0.4] {
+        for attempt in sit(u32(seed), method, guesses: guesses).book.attempts {
+          sum = crc.crc32(sum, worded(attempt.question))
+        }
+      }
+    }
+  }
+
+  expect sum == 1723176698
 }
