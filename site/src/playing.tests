@@ -88,6 +88,15 @@ pub fn play(tab: BrowserTab, way: Way, count: Int) {
   }
 }
 
+// Keeps to the way until it's been spotted, and stops at the explanation that comes before its name.
+pub fn play_to_naming(tab: BrowserTab, way: Way) {
+  loop {
+    answer(tab, way)
+    if tab.is_visible("Show me my shortcut") { return }
+    tab.click(css(".side > .primary"))
+  }
+}
+
 // Goes through the screen that names a method, from its start.
 pub fn watch_ambush(tab: BrowserTab) {
   for _ in 0..3 { tab.click(css(".story + button")) }

@@ -1,5 +1,5 @@
 import test_tabs { BrowserTab, css, open_tab }
-import ../playing { compare, open_drill, play, settle, text_of }
+import ../playing { Way, compare, open_drill, play, play_to_naming, settle, text_of, watch_ambush }
 import ../reading { Reading, read_tree }
 
 with test_tabs
@@ -92,4 +92,65 @@ test "a method can be tried out only once it's been named, and the drill waits m
   tab.click("Playground")
   expect text_of(tab, ".playground .side > h3") == "Reading along the tips"
   expect tab.count(css(".playground .gauge")) == 1
+}
+
+// Presses the three lemurs, or lets them go.
+fn press_all(tab: BrowserTab, names: [Text]) {
+  for name in names { tab.click(css(".playground .lemur[aria-label={name}]")) }
+}
+
+test "a name is held back here too, until the drill has shown it" {
+  tab = open_drill(1)
+  play_to_naming(tab, :by_tips)
+  tab.click("Playground")
+  press_all(tab, read_tree(tab, ".playground").names()[..3])
+  expect text_of(tab, ".playground .side > h3") == "" and tab.count(css(".gauge")) == 0
+
+  tab.click("Drill")
+  tab.click("Show me my shortcut")
+  watch_ambush(tab)
+  play_to_naming(tab, :by_forks)
+  tab.click("Playground")
+  expect text_of(tab, ".playground .side > h3") == "Reading along the tips"
+
+  tab.click("Drill")
+  tab.click("Show me my shortcut")
+  tab.click("Playground")
+  expect text_of(tab, ".playground .side > h3") == "Reading along the tips | Counting forks"
+}
+
+test "the gauge says what the shortcut and the ancestors pick, and a tie is a tie" {
+  set_time_limit(120s)
+  way = each(Way.by_tips, Way.by_forks, Way.by_lengths)
+  tab = open_drill(2)
+  play_to_naming(tab, way)
+  tab.click("Show me my shortcut")
+  tab.click("Playground")
+  tree = read_tree(tab, ".playground")
+
+  // One trio is tried for each pair of verdicts that this tree can give.
+  var tried = Set<(Int, Int)>()
+  for subject in tree.names() {
+    for first in tree.names() {
+      for second in tree.names() {
+        if subject == first or subject == second or first == second { continue }
+        guess = compare(tree, way, subject, first, second)
+        truth = compare(tree, :by_ancestors, subject, first, second)
+        if tried.has((guess, truth)) { continue }
+        tried.add((guess, truth))
+
+        press_all(tab, [subject, first, second])
+        picks: List<Text> = [first, "A tie", second]
+        expect tab.texts(css(".playground .gauge dd")) == [picks[guess + 1], picks[truth + 1]]
+        expect text_of(tab, ".playground .gauge .tone-wrong dt")
+          == if guess == truth { "" } else { "The shortcut picks" }
+        press_all(tab, [subject, first, second])
+      }
+    }
+  }
+
+  for verdict in -1..=1 {
+    expect tried.any(((guess, _)) => guess == verdict)
+      and tried.any(((_, truth)) => truth == verdict)
+  }
 }
