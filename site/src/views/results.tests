@@ -1,5 +1,5 @@
 import test_tabs { BrowserTab, css }
-import ../playing { answer, open_drill, play, text_of, watch_ambush }
+import ../playing { Way, answer, open_drill, play, play_to_naming, text_of, watch_ambush }
 import ../reading { read_tree }
 
 with test_tabs
@@ -72,4 +72,32 @@ test "the extra questions stop as soon as the habit is broken" {
   play(tab, :by_tips, 8)
   play(tab, :by_ancestors, 3)
   expect text_of(tab, "#results") == "3 of 14 right"
+}
+
+test "a student with two habits gets each one's own tally and demonstration" {
+  tab = open_drill(1)
+  for way in [Way.by_tips, Way.by_forks] {
+    play_to_naming(tab, way)
+    tab.click("Show me my shortcut")
+    watch_ambush(tab)
+  }
+
+  play(tab, :by_forks, 5)
+  play(tab, :by_ancestors, 3)
+  expect text_of(tab, ".habit .eyebrow, .habit h3")
+    == "Still to shake off | Reading along the tips | Shaken off | Counting forks"
+  expect tab.texts(css(".tally")) == [
+    "You gave its answer to 3 of the 11 questions that could catch it out.",
+    "You gave its answer to 8 of the 11 questions that could catch it out.",
+  ]
+
+  for (title, unit, numbers) in [
+    ("Counting forks", "fork", "5, 9, 10, 11, 12, 13, 14 and 15"),
+    ("Reading along the tips", "place", "1, 2 and 3"),
+  ] {
+    tab.click("Watch it fail: {title}")
+    expect text_of(tab, "#review #prompt") == title
+    expect text_of(tab, ".evidence").ends_with("to questions {numbers}.")
+    expect text_of(tab, ".measure b").contains(unit)
+  }
 }
