@@ -17,6 +17,27 @@ test "answers read from the drawn lines are all marked right" {
   }
 }
 
+test "no kind of question can be spun, or shows its answer, until it's been answered" {
+  tab = open_drill(2)
+  for _ in 0..4 {
+    settle()
+    set = read_tree(tab, "#drawing")
+    expect tab.count(css(".flag, .glow, .knot[role], .knot[tabindex], .choice small")) == 0
+    expect not text_of(tab, "figcaption").contains("Press a fork")
+    tab.click(css("#drawing .knot:nth-child(1 of .knot)"))
+    settle()
+    expect read_tree(tab, "#drawing") == set
+
+    answer(tab, :by_ancestors)
+    expect tab.count(css("#drawing .knot[role=button]")) == 4
+    expect text_of(tab, "figcaption").contains("Press a fork")
+    tab.click(css("#drawing .knot:nth-child(1 of .knot)"))
+    settle()
+    expect read_tree(tab, "#drawing").row() == set.row().reversed()
+    tab.click("Next")
+  }
+}
+
 test "a wrong pair is shown beside the right answer, and can't be changed" {
   tab = open_drill(2)
   expect read_tree(tab, "#drawing").row() == ["Dova", "Jiro", "Rano", "Sira", "Hazo"]
