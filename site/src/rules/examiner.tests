@@ -1,3 +1,6 @@
+import ./drawing { Stretch }
+import ./samples { initials, parse, trio }
+import ./species { Species }
 import ./students { sit }
 
 test "a careful student meets every kind of question and every trap" (seed: u32) {
@@ -37,4 +40,41 @@ test "no one answer is usually right" {
   // There are 300 questions about relatives, and 150 comparisons.
   for answer in ["first", "second", "tie"] { expect 50 <= (counts.get(answer) else 0) <= 150 }
   for answer in ["true", "false"] { expect 50 <= (counts.get(answer) else 0) <= 100 }
+}
+
+// A repeat on a tree of seven would be rare even if nothing stopped it, so this takes many drills.
+test "no three species are compared twice on one tree, right up to the last question" {
+  set_time_limit(120s)
+  method = each(Method.tips, Method.forks, Method.lengths)
+  for seed in 0..60 {
+    attempts = sit(u32(seed), method).book.attempts
+    expect attempts.size == 18
+    for on_one_tree in attempts.chunks(4) {
+      compared = on_one_tree.filter_map(attempt => {
+        :closer(_, asked) = attempt.question else return none
+        initials(asked.members().sorted_by(species => species.name))
+      })
+
+      expect Set.of(compared).size == compared.size
+    }
+  }
+}
+
+// The drill's own stretches only make even gaps, so a gap of one has to be drawn by hand.
+test "a trap for measuring needs a gap of two units, whichever relative is offered first" {
+  plan = Plan { kind: :closer, target: :lengths, closer: :tie }
+  (asked, gap) = (trio(each("jbd", "jdb")), each(0..=3))
+  detail = Detail.stretched(Map.of([Species.bika], it => (it, Stretch(gap))))
+  question = Question.closer(Drawing { tree: parse("(j(bd))"), detail }, asked)
+  expect Method.lengths.is_exposed_by(question) == (gap > 0)
+  expect suits(question, plan) == (gap >= 2)
+}
+
+test "nobody is caught measuring by lengths that look the same" (seed: u32, method: Method?) {
+  for attempt in sit(seed, method, guesses: 0.3).book.attempts {
+    if attempt.question is :closer(shown, asked) and attempt.exposes.has(:lengths) {
+      to_first = shown.length_between(asked.subject, asked.first)
+      expect (to_first - shown.length_between(asked.subject, asked.second)).abs() >= 2
+    }
+  }
 }
