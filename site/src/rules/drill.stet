@@ -5,7 +5,7 @@ import ./ambush { Ambush }
 import ./casebook { Attempt, Casebook }
 import ./examiner
 import ./method { Method }
-import ./question { Answer, Question }
+import ./question { Answer, Question, is_well_posed }
 
 pub const usual_length = 12
 
@@ -20,6 +20,8 @@ pub Step is Json
 pub type Drill { pub readonly seed: u32, pub readonly book: Casebook, pub readonly stage: Stage }
   claim if @stage is :naming(method) { @book.named.has(method) }
   claim if @stage is :explaining(some(method)) { @book.named.has(method) }
+  claim if @stage is :asking(question) { is_well_posed(question) }
+  claim every attempt in @book.attempts { is_well_posed(attempt.question) }
 
 pub fn Drill.new(seed: u32) -> Drill {
   book = Casebook()
@@ -49,6 +51,7 @@ pub fn Drill.take_step(edit self, step: Step) {
 
 fn next_stage(seed: u32, book: Casebook) -> Stage {
   claim result is :asking(_) | :finished
+  claim if result is :asking(question) { is_well_posed(question) }
 
   if is_complete(book) { return :finished }
   var rng = random.stream(seed, book.attempts.size)

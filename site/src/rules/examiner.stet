@@ -3,9 +3,10 @@ import random { Rng }
 import ./casebook { Casebook, chances }
 import ./drawing { Detail, Drawing, Move }
 import ./invent { TreeSize, pick }
-import ./kinship { Closer, Trio }
+import ./kinship { Closer, Trio, is_trio_of }
 import ./method { Method }
-import ./question { Kind, Question }
+import ./question { Kind, Question, is_well_posed }
+import ./tree { same_species }
 
 // Each tree is asked about this many times, and is redrawn in between.
 pub const questions_per_tree = 4
@@ -23,6 +24,8 @@ const plain_length_gap = 2
 data Plan { kind: Kind, target: Method?, closer: Closer }
 
 pub fn next_question(edit rng: Rng, book: Casebook) -> Question {
+  claim is_well_posed(result)
+
   start = starting_point(edit rng, book)
   is_first = book.attempts.is_empty()
 
@@ -71,6 +74,8 @@ fn starting_point(edit rng: Rng, book: Casebook) -> Drawing {
 }
 
 fn draft(edit rng: Rng, plan: Plan, start: Drawing, is_first: Bool = false) -> Question {
+  claim is_well_posed(result)
+
   trio = pick_trio(edit rng, start)
   var moves = invent.spins(edit rng, start.tree, rng.between(1, 3))
   if not is_first { moves.push(invent.restyle(edit rng, start)) }
@@ -84,6 +89,8 @@ fn draft(edit rng: Rng, plan: Plan, start: Drawing, is_first: Bool = false) -> Q
 }
 
 fn pick_trio(edit rng: Rng, shown: Drawing) -> Trio {
+  claim is_trio_of(shown.tree, result)
+
   chosen = rng.sample(shown.tree.members(), 3)
   Trio { subject: chosen[0], first: chosen[1], second: chosen[2] }
 }
@@ -100,6 +107,8 @@ fn lure(edit rng: Rng, plan: Plan, shown: Drawing, trio: Trio) -> Detail {
 
 // The second picture may show another history, and may keep its tips in the first one's order.
 fn second_drawing(edit rng: Rng, start: Drawing, moves: [Move]) -> Drawing {
+  claim same_species(result.tree, start.tree)
+
   history = if rng.chance(0.5) { invent.lookalike(edit rng, start.tree) } else { start.tree }
   keeps_order = rng.chance(0.5)
   Drawing { ..start, tree: history }.after_all(

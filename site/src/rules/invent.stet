@@ -2,7 +2,7 @@
 import random { Rng }
 import ./drawing { Detail, Drawing, Facing, FossilCount, Move, Shape, Stretch }
 import ./species { Species }
-import ./tree { Ancestor, Tree }
+import ./tree { Ancestor, Tree, same_species }
 
 pub type TreeSize = Int where 5 <= it <= 7
 
@@ -25,11 +25,15 @@ fn grow(edit rng: Rng, tips: [Species], first: Ancestor) -> Tree {
 // A different history, which is easy to take for the same one. A branch moves from one neighbor
 // to the other, so the tips stay in order.
 pub fn lookalike(edit rng: Rng, original: Tree) -> Tree {
+  claim same_species(result, original)
+
   forks = original.forks().filter(fork => fork.members().size > 2)
   regrafted(original, pick(edit rng, forks).ancestor)
 }
 
 fn regrafted(branch: Tree, at: Ancestor) -> Tree {
+  claim same_species(result, branch)
+
   :fork(fork) = branch else return branch
   if fork.ancestor != at {
     return tree.join(fork.ancestor, regrafted(fork.left, at), regrafted(fork.right, at))

@@ -11,8 +11,16 @@ pub Closer is Json
 
 pub fn Trio.members(self) -> List<Species> { [@subject, @first, @second] }
 
-spec fn holds_all(tree: Tree, trio: Trio) -> Bool {
+pub spec fn holds_all(tree: Tree, trio: Trio) -> Bool {
   holds(tree, trio.subject) and holds(tree, trio.first) and holds(tree, trio.second)
+}
+
+// The trio is three different species, and all of them are on the tree.
+pub spec fn is_trio_of(tree: Tree, trio: Trio) -> Bool {
+  holds_all(tree, trio)
+    and trio.subject != trio.first
+    and trio.subject != trio.second
+    and trio.first != trio.second
 }
 
 // The most recent common ancestor of `a` and `b`, with all that descends from it. That's also the

@@ -1,9 +1,9 @@
 // The three kinds of question, and their right answers.
 import json { Json }
 import ./drawing { Drawing }
-import ./kinship { Closer, Trio }
+import ./kinship { Closer, Trio, is_trio_of }
 import ./species { Species }
-import ./tree { holds, sets_apart }
+import ./tree { holds, same_species, sets_apart }
 
 pub type Question =
   | closer(Drawing, Trio)
@@ -14,6 +14,16 @@ pub type Answer = closer(Closer) | branch(Set<Species>) | agree(Bool)
 pub Answer is Json
 
 pub type Kind = closer | branch | agree
+
+// The question is about different species that are on its tree, or about two trees of the same
+// species. The claims about right answers say nothing of any other.
+pub spec fn is_well_posed(question: Question) -> Bool {
+  match question {
+    :closer(drawing, trio) => is_trio_of(drawing.tree, trio)
+    :branch(drawing, a, b) => holds(drawing.tree, a) and holds(drawing.tree, b) and a != b
+    :agree(one, other) => same_species(one.tree, other.tree)
+  }
+}
 
 pub fn Question.kind(self) -> Kind {
   match self {

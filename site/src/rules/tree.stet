@@ -33,6 +33,10 @@ pub spec fn sets_apart(tree: Tree, a: Species, b: Species, outsider: Species) ->
   sets_apart(fork.left, a, b, outsider) or sets_apart(fork.right, a, b, outsider)
 }
 
+pub spec fn same_species(one: Tree, other: Tree) -> Bool {
+  every species: Species { holds(one, species) == holds(other, species) }
+}
+
 // The two trees have the same species, and the same ones share each ancestor.
 pub spec fn same_history(one: Tree, other: Tree) -> Bool {
   every a: Species {
@@ -46,6 +50,10 @@ pub spec fn same_history(one: Tree, other: Tree) -> Bool {
 
 // Joins two trees that have no species in common.
 pub fn join(ancestor: Ancestor, take left: Tree, take right: Tree) -> Tree {
+  claim every species: Species {
+    holds(result, species) == (holds(left, species) or holds(right, species))
+  }
+
   if Species.all.any(species => left.has(species) and right.has(species)) {
     panic("a species can't be on both sides of a fork")
   }
@@ -75,6 +83,7 @@ pub fn Tree.tips(self) -> List<Species> {
 // The species in alphabetical order, which doesn't depend on how the tree is drawn.
 pub fn Tree.members(self) -> List<Species> {
   claim every species: Species { result.has(species) == holds(self, species) }
+  claim result.all_distinct(species => species)
 
   Species.all.filter(species => @has(species))
 }
