@@ -88,7 +88,8 @@ pub fn play(tab: BrowserTab, way: Way, count: Int) {
   }
 }
 
-// Keeps to the way until it's been spotted, and stops at the explanation that comes before its name.
+// Keeps to the way until it's been spotted, and stops at the explanation that comes before its
+// name.
 pub fn play_to_naming(tab: BrowserTab, way: Way) {
   loop {
     answer(tab, way)

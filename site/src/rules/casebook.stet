@@ -16,6 +16,7 @@ pub type Attempt {
   pub readonly exposes: List<Method>,
   pub readonly supports: Method?,
 }
+  claim @is_right == (@answer == @question.right_answer())
   // A right answer never counts against anyone.
   claim @supports is none or not @is_right
 

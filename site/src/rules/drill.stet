@@ -4,8 +4,11 @@ import random
 import ./ambush { Ambush }
 import ./casebook { Attempt, Casebook }
 import ./examiner
+import ./kinship { grouped_alike }
 import ./method { Method }
 import ./question { Answer, Question, is_well_posed }
+import ./species { Species }
+import ./tree { sets_apart }
 
 pub const usual_length = 12
 
@@ -46,6 +49,37 @@ pub fn Drill.take_step(edit self, step: Step) {
     (:advance, :explaining(some(method))) => @stage = :naming(method)
     (:advance, :explaining(none) | :naming(_)) => @stage = next_stage(@seed, @book)
     else => {}
+  }
+}
+
+// Rule 2, for every answer in every drill. Nothing here depends on how the tree is drawn.
+pub proof fn marks_follow_the_ancestors(run: Drill, attempt: Attempt) {
+  require run.book.attempts.has(attempt)
+
+  claim if attempt.question is :closer(shown, trio) {
+    first_is_closer = sets_apart(shown.tree, trio.subject, trio.first, trio.second)
+    second_is_closer = sets_apart(shown.tree, trio.subject, trio.second, trio.first)
+    attempt.is_right == match attempt.answer {
+      :closer(:first) => first_is_closer
+      :closer(:second) => second_is_closer
+      :closer(:tie) => not first_is_closer and not second_is_closer
+      else => false
+    }
+  }
+
+  claim if attempt.question is :branch(shown, a, b) {
+    attempt.is_right
+      == (attempt.answer is :branch(group) and every species: Species {
+        group.has(species) == not sets_apart(shown.tree, a, b, species)
+      })
+  }
+
+  claim if attempt.question is :agree(one, other) {
+    are_alike = every a: Species {
+      every b: Species { grouped_alike(one.tree, other.tree, a, b) }
+    }
+
+    attempt.is_right == (attempt.answer == :agree(are_alike))
   }
 }
 

@@ -82,7 +82,7 @@ pub fn agree(one: Tree, other: Tree) -> Bool {
     and Species.all.all(a => Species.all.all(b => same_common_branch(one, other, a, b)))
 }
 
-spec fn grouped_alike(one: Tree, other: Tree, a: Species, b: Species) -> Bool {
+pub spec fn grouped_alike(one: Tree, other: Tree, a: Species, b: Species) -> Bool {
   every outsider: Species {
     sets_apart(one, a, b, outsider) == sets_apart(other, a, b, outsider)
   }
