@@ -67,6 +67,11 @@ pub fn Reading.branch_of(self, a: Str, b: Str) -> List<Text> {
   @names().filter(name => @shared_ancestors(a, name) >= @shared_ancestors(a, b))
 }
 
+// Every complete branch of two or more.
+pub fn Reading.branches(self) -> Set<List<Text>> {
+  Set.of(@names().flat_map(a => @names().filter(b => b != a).map(b => @branch_of(a, b))))
+}
+
 // The names in the order that they're printed.
 pub fn Reading.row(self) -> List<Text> {
   @lineages

@@ -3,7 +3,7 @@ import json { Json }
 import random
 import ./ambush { Ambush }
 import ./casebook { Attempt, Casebook }
-import ./examiner
+import ./examiner { keeps_the_history }
 import ./kinship { grouped_alike }
 import ./method { Method }
 import ./question { Answer, Question, is_well_posed }
@@ -23,8 +23,15 @@ pub Step is Json
 pub type Drill { pub readonly seed: u32, pub readonly book: Casebook, pub readonly stage: Stage }
   claim if @stage is :naming(method) { @book.named.has(method) }
   claim if @stage is :explaining(some(method)) { @book.named.has(method) }
-  claim if @stage is :asking(question) { is_well_posed(question) }
-  claim every attempt in @book.attempts { is_well_posed(attempt.question) }
+  claim if @stage is :asking(question) { is_fair(@book.attempts, question) }
+  claim every index, attempt in @book.attempts {
+    is_fair(@book.attempts[..index], attempt.question)
+  }
+
+// What's true of every question that a drill asks, given the answers that came before it.
+spec fn is_fair(earlier: [Attempt], question: Question) -> Bool {
+  is_well_posed(question) and keeps_the_history(earlier, question)
+}
 
 pub fn Drill.new(seed: u32) -> Drill {
   book = Casebook()
@@ -85,7 +92,7 @@ pub proof fn marks_follow_the_ancestors(run: Drill, attempt: Attempt) {
 
 fn next_stage(seed: u32, book: Casebook) -> Stage {
   claim result is :asking(_) | :finished
-  claim if result is :asking(question) { is_well_posed(question) }
+  claim if result is :asking(question) { is_fair(book.attempts, question) }
 
   if is_complete(book) { return :finished }
   var rng = random.stream(seed, book.attempts.size)

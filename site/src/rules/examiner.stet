@@ -1,12 +1,12 @@
 // Chooses each question, to catch out the method that the student seems to be using.
 import random { Rng }
-import ./casebook { Casebook, chances }
+import ./casebook { Attempt, Casebook, chances }
 import ./drawing { Detail, Drawing, Move }
 import ./invent { TreeSize, pick }
 import ./kinship { Closer, Trio, is_trio_of }
 import ./method { Method }
 import ./question { Kind, Question, is_well_posed }
-import ./tree { same_species }
+import ./tree { same_history, same_species }
 
 // Each tree is asked about this many times, and is redrawn in between.
 pub const questions_per_tree = 4
@@ -23,8 +23,19 @@ const plain_length_gap = 2
 // So the right answer to a question about relatives is drawn first.
 data Plan { kind: Kind, target: Method?, closer: Closer }
 
+// Whether the question at this index is on the same tree as the one before it.
+pub fn is_redrawn(index: Int) -> Bool { index % questions_per_tree != 0 }
+
+// Rule 1, for a question that's asked after the `earlier` ones.
+pub spec fn keeps_the_history(earlier: [Attempt], question: Question) -> Bool {
+  previous = earlier.last() else return true
+  not is_redrawn(earlier.size)
+    or same_history(question.drawing().tree, previous.question.drawing().tree)
+}
+
 pub fn next_question(edit rng: Rng, book: Casebook) -> Question {
   claim is_well_posed(result)
+  claim keeps_the_history(book.attempts, result)
 
   start = starting_point(edit rng, book)
   is_first = book.attempts.is_empty()
@@ -66,15 +77,14 @@ fn plan_for(book: Casebook, closer: Closer) -> Plan {
 fn starting_point(edit rng: Rng, book: Casebook) -> Drawing {
   asked = book.attempts.size
   previous = book.attempts.last()?.question.drawing()
-  if previous is some(shown) and asked % questions_per_tree != 0 {
-    return Drawing { ..shown, detail: :plain }
-  }
+  if previous is some(shown) and is_redrawn(asked) { return Drawing { ..shown, detail: :plain } }
 
   Drawing { tree: invent.new_tree(edit rng, TreeSize(min(5 + asked / questions_per_tree, 7))) }
 }
 
 fn draft(edit rng: Rng, plan: Plan, start: Drawing, is_first: Bool = false) -> Question {
   claim is_well_posed(result)
+  claim same_history(result.drawing().tree, start.tree)
 
   trio = pick_trio(edit rng, start)
   var moves = invent.spins(edit rng, start.tree, rng.between(1, 3))

@@ -3,7 +3,7 @@ import icons { Icon }
 import widgets/dialog
 import ../rules/casebook { Attempt }
 import ../rules/drill { Drill }
-import ../rules/examiner { questions_per_tree }
+import ../rules/examiner { is_redrawn, questions_per_tree }
 import ../rules/method { Method }
 import ../rules/question { Answer, Question }
 import ../session
@@ -84,10 +84,10 @@ fn onward_label(run: Drill) -> Str {
 fn heading(index: Int, question: Question) -> Text {
   about = if question is :agree(..) {
     "a second drawing"
-  } else if index % questions_per_tree == 0 {
-    "a new tree"
-  } else {
+  } else if is_redrawn(index) {
     "the same tree, redrawn"
+  } else {
+    "a new tree"
   }
 
   "Question {index + 1} · {about}"

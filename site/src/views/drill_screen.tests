@@ -1,5 +1,6 @@
 import test_tabs { css, open_tab }
-import ../playing { answer, open_drill, play, text_of, watch_ambush }
+import ../playing { Way, answer, open_drill, play, settle, text_of, watch_ambush }
+import ../reading { read_tree }
 
 with test_tabs
 
@@ -89,4 +90,28 @@ test "a double click doesn't skip an explanation" {
   }
 
   expect text_of(tab, "#verdict h3") == "Not quite"
+}
+
+test "a tree that's said to be the same is drawn with the same branches, in a new picture" {
+  set_time_limit(120s)
+  way = each(Way.by_tips, Way.by_forks, Way.by_lengths)
+  tab = open_drill(3)
+  var previous = read_tree(tab, "#drawing")
+  for number in 2..=18 {
+    play(tab, way, 1)
+    if tab.is_visible(css(".story")) { watch_ambush(tab) }
+    settle()
+    about = [
+      "a new tree",
+      "the same tree, redrawn",
+      "the same tree, redrawn",
+      "a second drawing",
+    ][(number - 1) % 4]
+    expect text_of(tab, ".sheet > header .eyebrow") == "Question {number} · {about}"
+
+    tree = read_tree(tab, if about == "a second drawing" { "#drawing-a" } else { "#drawing" })
+    expect (tree.branches() == previous.branches()) == (about != "a new tree")
+    if about == "the same tree, redrawn" { expect tree.row() != previous.row() }
+    previous = tree
+  }
 }

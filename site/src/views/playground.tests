@@ -13,12 +13,7 @@ fn open_playground() -> BrowserTab {
 
 fn drawn_branches(tree: Reading) -> Set<Text> {
   var found = Set<Text>()
-  for a in tree.names() {
-    for b in tree.names() {
-      if a != b { found.add(words.in_a_row(tree.branch_of(a, b))) }
-    }
-  }
-
+  for branch in tree.branches() { found.add(words.in_a_row(branch)) }
   found
 }
 
