@@ -19,6 +19,7 @@ pub type Attempt {
   claim @is_right == (@answer == @question.right_answer())
   // A right answer never counts against anyone.
   claim @supports is none or not @is_right
+  claim if @supports is some(method) { @exposes.has(method) }
 
 pub fn Attempt.new(take question: Question, take answer: Answer) -> Attempt {
   claim result.question == question and result.answer == answer
@@ -38,6 +39,24 @@ pub fn Attempt.new(take question: Question, take answer: Answer) -> Attempt {
 // `named` is in the order of naming. The page only says a method's name if it's in there.
 pub type Casebook { pub readonly attempts: List<Attempt>, pub readonly named: List<Method> }
   claim every method in @named { clues(@attempts, method) >= 3 }
+  // Each name was earned by the answers up to some point, given the names that came before it.
+  claim every index, method in @named {
+    any count in 0..=@attempts.size { earns_a_name(@attempts[..count], @named[..index], method) }
+  }
+
+// Rule 3. It's written out apart from `is_convincing` and its helpers, so that a slip in those
+// can't change it too.
+pub spec fn earns_a_name(attempts: [Attempt], named: [Method], method: Method) -> Bool {
+  supporting = attempts.count(attempt => attempt.supports == some(method))
+  could_have = attempts.count(attempt => attempt.exposes.has(method))
+  unexplained = attempts.count(attempt => {
+    not attempt.is_right and not named.any(other => attempt.supports == some(other))
+  })
+
+  supporting >= 3
+    and supporting > could_have - supporting
+    and supporting >= 2 * (unexplained - supporting)
+}
 
 pub fn Casebook.new() -> Casebook {
   claim result.attempts.is_empty() and result.named.is_empty()
@@ -66,6 +85,8 @@ fn open_mistakes(attempts: [Attempt], named: [Method]) -> Int {
 // often than not. Nor are a few coincidences among many guesses, so it must account for at least
 // two in three of the open mistakes.
 fn is_convincing(attempts: [Attempt], named: [Method], method: Method) -> Bool {
+  claim result == earns_a_name(attempts, named, method)
+
   count = clues(attempts, method)
   count >= clues_to_name
     and 2 * count > chances(attempts, method)
@@ -80,16 +101,28 @@ pub fn Casebook.record(edit self, take attempt: Attempt) -> Method? {
     (result == some(method))
       == (attempt.supports == some(method)
         and not (old @named).has(method)
-        and is_convincing(@attempts, old @named, method))
+        and earns_a_name(@attempts, old @named, method))
   }
+
+  // Nobody is told of a habit that they've seen through as often as they've fallen for it.
+  claim if result is some(method) { dodges(@attempts, method) < clues(@attempts, method) }
 
   supported = attempt.supports
   @attempts.push(attempt)
   method = try supported
   if @named.has(method) or not is_convincing(@attempts, @named, method) { return none }
 
+  proof dodges_and_clues_are_chances(@attempts, method)
   @named.push(method)
   method
+}
+
+spec fn dodges(attempts: [Attempt], method: Method) -> Int {
+  attempts.count(attempt => attempt.is_right and attempt.exposes.has(method))
+}
+
+proof fn dodges_and_clues_are_chances(attempts: [Attempt], method: Method) {
+  claim dodges(attempts, method) + clues(attempts, method) <= chances(attempts, method)
 }
 
 // Someone who has made fewer than three mistakes is never told that they have a false method.
