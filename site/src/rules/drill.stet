@@ -27,6 +27,15 @@ pub type Drill { pub readonly seed: u32, pub readonly book: Casebook, pub readon
   claim every index, attempt in @book.attempts {
     is_fair(@book.attempts[..index], attempt.question)
   }
+  // A drill is 12 questions, or up to 18 while a habit lasts.
+  claim @book.attempts.size <= 18
+  claim if @stage is :asking(_) { not may_end(@book) }
+  claim if @stage is :finished { may_end(@book) }
+
+spec fn may_end(book: Casebook) -> Bool {
+  book.attempts.size >= 18
+    or (book.attempts.size >= 12 and every method in book.named { book.has_broken(method) })
+}
 
 // What's true of every question that a drill asks, given the answers that came before it.
 spec fn is_fair(earlier: [Attempt], question: Question) -> Bool {
@@ -46,6 +55,11 @@ pub fn Drill.take_step(edit self, step: Step) {
     @book.attempts == old @book.attempts + [Attempt(question, answer)] and @stage is :explaining(_)
   } else {
     identical(@book, old @book)
+  }
+
+  // A name first shows on the screen that's about it, and is never taken back.
+  claim every method: Method {
+    @revealed().has(method) == ((old @revealed()).has(method) or @stage == :naming(method))
   }
 
   match (step, @stage) {
@@ -91,7 +105,7 @@ pub proof fn marks_follow_the_ancestors(run: Drill, attempt: Attempt) {
 }
 
 fn next_stage(seed: u32, book: Casebook) -> Stage {
-  claim result is :asking(_) | :finished
+  claim if may_end(book) { result is :finished } else { result is :asking(_) }
   claim if result is :asking(question) { is_fair(book.attempts, question) }
 
   if is_complete(book) { return :finished }
@@ -107,6 +121,9 @@ pub fn is_complete(book: Casebook) -> Bool {
 // The methods whose names the page may show. A new one is held back until its own screen.
 pub fn Drill.revealed(self) -> List<Method> {
   claim every method in result { casebook.clues(@book.attempts, method) >= 3 }
+  claim every method: Method {
+    result.has(method) == (@book.named.has(method) and @stage != :explaining(some(method)))
+  }
 
   @book.named.filter(method => @stage != :explaining(some(method)))
 }
