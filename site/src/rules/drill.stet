@@ -3,7 +3,7 @@ import json { Json }
 import random
 import ./ambush { Ambush }
 import ./casebook { Attempt, Casebook }
-import ./examiner { keeps_the_history }
+import ./examiner { compares_a_new_trio, keeps_the_history }
 import ./kinship { grouped_alike }
 import ./method { Method }
 import ./question { Answer, Question, is_well_posed }
@@ -39,7 +39,9 @@ spec fn may_end(book: Casebook) -> Bool {
 
 // What's true of every question that a drill asks, given the answers that came before it.
 spec fn is_fair(earlier: [Attempt], question: Question) -> Bool {
-  is_well_posed(question) and keeps_the_history(earlier, question)
+  is_well_posed(question)
+    and keeps_the_history(earlier, question)
+    and compares_a_new_trio(earlier, question)
 }
 
 pub fn Drill.new(seed: u32) -> Drill {

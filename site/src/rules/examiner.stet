@@ -6,6 +6,7 @@ import ./invent { TreeSize, pick }
 import ./kinship { Closer, Trio, is_trio_of }
 import ./method { Method }
 import ./question { Kind, Question, is_well_posed }
+import ./species { Species }
 import ./tree { same_history, same_species }
 
 // Each tree is asked about this many times, and is redrawn in between.
@@ -13,7 +14,7 @@ pub const questions_per_tree = 4
 
 const usual_kinds = [Kind.closer, Kind.closer, Kind.branch, Kind.agree]
 
-// If every draft misses, another is asked anyway. It's a fair question, but may not be a trap.
+// If every draft misses, the next fresh one is asked anyway. It's fair, but may not be a trap.
 const max_drafts = 300
 
 // Lengths are judged by eye, so a trap that rests on them has to be obvious.
@@ -33,9 +34,20 @@ pub spec fn keeps_the_history(earlier: [Attempt], question: Question) -> Bool {
     or same_history(question.drawing().tree, previous.question.drawing().tree)
 }
 
-pub fn next_question(edit rng: Rng, book: Casebook) -> Question {
+// None of the `earlier` questions on this tree compared the same three species.
+pub spec fn compares_a_new_trio(earlier: [Attempt], question: Question) -> Bool {
+  :closer(_, trio) = question else return true
+  every index in earlier.size - earlier.size % questions_per_tree..earlier.size {
+    if earlier[index].question is :closer(_, other) {
+      any species: Species { other.members().has(species) != trio.members().has(species) }
+    }
+  }
+}
+
+pub fn next_question(edit rng: Rng, book: Casebook, drafts: Int = max_drafts) -> Question {
   claim is_well_posed(result)
   claim keeps_the_history(book.attempts, result)
+  claim compares_a_new_trio(book.attempts, result)
 
   start = starting_point(edit rng, book)
   is_first = book.attempts.is_empty()
@@ -43,13 +55,17 @@ pub fn next_question(edit rng: Rng, book: Casebook) -> Question {
   // Some trees have no fresh trap left with the answer that's drawn first, so the others follow.
   for closer in rng.sample(Closer.all, 3) {
     plan = plan_for(book, closer)
-    for _ in 0..max_drafts {
+    for _ in 0..drafts {
       question = draft(edit rng, plan, start, is_first: is_first)
       if is_fresh(question, book) and suits(question, plan) { return question }
     }
   }
 
-  draft(edit rng, plan_for(book, :tie), start, is_first: is_first)
+  // The smallest tree has ten trios, and at most three have been used, so this soon ends.
+  loop {
+    question = draft(edit rng, plan_for(book, :tie), start, is_first: is_first)
+    if is_fresh(question, book) { return question }
+  }
 }
 
 fn plan_for(book: Casebook, closer: Closer) -> Plan {
@@ -146,6 +162,8 @@ fn length_gap(shown: Drawing, trio: Trio) -> Int {
 
 // The explanation of one question mustn't give away the next.
 fn is_fresh(question: Question, book: Casebook) -> Bool {
+  claim if result { compares_a_new_trio(book.attempts, question) }
+
   :closer(_, trio) = question else return true
   on_this_tree = book.attempts.last_items(book.attempts.size % questions_per_tree)
   not on_this_tree.any(attempt => {

@@ -1,6 +1,5 @@
 import ./drawing { Stretch }
 import ./samples { initials, parse, trio }
-import ./species { Species }
 import ./students { sit }
 
 test "a careful student meets every kind of question and every trap" (seed: u32) {
@@ -76,5 +75,19 @@ test "nobody is caught measuring by lengths that look the same" (seed: u32, meth
       to_first = shown.length_between(asked.subject, asked.first)
       expect (to_first - shown.length_between(asked.subject, asked.second)).abs() >= 2
     }
+  }
+}
+
+test "a question is new even if no trap can be found for it" {
+  for seed in 0..60 {
+    var rng = random.new(seed), book = Casebook()
+    for _ in 0..2 {
+      question = next_question(edit rng, book, drafts: 0)
+      _ = book.record(Attempt(question, question.right_answer()))
+    }
+
+    [:closer(_, one), :closer(_, other)] = book.attempts.map(attempt => attempt.question)
+      else panic("the first two questions compare relatives")
+    expect Set.of(one.members()) != Set.of(other.members())
   }
 }
