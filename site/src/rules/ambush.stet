@@ -2,8 +2,9 @@
 import random { Rng }
 import ./drawing { Drawing, Move }
 import ./invent
-import ./kinship { Closer, Trio }
+import ./kinship { Closer, Trio, is_trio_of }
 import ./method { Method }
+import ./tree { same_history, sets_apart }
 
 // Far more than any tree needs.
 const max_tries = 3000
@@ -11,7 +12,11 @@ const max_tries = 3000
 // The trio's `first` is always the closer relative.
 pub data Ambush { method: Method, trio: Trio, start: Drawing, moves: List<Move> }
 
-pub fn Ambush.drawing_after(self, steps: Int) -> Drawing { @start.after_all(@moves[..steps]) }
+pub fn Ambush.drawing_after(self, steps: Int) -> Drawing {
+  claim same_history(result.tree, @start.tree)
+
+  @start.after_all(@moves[..steps])
+}
 
 // What the method says once that many of the moves have been made.
 pub fn Ambush.reading_after(self, steps: Int) -> Closer {
@@ -31,6 +36,11 @@ pub fn Ambush.springs(self) -> Bool {
 pub fn plan(edit rng: Rng, method: Method, shown: Drawing) -> Ambush? {
   claim if result is some(ambush) { ambush.method == method and ambush.springs() }
   claim if result is some(ambush) { ambush.start.tree == shown.tree }
+
+  // The relative that the page calls the closer one really is.
+  claim if result is some(Ambush { trio, .. }) {
+    is_trio_of(shown.tree, trio) and sets_apart(shown.tree, trio.subject, trio.first, trio.second)
+  }
 
   start = Drawing { ..shown, detail: :plain }
   trios = kinship.trios(start.tree).filter(trio => kinship.closer(start.tree, trio) == :first)

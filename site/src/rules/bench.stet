@@ -1,8 +1,8 @@
 // A tree to play with outside the drill.
 import ./drawing { Drawing, Move }
-import ./kinship { Trio }
+import ./kinship { Trio, is_trio_of }
 import ./species { Species }
-import ./tree { Tree, same_history }
+import ./tree { Tree, holds, same_history }
 
 // `picked` is in the order of picking, and `orders_seen` has each row of tips that's been drawn.
 pub type Bench {
@@ -12,12 +12,16 @@ pub type Bench {
   pub readonly orders_seen: Set<List<Species>>,
 }
   claim same_history(@shown.tree, @original)
+  claim every species in @picked { holds(@original, species) }
+  claim @picked.all_distinct(species => species)
 
 pub fn Bench.new(shown: Drawing) -> Bench {
   Bench { original: shown.tree, shown, picked: [], orders_seen: Set.of([shown.tree.tips()]) }
 }
 
 pub fn Bench.redraw(edit self, moves: [Move]) {
+  claim same_history(@shown.tree, old @shown.tree)
+
   @shown = @shown.after_all(moves)
   @orders_seen.add(@shown.tree.tips())
 }
@@ -27,6 +31,8 @@ pub fn Bench.possible_orders(self) -> Int { 1 << @original.forks().size }
 
 // Three species are as many as can be compared, so a fourth takes the place of the third.
 pub fn Bench.toggle(edit self, species: Species) {
+  require @shown.tree.has(species)
+
   if @picked.has(species) {
     @picked.retain(other => other != species)
   } else {
@@ -36,6 +42,8 @@ pub fn Bench.toggle(edit self, species: Species) {
 }
 
 pub fn Bench.trio(self) -> Trio? {
+  claim if result is some(trio) { is_trio_of(@shown.tree, trio) }
+
   [subject, first, second] = @picked else return none
   Trio { subject, first, second }
 }

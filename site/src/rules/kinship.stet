@@ -57,6 +57,8 @@ proof fn at_most_one_is_closer(tree: Tree, subject: Species, a: Species, b: Spec
 
 // Every trio of three different species on the tree.
 pub fn trios(tree: Tree) -> List<Trio> {
+  claim every trio in result { is_trio_of(tree, trio) }
+
   members = tree.members()
   var found = List<Trio>()
   for subject in members {
