@@ -1,5 +1,5 @@
 import test_tabs { css, open_tab }
-import ../playing { Way, answer, open_drill, play, settle, text_of, watch_ambush }
+import ../playing { Way, answer, open_drill, play, play_to_naming, settle, text_of, watch_ambush }
 import ../reading { read_tree }
 
 with test_tabs
@@ -114,4 +114,28 @@ test "a tree that's said to be the same is drawn with the same branches, in a ne
     if about == "the same tree, redrawn" { expect tree.row() != previous.row() }
     previous = tree
   }
+}
+
+test "a second habit goes unnamed until its own screen, and is then followed by itself" {
+  tab = open_drill(1)
+  play_to_naming(tab, :by_tips)
+  tab.click("Show me my shortcut")
+  watch_ambush(tab)
+  always(
+    () => not tab.screen().lower_ascii().contains("counting forks"),
+    () => play_to_naming(tab, :by_forks),
+  )
+
+  expect text_of(tab, ".remark")
+    == "A common shortcut gives that very answer. It's noted as a clue."
+  expect text_of(tab, ".findings li")
+    == "Reading along the tips takes 3 more dodges to shake off | A shortcut has been spotted"
+
+  tab.click("Show me my shortcut")
+  expect text_of(tab, "#prompt") == "Counting forks"
+  expect text_of(tab, ".evidence").ends_with("to questions 5, 9 and 10.")
+  watch_ambush(tab)
+  play(tab, :by_ancestors, 3)
+  expect text_of(tab, ".findings li")
+    == "Reading along the tips takes 3 more dodges to shake off | Counting forks is shaken off"
 }

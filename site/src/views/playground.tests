@@ -149,3 +149,28 @@ test "the gauge says what the shortcut and the ancestors pick, and a tie is a ti
       and tried.any(((_, truth)) => truth == verdict)
   }
 }
+
+test "each named method has its own gauge, which follows the picture" {
+  tab = open_drill(1)
+  for way in [Way.by_tips, Way.by_forks] {
+    play_to_naming(tab, way)
+    tab.click("Show me my shortcut")
+    watch_ambush(tab)
+  }
+
+  tab.click("Playground")
+  [a, b, c, ..] = read_tree(tab, ".playground").names() else panic("too few lemurs")
+  press_all(tab, [a, b, c])
+  for change in ["Shuffle the picture", "Fossils", "Fossils", "Plain"] {
+    tab.click(change)
+    settle()
+    tree = read_tree(tab, ".playground")
+    expect (tab.count(css(".playground .fossil")) > 0) == (change == "Fossils")
+    expect tab.texts(css(".playground .measure b")) == [
+      tree.places(a, b).with_noun("place", "places"),
+      tree.places(a, c).with_noun("place", "places"),
+      tree.forks(a, b).with_noun("fork", "forks"),
+      tree.forks(a, c).with_noun("fork", "forks"),
+    ]
+  }
+}
