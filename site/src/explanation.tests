@@ -52,3 +52,11 @@ test "an open question gives nothing away" {
   expect rings(marks, :subject) == "dk" and rings(marks, :first) == "h"
   expect marks.glows == [] and marks.flags == []
 }
+
+test "an open question's relatives are ringed in the order of the choices" {
+  marks = open_marks(:closer(sample(), trio("khb")), Set())
+  expect rings(marks, :subject) == "k"
+    and rings(marks, :first) == "h"
+    and rings(marks, :second) == "b"
+  expect marks.glows == [] and marks.flags == []
+}

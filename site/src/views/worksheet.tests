@@ -1,5 +1,5 @@
-import test_tabs { css, wait }
-import ../playing { answer, glowing, open_drill, play, settle, text_of, watch_ambush }
+import test_tabs { BrowserTab, css, wait }
+import ../playing { Way, answer, glowing, open_drill, play, settle, text_of, watch_ambush }
 import ../reading { read_tree }
 
 with test_tabs
@@ -92,6 +92,8 @@ test "a branch is picked on the tree, by pointer or keyboard, and a slip can be 
     .ends_with("Hazo, Jiro, Rano and Sira. You left out Hazo. Dova doesn't descend from X.")
   tab.click(css(".lemur[data-species=hazo]"))
   expect text_of(tab, ".tray li") == "Dova | Jiro | Rano | Sira"
+  tab.reload()
+  expect text_of(tab, ".tray li") == "Dova | Jiro | Rano | Sira"
 }
 
 test "a drawing of the same history can be turned into the other, and back" {
@@ -124,4 +126,62 @@ test "drawings that disagree each show the branch in dispute" {
   expect glowing(tab, a, "first") == a.branch_of("Hazo", "Kely")
   expect glowing(tab, b, "second") == b.branch_of("Hazo", "Kely")
   expect text_of(tab, "#drawing-a .flag") == "X" and text_of(tab, "#drawing .flag") == "Y"
+}
+
+test "B can be turned into A just when they agree, whatever was answered, and A stays as it is" {
+  (seed, do_agree) = each((2, true), (5, false))
+  tab = open_drill(seed)
+  play(tab, :by_ancestors, 3)
+  settle()
+  (a, b) = (read_tree(tab, "#drawing-a"), read_tree(tab, "#drawing"))
+  expect (a.branches() == b.branches()) == do_agree
+
+  tab.click(if do_agree { "They disagree" } else { "They agree" })
+  settle()
+  expect text_of(tab, "#verdict h3") == "Not quite"
+  expect tab.is_visible("Turn B into A") == do_agree
+  expect read_tree(tab, "#drawing") == b
+
+  tab.click(css("#drawing .knot:nth-child(2 of .knot)"))
+  settle()
+  expect read_tree(tab, "#drawing").branches() == b.branches()
+  expect read_tree(tab, "#drawing-a") == a
+}
+
+// A student who isn't told what a long branch or a dagger means can't be blamed for misreading it.
+test "lengths and fossils are explained whenever a question shows them" {
+  tab = open_drill(3)
+  way = each(Way.by_forks, Way.by_lengths)
+  var explained_in_comparisons = 0
+  for _ in 0..12 {
+    settle()
+    (has_fossils, is_level) = (tab.count(css(".fossil")) > 0, read_tree(tab, "#drawing").is_level())
+    expect text_of(tab, "figcaption").contains("†") == has_fossils
+    expect text_of(tab, "figcaption").contains("longer branch") == not is_level
+    if tab.is_visible(css("#drawing-a")) and (has_fossils or not is_level) {
+      explained_in_comparisons += 1
+    }
+
+    play(tab, way, 1)
+    if tab.is_visible(css(".story")) { watch_ambush(tab) }
+  }
+
+  expect explained_in_comparisons > 0
+}
+
+fn coat(tab: BrowserTab, within: Str) -> Text {
+  tab.attribute(css("{within} .face > g:first-child > path.outlined:nth-last-child(6)"), "fill")
+    else panic("no face")
+}
+
+test "each choice shows the faces that its lemurs have on the tree" {
+  tab = open_drill(2)
+  [rano, sira, hazo] = ["rano", "sira", "hazo"].map(
+    name => coat(tab, ".lemur[data-species={name}]")
+  ) else panic("three were asked for")
+  expect Set.of([rano, sira, hazo]).size == 3
+  expect tab.texts(css(".choice"))[..2] == ["Rano and Sira", "Rano and Hazo"]
+  for (choice, place, expected) in [(1, 1, rano), (1, 2, sira), (2, 1, rano), (2, 2, hazo)] {
+    expect coat(tab, ".choice:nth-child({choice}) .portrait:nth-child({place})") == expected
+  }
 }
