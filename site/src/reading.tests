@@ -67,6 +67,12 @@ pub fn Reading.branch_of(self, a: Str, b: Str) -> List<Text> {
   @names().filter(name => @shared_ancestors(a, name) >= @shared_ancestors(a, b))
 }
 
+// Where the two lines meet, as the page writes a point.
+pub fn Reading.meeting_place(self, a: Str, b: Str) -> Text {
+  meeting = @lineage(a).forks[@shared_ancestors(a, b) - 1]
+  "{meeting.x.to_fixed(1)} {meeting.y.to_fixed(1)}"
+}
+
 // Every complete branch of two or more.
 pub fn Reading.branches(self) -> Set<List<Text>> {
   Set.of(@names().flat_map(a => @names().filter(b => b != a).map(b => @branch_of(a, b))))

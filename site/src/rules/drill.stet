@@ -133,6 +133,9 @@ pub fn Drill.revealed(self) -> List<Method> {
 // Shows a named method going wrong, on the tree that was asked about last.
 pub fn Drill.ambush(self, method: Method) -> Ambush? {
   claim if result is some(found) { found.method == method and @book.named.has(method) }
+  claim if result is some(found) {
+    @book.attempts.last()?.question.drawing().tree == some(found.start.tree)
+  }
 
   if not @book.named.has(method) { return none }
   var rng = random.new(@seed)

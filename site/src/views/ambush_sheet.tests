@@ -39,6 +39,10 @@ fn expect_lens(tab: BrowserTab, tree: Reading, way: Way, a: Str, b: Str, tone: S
   }
 }
 
+fn flag_at(tab: BrowserTab, place: Str) -> Text {
+  text_of(tab, ".knot[transform='translate({place})']")
+}
+
 fn bar_width(tab: BrowserTab, tone: Str) -> Int {
   style = tab.attribute(css(".measure.tone-{tone} .track span"), "style") else ""
   style.bytes.filter(byte => byte.is_digit()).utf8()?.to_int() else panic("no width")
@@ -46,12 +50,18 @@ fn bar_width(tab: BrowserTab, tone: Str) -> Int {
 
 test "someone who goes by the look of the picture is told how, after three mistakes" {
   set_time_limit(120s)
-  (way, title) =
-    each((Way.by_tips, titles[0]), (Way.by_forks, titles[1]), (Way.by_lengths, titles[2]))
+  (way, title, belief, flaw) = each(
+    (Way.by_tips, titles[0], "printed near each other", "the order of the tips"),
+    (Way.by_forks, titles[1], "few forks between them", "which other species are drawn"),
+    (Way.by_lengths, titles[2], "short branches between them", "how much has changed"),
+  )
   tab = open_drill(each(4, 5))
   [a, b, c] = play_until_named(tab, way) else panic("it took some other number of mistakes")
   expect text_of(tab, "#prompt") == title
   expect text_of(tab, ".evidence").ends_with("to questions {a}, {b} and {c}.")
+  expect text_of(tab, ".evidence").contains(belief)
+  for _ in 0..3 { tab.click(css(".story + button")) }
+  expect text_of(tab, ".story").contains(flaw)
 }
 
 test "the tree is redrawn until the method fails, and the gauge follows the picture" {
@@ -73,6 +83,14 @@ test "the tree is redrawn until the method fails, and the gauge follows the pict
     expect tab.texts(css(".gauge dd"))
       == [if step < 3 { near } else { far }, near].map(it => Text(it))
     expect tab.is_visible("Carry on") == (step == 3)
+    expect text_of(tab, ".story").starts_with(match step {
+      0 => "{subject} meets {near} at X, and {far} further back at Y."
+      3 => "Now it's wrong"
+      else => "It's a new picture of the same history"
+    })
+
+    expect flag_at(tab, tree.meeting_place(subject, near)) == "X"
+    expect flag_at(tab, tree.meeting_place(subject, far)) == "Y"
 
     amounts = tab.texts(css(".measure b")).filter_map(it => it.cut(' ').0.to_int())
     match way {

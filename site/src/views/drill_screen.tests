@@ -62,6 +62,15 @@ test "starting over asks first, and then forgets everything" {
   expect tab.is_focused(css("#prompt"))
 }
 
+test "starting over brings new trees" {
+  tab = open_tab("/")
+  tab.click("Start the drill")
+  first = read_tree(tab, "#drawing").branches()
+  tab.click("Start over")
+  tab.click("Yes, start over")
+  expect read_tree(tab, "#drawing").branches() != first
+}
+
 test "a drill can be taken when the browser won't save it" {
   tab = open_tab("/")
   tab.set_storage_full(true)

@@ -46,6 +46,30 @@ test "the ledger matches the drawn lines through every spin and style" {
   expect text_of(tab, ".ledger p").starts_with("You've seen {rows.size} of the 64 orders")
 }
 
+test "each style's button draws the tree in that style" {
+  tab = open_playground()
+  for (label, attribute, expected) in [
+    ("Square", "data-shape", "square"),
+    ("Slanted", "data-shape", "slanted"),
+    ("Curved", "data-shape", "curved"),
+    ("Point up", "data-facing", "up"),
+    ("Point left", "data-facing", "left"),
+    ("Fan out", "data-facing", "fan"),
+    ("Point down", "data-facing", "down"),
+    ("Point right", "data-facing", "right"),
+  ] {
+    tab.click(label)
+    expect tab.attribute(css(".tree"), attribute) == expected
+  }
+
+  for label in ["Lengths", "Fossils", "Plain"] {
+    tab.click(label)
+    settle()
+    expect read_tree(tab, ".playground").is_level() == (label != "Lengths")
+    expect (tab.count(css(".fossil")) > 0) == (label == "Fossils")
+  }
+}
+
 test "two lemurs show their branch, and three are compared" {
   tab = open_playground()
   tree = read_tree(tab, ".playground")

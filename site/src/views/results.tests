@@ -86,6 +86,7 @@ test "a student with two habits gets each one's own tally and demonstration" {
   play(tab, :by_ancestors, 3)
   expect text_of(tab, ".habit .eyebrow, .habit h3")
     == "Still to shake off | Reading along the tips | Shaken off | Counting forks"
+  expect text_of(tab, ".outcome").starts_with("The look of the picture is still steering you.")
   expect tab.texts(css(".tally")) == [
     "You gave its answer to 3 of the 11 questions that could catch it out.",
     "You gave its answer to 8 of the 11 questions that could catch it out.",
@@ -99,5 +100,17 @@ test "a student with two habits gets each one's own tally and demonstration" {
     expect text_of(tab, "#review #prompt") == title
     expect text_of(tab, ".evidence").ends_with("to questions {numbers}.")
     expect text_of(tab, ".measure b").contains(unit)
+    expect text_of(tab, ".story").ends_with("Now redraw the tree.")
+    tab.click(css(".story + button"))
   }
+}
+
+test "one mistake isn't a perfect drill, and it's the first thing to be looked back at" {
+  tab = open_drill(2)
+  play(tab, :by_ancestors, 2)
+  play(tab, :by_tips, 1)
+  play(tab, :by_ancestors, 9)
+  expect text_of(tab, "#results") == "11 of 12 right"
+  expect text_of(tab, ".outcome").starts_with("No one shortcut")
+  expect text_of(tab, "#review .sheet > header .eyebrow") == "Question 3"
 }
