@@ -35,31 +35,62 @@ about. Only reading along the tips is taken to have an answer to a question abou
 
 ## What's proved
 
+**Rule 1**
+
 - After any spins and changes of style, a tree has the same species and the same ones descend from
   each ancestor. The closer relative and the smallest complete branch are the same as before, and
-  the two drawings are judged to agree.
+  the two drawings are judged to agree. That covers the playground and the demonstrations too.
+- In every drill, a question on a redrawn tree has the history of the question before it. In a
+  comparison that's drawing A, and drawing B has the same species.
+
+**Rule 2**
+
 - A relative is judged closer exactly when it shares an ancestor with the subject that the other
   relative doesn't. Otherwise it's a tie, and the order of the choices makes no difference.
 - The right branch has exactly the species that no common ancestor of the pair leaves out. Two
   trees are judged to agree exactly when they have the same species and group every three alike.
-- An answer is marked right exactly when it's that answer. It's recorded once, and only while its
-  question is open.
-- No method is named without three answers that support it. A right answer never supports one, so
-  nobody with fewer than three mistakes has one named. A method is named at the first supporting
-  answer that passes the test of the evidence, but that test's two proportions are only tested.
+- The species that are asked about are different, and are on the tree, in every question of a drill,
+  in a demonstration and in the playground. So every answer in a drill is marked right exactly when
+  it's the answer above, and the relative that a demonstration calls closer really is.
 
-The proofs are about calls that return. Two more things are checked on every call: that no species
-is on a tree twice, and that a demonstration's method is right until the last move and then wrong.
+**Rule 3**
+
+- A method is named at the first supporting answer that meets all three conditions: three answers,
+  more than half of the chances, and two in three of the unexplained mistakes. It's never named
+  otherwise. What each false method would answer is only tested.
+- A right answer never supports a method, so nobody with fewer than three mistakes has one named.
+  Nor is one named while the student has dodged it as often as they've followed it.
+- A name joins the list that the page may show when the drill reaches the screen about it, and no
+  sooner, and then it stays. That the screens keep to that list is only tested.
+
+**The drill**
+
+- An answer is recorded once, and only while its question is open.
+- No three species are compared twice on one tree.
+- A drill ends after 18 questions, or from the twelfth on as soon as every named habit is broken.
+  Counting the dodges that break one is only tested.
+
+The proofs are about calls that return, so they don't say that a next question is always found.
+They stop at the values in rules/, and say nothing of what a view draws. These are checked on every
+call: that no species is on a tree twice, that a tree has three species to ask about, that a lemur
+pressed in the playground is on its tree, and that a demonstration's method is right until the last
+move and then wrong.
 
 ## What's only tested
 
 - **The pictures.** Page tests rebuild each tree from the coordinates of its lines, with none of the
-  page's code, and take whole drills from that: by ancestors, and by each false method. Generated
-  layouts are checked for crossed lines and overlapping portraits.
+  page's code, and take whole drills from that: by ancestors, and by each false method. They check
+  that "the same tree, redrawn" has the same branches in a new order, and that an open question
+  can't be spun. Generated layouts are checked for crossed lines and overlapping portraits.
 - **What each false method answers,** and that the page shows a name only once it's been earned.
+  That includes the playground, and a student with two habits.
 - **That the traps are found.** Each method gets a demonstration on all 188 shapes of tree that the
-  page can draw, and simulated students who keep to a method have that one named and no other.
-- **The words, figures and highlights on the screen,** saving, a second tab, and fitting a phone.
+  page can draw, and simulated students who keep to a method have that one named and no other. When
+  a question about relatives catches out measuring, the two lengths differ by at least two units.
+- **The words, figures and highlights on the screen,** including the explanations and the gauge's
+  ties, a second tab, and fitting a phone.
+- **Saving.** A save is a seed and the answers, so a test pins every question of 240 drills. If it
+  fails, old saves would be replayed against other questions.
 
 Three answers are evidence and not certainty. Of simulated students who keep to a method but guess
 one question in five, over nine in ten have it named. About a quarter of those who guess every answer
