@@ -124,3 +124,14 @@ test "a reload during the naming comes back to it" {
   watch_ambush(tab)
   expect text_of(tab, ".sheet > header .eyebrow").starts_with("Question 4")
 }
+
+test "someone who double-clicks sees every drawing, and can carry on" {
+  tab = open_drill(2)
+  _ = play_until_named(tab, :by_tips)
+  for story in ["It's a new picture", "It's a new picture", "Now it's wrong"] {
+    tab.double_click(css(".story + button"))
+    expect text_of(tab, ".story").starts_with(story)
+  }
+
+  expect tab.is_visible("Carry on")
+}
