@@ -1,5 +1,5 @@
-import test_tabs { css, open_tab, wait }
-import ./playing { open_drill, play, watch_ambush }
+import test_tabs { BrowserTab, css, open_tab, wait }
+import ./playing { answer, open_drill, play, text_of, watch_ambush }
 
 with test_tabs
 
@@ -41,4 +41,50 @@ test "nothing panics, whatever is pressed" {
   set_time_limit(120s)
   tab = open_drill(each(1, 2))
   tab.run_random_steps(80)
+}
+
+// Where the student has got to, leaving out whatever depends on a new drill's random trees.
+fn whereabouts(tab: BrowserTab) -> Text {
+  text_of(tab, ".eyebrow, .story, .bead, #verdict, button:not(.choice)")
+}
+
+// Presses each button on the screen both ways, and puts the saved drill back after each press.
+fn expect_double_clicks_to_count_once(tab: BrowserTab) {
+  saved = tab.stored(:local, "drill") else "\{}"
+  for label in tab.texts(css("main button:enabled")) {
+    var outcomes = List<Text>()
+    for is_double in [false, true] {
+      button = css("main button", text: label)
+      if is_double { tab.double_click(button) } else { tab.click(button) }
+      outcomes.push(whereabouts(tab))
+      tab.store(:local, "drill", saved)
+      tab.reload()
+    }
+
+    expect (label, outcomes[1]) == (label, outcomes[0])
+  }
+}
+
+test "a double click counts as one on the first screen" {
+  set_time_limit(120s)
+  expect_double_clicks_to_count_once(open_tab("/"))
+}
+
+test "a double click counts as one on each kind of question, open or answered" {
+  set_time_limit(120s)
+  tab = open_drill(2)
+  play(tab, :by_ancestors, each(0, 2, 3))
+  expect_double_clicks_to_count_once(tab)
+  answer(tab, :by_ancestors)
+  expect_double_clicks_to_count_once(tab)
+}
+
+test "a double click counts as one on a demonstration, and on the results" {
+  set_time_limit(120s)
+  tab = open_drill(2)
+  play(tab, :by_tips, 3)
+  expect_double_clicks_to_count_once(tab)
+  watch_ambush(tab)
+  play(tab, :by_ancestors, 9)
+  expect_double_clicks_to_count_once(tab)
 }
