@@ -5,6 +5,7 @@ import ../rules/ambush { Ambush }
 import ../rules/drawing { Move }
 import ../rules/kinship { Trio }
 import ../words
+import ./clicks { is_deliberate }
 import ./gauge { Gauge }
 import ./tree_picture { TreePicture }
 
@@ -33,7 +34,7 @@ pub view AmbushSheet(ambush: Ambush, clues: [Int], children: view()) {
       <button
         class="large"
         class.primary={@next_move is not none}
-        on.click={@steps = (@steps + 1) % (ambush.moves.size + 1)}
+        on.click={if is_deliberate(event) { @steps = (@steps + 1) % (ambush.moves.size + 1) }}
       >
         <Icon name={if @next_move is none { icons.rotate_ccw } else { icons.refresh_cw }}/>
         if @next_move is some(move) { {invitation(move)} } else { "Watch it again" }

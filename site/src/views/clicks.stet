@@ -1,5 +1,5 @@
-// Each step of the drill replaces the buttons, so the second half of a double click would land on
-// one that the student hasn't read, and answer a question or skip an explanation.
+// A click often replaces its button, or changes what it does. The second half of a double click
+// would then do something that the student hasn't read, such as answer a question or skip a move.
 pub fn is_deliberate(click: PointerEvent) -> Bool { click.click_count <= 1 }
 
 // A click that comes from the keyboard has a count of 0.

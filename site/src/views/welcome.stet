@@ -4,6 +4,7 @@ import random
 import ../rules/drawing { Drawing }
 import ../rules/invent
 import ../rules/tree
+import ./clicks { is_deliberate }
 import ./tree_picture { TreePicture, prefers_stillness }
 
 pub view Welcome(on.start) {
@@ -44,7 +45,7 @@ pub view Welcome(on.start) {
       />
       <figcaption>
         "Press any fork to spin its branch."
-        <button class="link" on.click={@is_playing = not @is_playing}>
+        <button class="link" on.click={if is_deliberate(event) { @is_playing = not @is_playing }}>
           if @is_playing { "Pause" } else { "Play" }
         </button>
       </figcaption>

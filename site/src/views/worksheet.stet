@@ -7,6 +7,7 @@ import ../rules/question { Answer, Question }
 import ../rules/species { Species }
 import ../words
 import ./choices { Choices }
+import ./clicks { is_deliberate }
 import ./tree_picture { TreePicture }
 
 // What someone has done to one question's picture. It's kept with its question, so that the sheet
@@ -99,7 +100,7 @@ pub view Worksheet(
           </h3>
           <p class="reason">{explained.text}</p>
           if question.right_answer() == :agree(true) {
-            <button class="small" on.click={toggle_match()}>
+            <button class="small" on.click={if is_deliberate(event) { toggle_match() }}>
               if @scribbles.is_matched { "Put B back" } else { "Turn B into A" }
             </button>
           }
