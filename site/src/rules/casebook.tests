@@ -70,3 +70,7 @@ test "the latest habit is worked on first" {
 }
 
 expect book_of("TtfxtT").clue_numbers(:tips) == [2, 5]
+
+test "a habit that's been broken isn't brought back by some other mistake" {
+  expect book_of("tttTTTx").favorite() is none
+}

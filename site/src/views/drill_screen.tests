@@ -148,3 +148,16 @@ test "a second habit goes unnamed until its own screen, and is then followed by 
   expect text_of(tab, ".findings li")
     == "Reading along the tips takes 3 more dodges to shake off | Counting forks is shaken off"
 }
+
+test "a student who swaps one shortcut for another isn't told that the first is back" {
+  tab = open_drill(2)
+  play(tab, :by_tips, 3)
+  watch_ambush(tab)
+
+  // Question 10 would catch out both methods, which give different answers to it.
+  play(tab, :by_lengths, 7)
+  expect text_of(tab, ".findings li")
+    == "Reading along the tips is shaken off | On the trail of a shortcut: 2 clues"
+  play(tab, :by_lengths, 1)
+  expect text_of(tab, "#prompt") == "Measuring the branches"
+}
