@@ -107,6 +107,11 @@ pub fn Casebook.record(edit self, take attempt: Attempt) -> Method? {
   // Nobody is told of a habit that they've seen through as often as they've fallen for it.
   claim if result is some(method) { dodges(@attempts, method) < clues(@attempts, method) }
 
+  // A habit that's been broken comes back with an answer that supports it, and with no other.
+  claim every method: Method {
+    if (old self).has_broken(method) { @has_broken(method) == (attempt.supports != some(method)) }
+  }
+
   supported = attempt.supports
   @attempts.push(attempt)
   method = try supported
