@@ -8,8 +8,9 @@ tree.
 The page compares each answer with three false methods: reading along the tips, counting forks and
 measuring the branches. When the answers point to one, it names it, has the student redraw a tree
 until the method goes wrong, and aims the next questions at it until it's been dodged three times
-in a row. A drill is 12 questions, or up to 18 while a habit lasts, and is kept over a reload. In
-the **Playground** you can spin and restyle a tree freely, and press lemurs to see where they meet.
+in a row. After that, only an answer that supports the method brings the habit back. A drill is 12
+questions, or up to 18 while a habit lasts, and is kept over a reload. In the **Playground** you can
+spin and restyle a tree freely, and press lemurs to see where they meet.
 
     stet run --watch    # serves it at http://127.0.0.1:8080, and needs Node 22.15 or later
     stet prove
@@ -90,7 +91,8 @@ move and then wrong.
 - **The words, figures and highlights on the screen,** including the explanations and the gauge's
   ties, a second tab, and fitting a phone.
 - **Saving.** A save is a seed and the answers, so a test pins every question of 240 drills. If it
-  fails, old saves would be replayed against other questions.
+  fails, old saves would be replayed against other questions, and session.stet needs a new edition.
+  A save from the first edition keeps its answers for as long as their questions are still the same.
 
 Three answers are evidence and not certainty. Of simulated students who keep to a method but guess
 one question in five, over nine in ten have it named. About a quarter of those who guess every answer

@@ -37,7 +37,11 @@ pub fn Attempt.new(take question: Question, take answer: Answer) -> Attempt {
 }
 
 // `named` is in the order of naming. The page only says a method's name if it's in there.
-pub type Casebook { pub readonly attempts: List<Attempt>, pub readonly named: List<Method> }
+pub type Casebook {
+  pub readonly attempts: List<Attempt>,
+  pub readonly named: List<Method>,
+  streaks: Map<Method, Int> = Map(),
+}
   claim every method in @named { clues(@attempts, method) >= 3 }
   // Each name was earned by the answers up to some point, given the names that came before it.
   claim every index, method in @named {
@@ -113,6 +117,7 @@ pub fn Casebook.record(edit self, take attempt: Attempt) -> Method? {
   }
 
   supported = attempt.supports
+  @streaks = Map.of(Method.all, method => (method, streak_after(@escapes(method), attempt, method)))
   @attempts.push(attempt)
   method = try supported
   if @named.has(method) or not is_convincing(@attempts, @named, method) { return none }
@@ -120,6 +125,14 @@ pub fn Casebook.record(edit self, take attempt: Attempt) -> Method? {
   proof dodges_and_clues_are_chances(@attempts, method)
   @named.push(method)
   method
+}
+
+// Any mistake on a trap spoils a streak that's under way. Once the habit is broken, it takes the
+// method's own answer to show that it's back.
+fn streak_after(streak: Int, attempt: Attempt, method: Method) -> Int {
+  if not attempt.exposes.has(method) { return streak }
+  if attempt.is_right { return streak + 1 }
+  if streak >= escapes_to_break and attempt.supports != some(method) { streak } else { 0 }
 }
 
 spec fn dodges(attempts: [Attempt], method: Method) -> Int {
@@ -135,17 +148,8 @@ pub proof fn careful_students_are_not_accused(book: Casebook) {
   claim if book.attempts.count(attempt => not attempt.is_right) < 3 { book.named.is_empty() }
 }
 
-// How many of the latest questions that would catch the method out were answered rightly.
-pub fn Casebook.escapes(self, method: Method) -> Int {
-  var count = 0
-  for attempt in @attempts {
-    if attempt.exposes.has(method) {
-      count = if attempt.is_right { count + 1 } else { 0 }
-    }
-  }
-
-  count
-}
+// The student's streak of right answers to questions that would catch the method out.
+pub fn Casebook.escapes(self, method: Method) -> Int { @streaks.get(method) else 0 }
 
 pub fn Casebook.has_broken(self, method: Method) -> Bool { @escapes(method) >= escapes_to_break }
 

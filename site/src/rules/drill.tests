@@ -74,7 +74,7 @@ test "guesses seldom hide a student's method, or give them one that they don't h
 }
 
 // A save has only the answers. If this test fails, they would be replayed against other questions,
-// so give the slot in session.stet a new name along with the new figures.
+// so give session.stet a new edition along with the new figures.
 test "a seed still gives the questions that it gave when it was saved" {
   last_trees = Method.all.map(method => {
     written(sit(1, method, learns: true).book.attempts[11].question.drawing().tree)
@@ -111,5 +111,5 @@ test "every question of a saved drill comes back as it was asked" {
     }
   }
 
-  expect sum == 1723176698
+  expect sum == 313202383
 }

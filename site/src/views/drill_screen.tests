@@ -126,7 +126,7 @@ test "a tree that's said to be the same is drawn with the same branches, in a ne
 }
 
 test "a second habit goes unnamed until its own screen, and is then followed by itself" {
-  tab = open_drill(1)
+  tab = open_drill(77)
   play_to_naming(tab, :by_tips)
   tab.click("Show me my shortcut")
   watch_ambush(tab)
@@ -142,7 +142,7 @@ test "a second habit goes unnamed until its own screen, and is then followed by 
 
   tab.click("Show me my shortcut")
   expect text_of(tab, "#prompt") == "Counting forks"
-  expect text_of(tab, ".evidence").ends_with("to questions 5, 9 and 10.")
+  expect text_of(tab, ".evidence").ends_with("to questions 5, 6 and 9.")
   watch_ambush(tab)
   play(tab, :by_ancestors, 3)
   expect text_of(tab, ".findings li")
@@ -160,4 +160,40 @@ test "a student who swaps one shortcut for another isn't told that the first is 
     == "Reading along the tips is shaken off | On the trail of a shortcut: 2 clues"
   play(tab, :by_lengths, 1)
   expect text_of(tab, "#prompt") == "Measuring the branches"
+}
+
+// A student gave up the tips for measuring. The first edition took their tenth answer for a
+// relapse, and asked three more questions about the tips.
+const first_edition_save = """
+  \{"log":\{"seed":2,"steps":[
+  \{"answer":\{"closer":"first"}},"advance",\{"answer":\{"closer":"tie"}},"advance",
+  \{"answer":\{"branch":["jiro","sira"]}},"advance","advance",\{"answer":\{"agree":true}},"advance",
+  \{"answer":\{"closer":"tie"}},"advance",\{"answer":\{"closer":"tie"}},"advance",
+  \{"answer":\{"branch":["kely","mena","vato"]}},"advance",\{"answer":\{"agree":true}},"advance",
+  \{"answer":\{"closer":"first"}},"advance",\{"answer":\{"closer":"first"}},"advance",
+  \{"answer":\{"branch":["mena","rano","vato"]}},"advance",\{"answer":\{"agree":false}},"advance",
+  \{"answer":\{"closer":"tie"}},"advance"]}}
+  """
+
+test "an old save keeps the answers whose questions are still the same, and goes on from there" {
+  tab = open_tab("/")
+  tab.store(:local, "drill", first_edition_save)
+  tab.reload()
+  kept = "1: wrong | 2: wrong | 3: wrong | 4: right | 5: right | 6: right | 7: right | 8: right | 9: wrong | 10: wrong"
+  expect text_of(tab, ".bead.marked") == kept
+  expect text_of(tab, "[aria-current=step]") == "11"
+
+  answer(tab, :by_ancestors)
+  tab.reload()
+  expect text_of(tab, ".bead.marked") == "{kept} | 11: right"
+}
+
+test "a new drill is saved with its edition, and a later edition's save isn't replayed" {
+  tab = open_tab("/")
+  tab.click("Start the drill")
+  expect (tab.stored(:local, "drill") else "").contains(`"edition":2`)
+
+  tab.store(:local, "drill", `{"log":{"seed":2},"edition":3}`)
+  tab.reload()
+  expect tab.is_visible("Start the drill")
 }

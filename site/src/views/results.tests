@@ -75,7 +75,7 @@ test "the extra questions stop as soon as the habit is broken" {
 }
 
 test "a student with two habits gets each one's own tally and demonstration" {
-  tab = open_drill(1)
+  tab = open_drill(77)
   for way in [Way.by_tips, Way.by_forks] {
     play_to_naming(tab, way)
     tab.click("Show me my shortcut")
@@ -83,17 +83,17 @@ test "a student with two habits gets each one's own tally and demonstration" {
   }
 
   play(tab, :by_forks, 5)
-  play(tab, :by_ancestors, 3)
+  play(tab, :by_ancestors, 4)
   expect text_of(tab, ".habit .eyebrow, .habit h3")
     == "Still to shake off | Reading along the tips | Shaken off | Counting forks"
   expect text_of(tab, ".outcome").starts_with("The look of the picture is still steering you.")
   expect tab.texts(css(".tally")) == [
-    "You gave its answer to 3 of the 11 questions that could catch it out.",
+    "You gave its answer to 3 of the 12 questions that could catch it out.",
     "You gave its answer to 8 of the 11 questions that could catch it out.",
   ]
 
   for (title, unit, numbers) in [
-    ("Counting forks", "fork", "5, 9, 10, 11, 12, 13, 14 and 15"),
+    ("Counting forks", "fork", "5, 6, 9, 10, 11, 12, 13 and 14"),
     ("Reading along the tips", "place", "1, 2 and 3"),
   ] {
     tab.click("Watch it fail: {title}")
