@@ -69,7 +69,9 @@ about. Only reading along the tips is taken to have an answer to a question abou
 - An answer is recorded once, and only while its question is open.
 - No three species are compared twice on one tree.
 - A drill ends after 18 questions, or from the twelfth on as soon as every named habit is broken.
-  Counting the dodges that break one is only tested.
+- A habit is broken by three right answers in a row to questions that would catch it out, and by
+  nothing less. It then stays broken until an answer supports it. Which questions those are depends
+  on what each method would answer, which is only tested.
 
 The proofs are about calls that return, so they don't say that a next question is always found.
 They stop at the values in rules/, and say nothing of what a view draws. These are checked on every

@@ -47,6 +47,20 @@ pub type Casebook {
   claim every index, method in @named {
     any count in 0..=@attempts.size { earns_a_name(@attempts[..count], @named[..index], method) }
   }
+  // A streak that's under way is just the dodges since the last trap that wasn't dodged.
+  claim every method: Method {
+    streak = @streaks.get(method) else 0
+    streak >= 3 or streak == dodges_in_a_row(@attempts, method)
+  }
+
+// Counts back from the latest answer, over the questions that would catch the method out.
+spec fn dodges_in_a_row(attempts: [Attempt], method: Method) -> Int {
+  claim result >= 0
+
+  latest = attempts.last() else return 0
+  before = dodges_in_a_row(attempts[..attempts.size - 1], method)
+  if not latest.exposes.has(method) { before } else if latest.is_right { before + 1 } else { 0 }
+}
 
 // Rule 3. It's written out apart from `is_convincing` and its helpers, so that a slip in those
 // can't change it too.
@@ -110,6 +124,13 @@ pub fn Casebook.record(edit self, take attempt: Attempt) -> Method? {
 
   // Nobody is told of a habit that they've seen through as often as they've fallen for it.
   claim if result is some(method) { dodges(@attempts, method) < clues(@attempts, method) }
+
+  // Three dodges in a row break a habit, and nothing less does.
+  claim every method: Method {
+    if not (old self).has_broken(method) {
+      @has_broken(method) == (dodges_in_a_row(@attempts, method) >= 3)
+    }
+  }
 
   // A habit that's been broken comes back with an answer that supports it, and with no other.
   claim every method: Method {
