@@ -39,9 +39,13 @@ pub spec fn compares_a_new_trio(earlier: [Attempt], question: Question) -> Bool 
   :closer(_, trio) = question else return true
   every index in earlier.size - earlier.size % questions_per_tree..earlier.size {
     if earlier[index].question is :closer(_, other) {
-      any species: Species { other.members().has(species) != trio.members().has(species) }
+      any species: Species { is_in(other, species) != is_in(trio, species) }
     }
   }
+}
+
+spec fn is_in(trio: Trio, species: Species) -> Bool {
+  species == trio.subject or species == trio.first or species == trio.second
 }
 
 pub fn next_question(edit rng: Rng, book: Casebook, drafts: Int = max_drafts) -> Question {
