@@ -21,6 +21,14 @@ test "a lookalike has the same tips in the same order, and another history" (
   expect not kinship.agree(original, other)
 }
 
+// A spin finds its fork by number, and no claim stops two forks from sharing one.
+test "a lookalike has its own number for each ancestor" (seed: u32, size: TreeSize) {
+  var rng = random.new(seed)
+  original = new_tree(edit rng, size)
+  numbers = lookalike(edit rng, original).forks().map(fork => fork.ancestor)
+  expect numbers.sorted() == List.filled_by(size - 1, i => i + 1)
+}
+
 test "a restyling always changes the picture" (seed: u32, shape: Shape, facing: Facing) {
   var rng = random.new(seed)
   start = Drawing { tree: new_tree(edit rng, 5), shape, facing }
