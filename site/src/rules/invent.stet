@@ -43,7 +43,7 @@ fn regrafted(branch: Tree, at: Ancestor) -> Tree {
     (:fork(inner), right) =>
       tree.join(at, inner.left, tree.join(inner.ancestor, inner.right, right))
     (left, :fork(inner)) => tree.join(at, tree.join(inner.ancestor, left, inner.left), inner.right)
-    else => branch
+    else => panic("a branch of three or more has a second fork")
   }
 }
 

@@ -135,3 +135,11 @@ test "someone who double-clicks sees every drawing, and can carry on" {
 
   expect tab.is_visible("Carry on")
 }
+
+test "a drill can be started over during the naming" {
+  tab = open_drill(2)
+  _ = play_until_named(tab, :by_tips)
+  tab.click("Start over")
+  tab.click("Yes, start over")
+  expect text_of(tab, ".sheet > header .eyebrow") == "Question 1 · a new tree"
+}

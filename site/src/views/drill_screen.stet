@@ -41,15 +41,11 @@ view Bar(run: Drill) {
 }
 
 view Naming(run: Drill, method: Method) {
-  live found = run.ambush(method)
+  live ambush = run.ambush(method) else panic("every tree has a demonstration for each method")
 
-  if @found is some(ambush) {
-    <AmbushSheet ambush={ambush} clues={run.book.clue_numbers(method)}>
-      <Onward label="Carry on"/>
-    </AmbushSheet>
-  } else {
+  <AmbushSheet ambush={@ambush} clues={run.book.clue_numbers(method)}>
     <Onward label="Carry on"/>
-  }
+  </AmbushSheet>
 }
 
 view Onward(label: Str) {
