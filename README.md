@@ -19,6 +19,28 @@ spin and restyle a tree freely, and press lemurs to see where they meet.
 
 It's written in Stet, whose pages are experimental. It has only been tried in Chromium.
 
+## Open questions
+
+The spec doesn't settle these. The figures are from simulated students.
+
+1. **Are three answers enough to name a method?** Nearly three in ten students who guess every
+   answer are told that their answers fit one. So are half of those who always press the first
+   button. Asking for more would make that rarer, but would name real habits later, or not at all.
+2. **Should a drill go on while it's following up a clue?** It ends at 12 questions unless a named
+   habit lasts, and can then say "you saw through it" to someone who has just begun another. It
+   could run on to 18 instead.
+3. **Should a second habit be looked for while the first lasts?** Questions stay aimed at the first
+   until it's dodged. Of students who go from measuring to counting forks, 15% have both named. For
+   the other three switches that were tried, it's 88% or more.
+4. **Should each kind of question be judged by itself?** Someone who reads along the tips only for
+   complete branches gets all three wrong in just that way, and has nothing named. Their right
+   answers to the other kinds outweigh it.
+5. **Should the page say how a length is measured?** It counts only the distance from the root
+   toward the tips, as papers do, but highlights the sideways parts of the lines too. In nearly
+   half of the demonstrations of measuring, the route that's called longer has no more ink.
+6. **Should more be kept over a reload?** Answers are. A branch that's picked but not yet checked
+   isn't, and nor is the playground's tree.
+
 ## The rules
 
 1. **Spinning or restyling a tree never changes which species share each ancestor.**
@@ -91,14 +113,13 @@ move and then wrong.
   page can draw, and simulated students who keep to a method have that one named and no other. When
   a question about relatives catches out measuring, the two lengths differ by at least two units.
 - **The words, figures and highlights on the screen,** including the explanations and the gauge's
-  ties, a second tab, and fitting a phone.
+  ties, a second tab, fitting a phone, and that a double click on a drill's button counts as one.
 - **Saving.** A save is a seed and the answers, so a test pins every question of 240 drills. If it
   fails, old saves would be replayed against other questions, and session.stet needs a new edition.
   A save from the first edition keeps its answers for as long as their questions are still the same.
 
 Three answers are evidence and not certainty. Of simulated students who keep to a method but guess
-one question in five, over nine in ten have it named. About a quarter of those who guess every answer
-are also told that their answers fit one.
+one question in five, over nine in ten have it named.
 
 ## The code
 
@@ -107,7 +128,7 @@ are also told that their answers fit one.
 | rules/ | Trees, kinship, the false methods, the evidence and the choice of questions, with the claims |
 | picture/ | Where each line and portrait goes, and how one drawing melts into another |
 | explanation.stet, habits.stet, words.stet | What the page says |
-| session.stet | The saved drill, which is a seed and the student's steps |
+| session.stet | The saved drill, which is a seed and the student's steps, and its edition |
 | views/ | The screens |
 
 It uses Stet's look, icons, tabs and dialog. It leaves extra/tree_view, which draws an indented
