@@ -24,8 +24,8 @@ It's written in Stet, whose pages are experimental. It has only been tried in Ch
 The spec doesn't settle these. The figures are from simulated students.
 
 1. **Are three answers enough to name a method?** Nearly three in ten students who guess every
-   answer are told that their answers fit one. So are half of those who always press the first
-   button. Asking for more would make that rarer, but would name real habits later, or not at all.
+   answer are told that their answers fit one. So are about half of those who always press the
+   first button. Asking for more would make that rarer, but would name real habits later, or never.
 2. **Should a drill go on while it's following up a clue?** It ends at 12 questions unless a named
    habit lasts, and can then say "you saw through it" to someone who has just begun another. It
    could run on to 18 instead.
