@@ -9,8 +9,9 @@ The page compares each answer with three false methods: reading along the tips, 
 measuring the branches. When the answers point to one, it names it, has the student redraw a tree
 until the method goes wrong, and aims the next questions at it until it's been dodged three times
 in a row. After that, only an answer that supports the method brings the habit back. A drill is 12
-questions, or up to 18 while a habit lasts, and is kept over a reload. In the **Playground** you can
-spin and restyle a tree freely, and press lemurs to see where they meet.
+questions, or up to 18 while a habit lasts or the page is on the trail of one, and is kept over a
+reload. In the **Playground** you can spin and restyle a tree freely, and press lemurs to see where
+they meet.
 
     stet run --watch    # serves it at http://127.0.0.1:8080, and needs Node 22.15 or later
     stet prove
@@ -19,42 +20,39 @@ spin and restyle a tree freely, and press lemurs to see where they meet.
 
 It's written in Stet, whose pages are experimental. It has only been tried in Chromium.
 
-## Open questions
-
-The spec doesn't settle these. The figures are from simulated students.
-
-1. **Are three answers enough to name a method?** Nearly three in ten students who guess every
-   answer are told that their answers fit one. So are about half of those who always press the
-   first button. Asking for more would make that rarer, but would name real habits later, or never.
-2. **Should a drill go on while it's following up a clue?** It ends at 12 questions unless a named
-   habit lasts, and can then say "you saw through it" to someone who has just begun another. It
-   could run on to 18 instead.
-3. **Should a second habit be looked for while the first lasts?** Questions stay aimed at the first
-   until it's dodged. Of students who go from measuring to counting forks, 15% have both named. For
-   the other three switches that were tried, it's 88% or more.
-4. **Should each kind of question be judged by itself?** Someone who reads along the tips only for
-   complete branches gets all three wrong in just that way, and has nothing named. Their right
-   answers to the other kinds outweigh it.
-5. **Should the page say how a length is measured?** It counts only the distance from the root
-   toward the tips, as papers do, but highlights the sideways parts of the lines too. In nearly
-   half of the demonstrations of measuring, the route that's called longer has no more ink.
-6. **Should more be kept over a reload?** Answers are. A branch that's picked but not yet checked
-   isn't, and nor is the playground's tree.
-
 ## The rules
 
 1. **Spinning or restyling a tree never changes which species share each ancestor.**
 2. **Closeness is judged by the most recent common ancestor, and a tie is a tie.** The two pairs in
    a question always have a species in common, since a tree with no dates can't rank other pairs.
-3. **A false method is named only after several answers support it.** An answer supports a method
-   if it's wrong, the method gives that same answer, and neither of the others does. Naming takes
-   three such answers. They must also be more than half of the chances to give one, and at least
-   two in three of the mistakes that no named method explains. Until then, the method's name is
-   nowhere on the page.
+3. **A false method is named exactly when the answers first earn it,** and until then its name is
+   nowhere on the page. An answer supports a method if it's wrong, the method gives that same
+   answer, and neither of the others does. Naming takes four such answers. They must also be at
+   least three in four of the chances to give one, and at least three in four of the mistakes that
+   no named method explains. An answer that supports a named method isn't a chance for another,
+   though the results' tally counts every question that could catch a method out.
+4. **A drill ends after 18 questions, or from the twelfth on as soon as no named habit lasts and no
+   trail is open.** A trail is open while a method that isn't named has a supporting answer, and
+   those are at least half of its chances. If one is open at 18, the results say that some answers
+   may point to a shortcut, without naming it, and never that the student saw through it.
+5. **Saved answers are never marked against other questions than those that they were given to.** A
+   drill from an earlier edition of the rules doesn't open, and the welcome screen says that it must
+   be started again.
 
 No spin can change a count of forks or a length. Those two methods are upset by changes of style:
 drawing in extinct side branches, or drawing the branches to scale. Extinct branches are never asked
 about. Only reading along the tips is taken to have an answer to a question about a complete branch.
+
+A length is measured from the root toward the tips. Every gauge of lengths says that sideways
+distance doesn't count, and the demonstration of measuring marks only what does. When two drawings
+agree and B has extinct branches or is drawn to scale, the explanation says why that changes nothing.
+
+## Limits
+
+- Questions are aimed at one habit at a time, so a second one can go unnamed while the first lasts.
+- The kinds of question are judged together. Someone who reads along the tips only for complete
+  branches has nothing named, since their right answers to the other kinds outweigh it.
+- A branch that's picked but not yet checked isn't saved, and nor is the playground's tree.
 
 ## What's proved
 
