@@ -33,7 +33,7 @@ view Page() {
         if session.current is some(run) {
           <div hidden={@section != :drill}><DrillScreen run={run}/></div>
         } else if @section == :drill {
-          <Welcome on.start={drill_screen.start()}/>
+          <Welcome has_outdated_drill={session.is_outdated} on.start={drill_screen.start()}/>
         }
         if @section == :playground { <Playground named={session.current?.revealed() else []}/> }
       </tabs.Panel>

@@ -1,6 +1,7 @@
 // Takes the drill in a page test, going only by what's on the screen.
 import test_tabs { BrowserTab, css, open_blank_tab, wait }
 import ./reading { Reading, read_tree }
+import ./session
 
 pub type Way = by_ancestors | by_tips | by_forks | by_lengths
 
@@ -8,7 +9,7 @@ pub fn open_drill(seed: Int) -> BrowserTab {
   tab = open_blank_tab()
   tab.set_frame_rate(4)
   tab.visit("/")
-  tab.store(:local, "drill", "\{\"log\":\{\"seed\":{seed}}}")
+  tab.store(:local, "drill", "\{\"log\":\{\"seed\":{seed}},\"edition\":{session.edition}}")
   tab.reload()
   tab
 }

@@ -4,21 +4,23 @@ import storage
 import ./rules/drill { Drill, Log, Step }
 
 // A log only means anything to the edition of the rules that chose its questions.
-const edition = 2
+pub const edition = 3
 
 data Saved { log: Log? = none, edition: Int = 1 }
 Saved is Json
 
 live saved = storage.slot("drill", Saved { edition }, from_text: read_save)
 
+// A later edition's save counts as unreadable, so the slot keeps a copy of it.
 fn read_save(text: Str) -> Saved? {
   found = try json.try_decode<Saved>(text)
-  if found.edition == edition { return found }
-  if found.edition != 1 { return none }
-  Saved { log: found.log.map(log => log.without_false_relapse()), edition }
+  if found.edition > edition { none } else { found }
 }
 
-pub live current: Drill? = @saved.value.log.map(log => log.replay())
+// Whether the saved drill is from an earlier edition, and has to be started again.
+pub live is_outdated = @saved.value.edition < edition and @saved.value.log is not none
+
+pub live current: Drill? = if @is_outdated { none } else { @saved.value.log?.replay() }
 
 pub fn start() {
   @saved.set(Saved { log: Log { seed: u32(Random.below(1 << 32)) }, edition })

@@ -151,23 +151,3 @@ pub fn Log.replay(self) -> Drill {
   for step in @steps { drill.take_step(step) }
   drill
 }
-
-// For a log from the first edition, where any mistake on a trap brought a broken habit back. The
-// questions after that mistake aren't the ones that are asked now, so their answers are left out.
-pub fn Log.without_false_relapse(self) -> Log {
-  var drill = Drill(@seed)
-  for index, step in @steps {
-    if step is :answer(_) and ends_in_false_relapse(drill.book) {
-      return Log { ..self, steps: @steps[..index] }
-    }
-
-    drill.take_step(step)
-  }
-
-  self
-}
-
-fn ends_in_false_relapse(book: Casebook) -> Bool {
-  latest = book.attempts.last() else return false
-  not latest.is_right and book.named.any(it => latest.exposes.has(it) and book.has_broken(it))
-}

@@ -83,7 +83,7 @@ test "a damaged save leads back to the first screen" {
   tab = open_tab("/")
   tab.store(:local, "drill", `{"log":{"seed":-1}}`)
   tab.reload()
-  expect tab.is_visible("Start the drill")
+  expect tab.is_visible("Start the drill") and not tab.is_visible(start_again)
 }
 
 test "a double click doesn't skip an explanation" {
@@ -162,38 +162,37 @@ test "a student who swaps one shortcut for another isn't told that the first is 
   expect text_of(tab, "#prompt") == "Measuring the branches"
 }
 
-// A student gave up the tips for measuring. The first edition took their tenth answer for a
-// relapse, and asked three more questions about the tips.
-const first_edition_save = """
-  \{"log":\{"seed":2,"steps":[
+const five_answers = """
+  \{"seed":2,"steps":[
   \{"answer":\{"closer":"first"}},"advance",\{"answer":\{"closer":"tie"}},"advance",
   \{"answer":\{"branch":["jiro","sira"]}},"advance","advance",\{"answer":\{"agree":true}},"advance",
-  \{"answer":\{"closer":"tie"}},"advance",\{"answer":\{"closer":"tie"}},"advance",
-  \{"answer":\{"branch":["kely","mena","vato"]}},"advance",\{"answer":\{"agree":true}},"advance",
-  \{"answer":\{"closer":"first"}},"advance",\{"answer":\{"closer":"first"}},"advance",
-  \{"answer":\{"branch":["mena","rano","vato"]}},"advance",\{"answer":\{"agree":false}},"advance",
-  \{"answer":\{"closer":"tie"}},"advance"]}}
+  \{"answer":\{"closer":"tie"}},"advance"]}
   """
 
-test "an old save keeps the answers whose questions are still the same, and goes on from there" {
-  tab = open_tab("/")
-  tab.store(:local, "drill", first_edition_save)
-  tab.reload()
-  kept = "1: wrong | 2: wrong | 3: wrong | 4: right | 5: right | 6: right | 7: right | 8: right | 9: wrong | 10: wrong"
-  expect text_of(tab, ".bead.marked") == kept
-  expect text_of(tab, "[aria-current=step]") == "11"
+const start_again = "The drill has changed since your last visit, so it must be started again."
 
-  answer(tab, :by_ancestors)
+test "a drill from an earlier edition has to be started again, and the new one is kept" {
+  tab = open_tab("/")
+  expect tab.is_visible("Start the drill") and not tab.is_visible(start_again)
+
+  // The first edition didn't write its number.
+  tab.store(:local, "drill", "\{\"log\":{five_answers}{each("", `,"edition":2`)}}")
   tab.reload()
-  expect text_of(tab, ".bead.marked") == "{kept} | 11: right"
+  expect tab.is_visible(start_again) and tab.count(css(".bead")) == 0
+
+  tab.click("Start the drill")
+  play(tab, :by_ancestors, 1)
+  tab.reload()
+  expect text_of(tab, ".bead.marked") == "1: right" and text_of(tab, "[aria-current=step]") == "2"
+  expect not tab.is_visible(start_again)
 }
 
 test "a new drill is saved with its edition, and a later edition's save isn't replayed" {
   tab = open_tab("/")
   tab.click("Start the drill")
-  expect (tab.stored(:local, "drill") else "").contains(`"edition":2`)
+  expect (tab.stored(:local, "drill") else "").contains(`"edition":3`)
 
-  tab.store(:local, "drill", `{"log":{"seed":2},"edition":3}`)
+  tab.store(:local, "drill", `{"log":{"seed":2},"edition":4}`)
   tab.reload()
   expect tab.is_visible("Start the drill")
 }

@@ -7,7 +7,7 @@ import ../rules/tree
 import ./clicks { is_deliberate }
 import ./tree_picture { TreePicture, prefers_stillness }
 
-pub view Welcome(on.start) {
+pub view Welcome(has_outdated_drill: Bool, on.start) {
   var rng = random.new(11)
   var shown = Drawing { tree: sample_tree(), shape: :curved, facing: :up }
   var is_playing = not prefers_stillness()
@@ -33,6 +33,11 @@ pub view Welcome(on.start) {
       <p>
         "Answer a dozen questions about invented lemurs. If you're taking a shortcut, the page will work out which, and then redraw the tree until that shortcut lets you down."
       </p>
+      if has_outdated_drill {
+        <p class="outdated">
+          "The drill has changed since your last visit, so it must be started again."
+        </p>
+      }
       <button class="primary large" on.click={on.start()}>
         "Start the drill" <Icon name={icons.arrow_right}/>
       </button>
