@@ -47,6 +47,14 @@ test "a reload or a second tab finds the drill where it was, and can't answer ag
   expect text_of(tab, ".bead.marked") == "1: wrong"
 }
 
+test "a tab that has fallen behind doesn't give its answer to a later question" {
+  tab = open_drill(2)
+  moved_on = `{"log":{"seed":2,"steps":[{"answer":{"closer":"tie"}},"advance"]},"edition":3}`
+  tab.store(:local, "drill", moved_on, is_heard: false)
+  tab.click("Rano and Sira")
+  expect text_of(tab, ".bead.marked") == "1: right" and text_of(tab, "[aria-current=step]") == "2"
+}
+
 test "starting over asks first, and then forgets everything" {
   tab = open_drill(2)
   play(tab, :by_tips, 2)
