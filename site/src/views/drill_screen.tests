@@ -55,6 +55,25 @@ test "a tab that has fallen behind doesn't give its answer to a later question" 
   expect text_of(tab, ".bead.marked") == "1: right" and text_of(tab, "[aria-current=step]") == "2"
 }
 
+test "a press changes no saved drill but the one that's on the screen" {
+  set_time_limit(120s)
+  tab = open_drill(2)
+  is_answered = each(false, true)
+  if is_answered { answer(tab, :by_tips) }
+
+  // Another tab has gone on, started over, or saved with an earlier edition of the page.
+  (seed, edition, steps) = each(
+    (2, 3, `{"answer":{"closer":"first"}},"advance"`),
+    (2, 3, `{"answer":{"closer":"first"}},"advance",{"answer":{"closer":"tie"}}`),
+    (5, 3, ""),
+    (2, 2, ""),
+  )
+  elsewhere = "\{\"log\":\{\"seed\":{seed},\"steps\":[{steps}]},\"edition\":{edition}}"
+  tab.store(:local, "drill", elsewhere, is_heard: false)
+  tab.click(if is_answered { "Next" } else { "Rano and Sira" })
+  expect tab.stored(:local, "drill") == elsewhere
+}
+
 test "starting over asks first, and then forgets everything" {
   tab = open_drill(2)
   play(tab, :by_tips, 2)
