@@ -26,8 +26,11 @@ pub fn start() {
   @saved.set(Saved { log: Log { seed: u32(Random.below(1 << 32)) }, edition })
 }
 
+// A tab can miss what another one saves. Its step was meant for the drill that it shows, so it then
+// just catches up.
 pub fn take_step(step: Step) {
+  shown = @saved.value
   @saved.change(it => {
-    if edit it.log is some(log) { log.steps.push(step) }
+    if it == shown and edit it.log is some(log) { log.steps.push(step) }
   })
 }
