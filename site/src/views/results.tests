@@ -114,3 +114,16 @@ test "one mistake isn't a perfect drill, and it's the first thing to be looked b
   expect text_of(tab, ".outcome").starts_with("No one shortcut")
   expect text_of(tab, "#review .sheet > header .eyebrow") == "Question 3"
 }
+
+test "a student who has just taken up another shortcut isn't sent to the results" {
+  tab = open_drill(8)
+  play_to_naming(tab, :by_forks)
+  tab.click("Show me my shortcut")
+  watch_ambush(tab)
+  play(tab, :by_tips, 11 - tab.count(css(".bead.marked")))
+  answer(tab, :by_tips)
+  expect text_of(tab, ".findings li")
+    == "Counting forks is shaken off | On the trail of a shortcut: 3 clues"
+  tab.click(css(".side > .primary"))
+  expect text_of(tab, ".sheet > header .eyebrow") == "Question 13 · a new tree"
+}
