@@ -76,6 +76,15 @@ pub spec fn earns_a_name(attempts: [Attempt], named: [Method], method: Method) -
     and supporting >= 2 * (unexplained - supporting)
 }
 
+// A method that isn't named has a supporting answer, and was followed at least as often as not.
+pub spec fn has_open_trail(book: Casebook) -> Bool {
+  any method: Method {
+    supporting = book.attempts.count(attempt => attempt.supports == some(method))
+    could_have = book.attempts.count(attempt => attempt.exposes.has(method))
+    not book.named.has(method) and supporting >= 1 and supporting >= could_have - supporting
+  }
+}
+
 pub fn Casebook.new() -> Casebook {
   claim result.attempts.is_empty() and result.named.is_empty()
 
@@ -179,6 +188,8 @@ pub fn Casebook.favorite(self) -> Method? { @named.last_where(method => not @has
 
 // The best supported of the methods that aren't named, while its evidence is worth following up.
 pub fn Casebook.suspect(self) -> Method? {
+  claim (result is not none) == has_open_trail(self)
+
   Method.all
     .filter(method => not @named.has(method) and @is_plausible(method))
     .max_by(method => clues(@attempts, method))

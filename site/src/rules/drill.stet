@@ -2,7 +2,7 @@
 import json { Json }
 import random
 import ./ambush { Ambush }
-import ./casebook { Attempt, Casebook }
+import ./casebook { Attempt, Casebook, has_open_trail }
 import ./examiner { compares_a_new_trio, keeps_the_history }
 import ./kinship { grouped_alike }
 import ./method { Method }
@@ -27,14 +27,16 @@ pub type Drill { pub readonly seed: u32, pub readonly book: Casebook, pub readon
   claim every index, attempt in @book.attempts {
     is_fair(@book.attempts[..index], attempt.question)
   }
-  // A drill is 12 questions, or up to 18 while a habit lasts.
+  // A drill is 12 questions, or up to 18 while a habit lasts or a trail is open.
   claim @book.attempts.size <= 18
   claim if @stage is :asking(_) { not may_end(@book) }
   claim if @stage is :finished { may_end(@book) }
 
 spec fn may_end(book: Casebook) -> Bool {
   book.attempts.size >= 18
-    or (book.attempts.size >= 12 and every method in book.named { book.has_broken(method) })
+    or (book.attempts.size >= 12
+      and not has_open_trail(book)
+      and every method in book.named { book.has_broken(method) })
 }
 
 // What's true of every question that a drill asks, given the answers that came before it.

@@ -1,6 +1,7 @@
 import test_tabs { BrowserTab, css }
 import ../playing { Way, answer, open_drill, play, play_to_naming, text_of, watch_ambush }
 import ../reading { read_tree }
+import ../rules/students { sit }
 
 with test_tabs
 
@@ -126,4 +127,22 @@ test "a student who has just taken up another shortcut isn't sent to the results
     == "Counting forks is shaken off | On the trail of a shortcut: 3 clues"
   tab.click(css(".side > .primary"))
   expect text_of(tab, ".sheet > header .eyebrow") == "Question 13 · a new tree"
+}
+
+test "the results mention a trail just when one is open, and then give no praise" {
+  set_time_limit(120s)
+  var seen = Set<(Bool, Bool)>()
+  for seed in 0..100 {
+    for method in Method.all {
+      book = sit(u32(seed), method, learns: true, guesses: 0.6).book
+      (said, is_on_trail) = (outcome(book), book.suspect() is not none)
+      expect said.contains("may point to a shortcut") == is_on_trail
+      expect not (is_on_trail and said.contains("saw through"))
+      expect Method.all.all(it => not said.lower_ascii().contains(habits.title(it).lower_ascii()))
+      if is_on_trail { seen.add((book.named.is_empty(), book.favorite() is none)) }
+    }
+  }
+
+  // A trail was left open with nothing named, with a habit that lasts, and with one shaken off.
+  expect seen.size == 3
 }
