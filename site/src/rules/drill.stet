@@ -12,7 +12,7 @@ import ./tree { sets_apart }
 
 pub const usual_length = 12
 
-// The drill runs on while a habit is unbroken, but no further than this.
+// The drill runs on while a habit is unbroken or a trail is open, but no further than this.
 pub const longest = 18
 
 pub type Stage = asking(Question) | explaining(newly_named: Method?) | naming(Method) | finished
@@ -119,7 +119,7 @@ fn next_stage(seed: u32, book: Casebook) -> Stage {
 
 pub fn is_complete(book: Casebook) -> Bool {
   asked = book.attempts.size
-  asked >= longest or (asked >= usual_length and book.favorite() is none)
+  asked >= longest or (asked >= usual_length and book.favorite() is none and book.suspect() is none)
 }
 
 // The methods whose names the page may show. A new one is held back until its own screen.

@@ -111,5 +111,5 @@ test "every question of a saved drill comes back as it was asked" {
     }
   }
 
-  expect sum == 313202383
+  expect sum == 2036256564
 }

@@ -74,7 +74,8 @@ view CurrentQuestion(run: Drill) {
 fn onward_label(run: Drill) -> Str {
   if run.stage is :explaining(some(_)) { return "Show me my shortcut" }
   if drill.is_complete(run.book) { return "See my results" }
-  if run.book.attempts.size >= drill.usual_length { "One more, to shake it off" } else { "Next" }
+  if run.book.attempts.size < drill.usual_length { return "Next" }
+  if run.book.favorite() is none { "One more, to be sure" } else { "One more, to shake it off" }
 }
 
 fn heading(index: Int, question: Question) -> Text {

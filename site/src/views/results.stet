@@ -63,14 +63,19 @@ pub view Results(run: Drill, on.restart) {
 
 fn outcome(book: Casebook) -> Str {
   if book.score() == book.attempts.size {
-    "No redrawing fooled you. To see the page catch someone out, take it again and use a shortcut on purpose."
-  } else if book.named.is_empty() {
-    "No one shortcut fit your answers often enough to be named."
-  } else if book.favorite() is none {
-    "The picture had you fooled, and then you saw through it."
-  } else {
-    "The look of the picture is still steering you. Watch the shortcut fail, and then have another go."
+    return "No redrawing fooled you. To see the page catch someone out, take it again and use a shortcut on purpose."
   }
+
+  after_mistakes(not book.named.is_empty(), book.favorite() is not none, book.suspect() is not none)
+}
+
+table after_mistakes(has_named: Bool, habit_lasts: Bool, is_on_trail: Bool) -> Str {
+  false | _     | false => "No one shortcut fit your answers often enough to be named."
+  false | _     | true  => "Some of your answers may point to a shortcut, but the drill ended before it could tell. Have another go to find out."
+  true  | false | false => "The picture had you fooled, and then you saw through it."
+  true  | false | true  => "You shook off what was spotted, but some of your other answers may point to a shortcut too. Have another go to find out."
+  true  | true  | false => "The look of the picture is still steering you. Watch the shortcut fail, and then have another go."
+  true  | true  | true  => "The look of the picture is still steering you, and some of your other answers may point to a shortcut too. Watch the one that was spotted fail, and then have another go."
 }
 
 view Scores(book: Casebook) {

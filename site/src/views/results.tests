@@ -125,7 +125,7 @@ test "a student who has just taken up another shortcut isn't sent to the results
   answer(tab, :by_tips)
   expect text_of(tab, ".findings li")
     == "Counting forks is shaken off | On the trail of a shortcut: 3 clues"
-  tab.click(css(".side > .primary"))
+  tab.click("One more, to be sure")
   expect text_of(tab, ".sheet > header .eyebrow") == "Question 13 · a new tree"
 }
 
