@@ -29,9 +29,9 @@ test "every screen fits a small phone" {
   always(
     () => not drill.overflows_horizontally(css("html")),
     () => {
-      play(drill, :by_tips, 3)
+      play(drill, :by_tips, 4)
       watch_ambush(drill)
-      play(drill, :by_ancestors, 9)
+      play(drill, :by_ancestors, 8)
       drill.click("Playground")
     },
   )
@@ -82,9 +82,9 @@ test "a double click counts as one on each kind of question, open or answered" {
 test "a double click counts as one on a demonstration, and on the results" {
   set_time_limit(120s)
   tab = open_drill(2)
-  play(tab, :by_tips, 3)
+  play(tab, :by_tips, 4)
   expect_double_clicks_to_count_once(tab)
   watch_ambush(tab)
-  play(tab, :by_ancestors, 9)
+  play(tab, :by_ancestors, 8)
   expect_double_clicks_to_count_once(tab)
 }

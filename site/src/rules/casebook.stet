@@ -3,7 +3,7 @@ import ./method { Method }
 import ./question { Answer, Question }
 
 // "Several" answers have to support a method before it's named.
-pub const clues_to_name = 3
+pub const clues_to_name = 4
 
 // A habit is broken by this many right answers in a row to questions that would catch it out.
 pub const escapes_to_break = 3
@@ -42,7 +42,7 @@ pub type Casebook {
   pub readonly named: List<Method>,
   streaks: Map<Method, Int> = Map(),
 }
-  claim every method in @named { clues(@attempts, method) >= 3 }
+  claim every method in @named { clues(@attempts, method) >= 4 }
   // Each name was earned by the answers up to some point, given the names that came before it.
   claim every index, method in @named {
     any count in 0..=@attempts.size { earns_a_name(@attempts[..count], @named[..index], method) }
@@ -66,21 +66,28 @@ spec fn dodges_in_a_row(attempts: [Attempt], method: Method) -> Int {
 // can't change it too.
 pub spec fn earns_a_name(attempts: [Attempt], named: [Method], method: Method) -> Bool {
   supporting = attempts.count(attempt => attempt.supports == some(method))
-  could_have = attempts.count(attempt => attempt.exposes.has(method))
+  could_have = could_have_supported(attempts, named, method)
   unexplained = attempts.count(attempt => {
     not attempt.is_right and not named.any(other => attempt.supports == some(other))
   })
 
-  supporting >= 3
-    and supporting > could_have - supporting
-    and supporting >= 2 * (unexplained - supporting)
+  supporting >= 4
+    and supporting >= 3 * (could_have - supporting)
+    and supporting >= 3 * (unexplained - supporting)
+}
+
+// An answer that supports a named method isn't a chance for another.
+spec fn could_have_supported(attempts: [Attempt], named: [Method], method: Method) -> Int {
+  attempts.count(attempt => {
+    attempt.exposes.has(method) and not named.any(other => attempt.supports == some(other))
+  })
 }
 
 // A method that isn't named has a supporting answer, and was followed at least as often as not.
 pub spec fn has_open_trail(book: Casebook) -> Bool {
   any method: Method {
     supporting = book.attempts.count(attempt => attempt.supports == some(method))
-    could_have = book.attempts.count(attempt => attempt.exposes.has(method))
+    could_have = could_have_supported(book.attempts, book.named, method)
     not book.named.has(method) and supporting >= 1 and supporting >= could_have - supporting
   }
 }
@@ -96,28 +103,35 @@ pub fn clues(attempts: [Attempt], method: Method) -> Int {
   attempts.count(attempt => attempt.supports == some(method))
 }
 
-// How many answers could have supported it.
+// How many of the questions could catch it out.
 pub fn chances(attempts: [Attempt], method: Method) -> Int {
   attempts.count(attempt => attempt.exposes.has(method))
 }
 
-// How many mistakes there are that none of the named methods accounts for.
-fn open_mistakes(attempts: [Attempt], named: [Method]) -> Int {
-  attempts.count(attempt => {
-    not attempt.is_right and not (attempt.supports is some(method) and named.has(method))
-  })
+fn is_explained(attempt: Attempt, named: [Method]) -> Bool {
+  attempt.supports is some(method) and named.has(method)
 }
 
-// A few slips among many right answers aren't a habit, so the method must have been followed more
-// often than not. Nor are a few coincidences among many guesses, so it must account for at least
-// two in three of the open mistakes.
+// Someone who was following a named method had no chance to show another.
+fn open_chances(attempts: [Attempt], named: [Method], method: Method) -> Int {
+  attempts.count(attempt => attempt.exposes.has(method) and not is_explained(attempt, named))
+}
+
+// How many mistakes there are that none of the named methods accounts for.
+fn open_mistakes(attempts: [Attempt], named: [Method]) -> Int {
+  attempts.count(attempt => not attempt.is_right and not is_explained(attempt, named))
+}
+
+// A few slips among many right answers aren't a habit, so the method must have been followed three
+// times in four. Nor are a few coincidences among many guesses, so it must account for three in
+// four of the open mistakes.
 fn is_convincing(attempts: [Attempt], named: [Method], method: Method) -> Bool {
   claim result == earns_a_name(attempts, named, method)
 
   count = clues(attempts, method)
   count >= clues_to_name
-    and 2 * count > chances(attempts, method)
-    and 3 * count >= 2 * open_mistakes(attempts, named)
+    and 4 * count >= 3 * open_chances(attempts, named, method)
+    and 4 * count >= 3 * open_mistakes(attempts, named)
 }
 
 // Adds an answer, and returns the method that it leads to naming, if any.
@@ -131,8 +145,8 @@ pub fn Casebook.record(edit self, take attempt: Attempt) -> Method? {
         and earns_a_name(@attempts, old @named, method))
   }
 
-  // Nobody is told of a habit that they've seen through as often as they've fallen for it.
-  claim if result is some(method) { dodges(@attempts, method) < clues(@attempts, method) }
+  // Nobody is told of a habit that they've seen through more than one time in four.
+  claim if result is some(method) { 3 * dodges(@attempts, method) <= clues(@attempts, method) }
 
   // Three dodges in a row break a habit, and nothing less does.
   claim every method: Method {
@@ -152,7 +166,7 @@ pub fn Casebook.record(edit self, take attempt: Attempt) -> Method? {
   method = try supported
   if @named.has(method) or not is_convincing(@attempts, @named, method) { return none }
 
-  proof dodges_and_clues_are_chances(@attempts, method)
+  proof dodges_and_clues_are_chances(@attempts, @named, method)
   @named.push(method)
   method
 }
@@ -169,13 +183,14 @@ spec fn dodges(attempts: [Attempt], method: Method) -> Int {
   attempts.count(attempt => attempt.is_right and attempt.exposes.has(method))
 }
 
-proof fn dodges_and_clues_are_chances(attempts: [Attempt], method: Method) {
-  claim dodges(attempts, method) + clues(attempts, method) <= chances(attempts, method)
+proof fn dodges_and_clues_are_chances(attempts: [Attempt], named: [Method], method: Method) {
+  require not named.has(method)
+  claim dodges(attempts, method) + clues(attempts, method) <= open_chances(attempts, named, method)
 }
 
-// Someone who has made fewer than three mistakes is never told that they have a false method.
+// Someone who has made fewer than four mistakes is never told that they have a false method.
 pub proof fn careful_students_are_not_accused(book: Casebook) {
-  claim if book.attempts.count(attempt => not attempt.is_right) < 3 { book.named.is_empty() }
+  claim if book.attempts.count(attempt => not attempt.is_right) < 4 { book.named.is_empty() }
 }
 
 // The student's streak of right answers to questions that would catch the method out.
@@ -197,7 +212,7 @@ pub fn Casebook.suspect(self) -> Method? {
 
 fn Casebook.is_plausible(self, method: Method) -> Bool {
   count = clues(@attempts, method)
-  count > 0 and 2 * count >= chances(@attempts, method)
+  count > 0 and 2 * count >= open_chances(@attempts, @named, method)
 }
 
 // The numbers of the questions whose answers support the method, counted from 1.

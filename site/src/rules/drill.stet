@@ -124,7 +124,7 @@ pub fn is_complete(book: Casebook) -> Bool {
 
 // The methods whose names the page may show. A new one is held back until its own screen.
 pub fn Drill.revealed(self) -> List<Method> {
-  claim every method in result { casebook.clues(@book.attempts, method) >= 3 }
+  claim every method in result { casebook.clues(@book.attempts, method) >= 4 }
   claim every method: Method {
     result.has(method) == (@book.named.has(method) and @stage != :explaining(some(method)))
   }

@@ -20,16 +20,16 @@ test "a student who keeps to one method has that one named, and no other" (
 test "a student who learns from the naming breaks the habit" (seed: u32, method: Method) {
   book = sit(seed, method, learns: true).book
   expect book.named == [method] and book.has_broken(method)
-  expect book.score() == book.attempts.size - 3
+  expect book.score() == book.attempts.size - 4
 }
 
 test "the naming comes between an explanation and the next question" {
   var run = Drill(1)
-  for number in 1..=3 {
+  for number in 1..=4 {
     expect run.ambush(:tips) is none
     :asking(question) = run.stage else panic("no question")
     run.take_step(:answer(answer_by(:tips, question)))
-    expect run.stage == :explaining(if number == 3 { some(:tips) } else { none })
+    expect run.stage == :explaining(if number == 4 { some(:tips) } else { none })
     run.take_step(:advance)
   }
 
@@ -52,9 +52,9 @@ test "any log can be replayed" (log: Log) {
   expect log.replay().book.attempts.size <= log.steps.count(step => step is :answer(_))
 }
 
-// How many of 200 such students have some method named that isn't theirs, and how many have theirs.
-fn count_namings(method: Method?, guesses: F64) -> (Int, Int) {
-  named = List.filled_by(200, seed => sit(u32(seed), method, guesses: guesses).book.named)
+// How many such students have some method named that isn't theirs, and how many have theirs.
+fn count_namings(method: Method?, guesses: F64, students: Size = 200) -> (Int, Int) {
+  named = List.filled_by(students, seed => sit(u32(seed), method, guesses: guesses).book.named)
   (
     named.count(it => it.any(found => some(found) != method)),
     named.count(it => it.any(found => some(found) == method)),
@@ -65,11 +65,11 @@ test "guesses seldom hide a student's method, or give them one that they don't h
   set_time_limit(120s)
   expect count_namings(none, 0.2).0 <= 4
 
-  // Someone who only guesses will now and then match one method three times running.
-  expect count_namings(none, 1.0).0 <= 60
+  // Someone who only guesses will now and then match one method four times running.
+  expect count_namings(none, 1.0, students: 400).0 == 38
   for method in Method.all {
     (wrongly, rightly) = count_namings(method, 0.2)
-    expect wrongly <= 4 and rightly >= 180
+    expect wrongly <= 4 and rightly > 180
   }
 }
 
@@ -80,7 +80,7 @@ test "a seed still gives the questions that it gave when it was saved" {
     written(sit(1, method, learns: true).book.attempts[11].question.drawing().tree)
   })
 
-  expect last_trees == ["((v((hr)j))(m(sn)))", "(((sn)m)(v((rh)j)))", "(((sn)m)(v((rh)j)))"]
+  expect last_trees == ["((v((hr)j))(m(sn)))", "(((sn)m)(v((rh)j)))", "(((sn)m)(v((hr)j)))"]
 }
 
 fn pictured(shown: Drawing) -> Text {
@@ -111,5 +111,5 @@ test "every question of a saved drill comes back as it was asked" {
     }
   }
 
-  expect sum == 2036256564
+  expect sum == 2456982953
 }

@@ -48,7 +48,7 @@ fn bar_width(tab: BrowserTab, tone: Str) -> Int {
   style.bytes.filter(byte => byte.is_digit()).utf8()?.to_int() else panic("no width")
 }
 
-test "someone who goes by the look of the picture is told how, after three mistakes" {
+test "someone who goes by the look of the picture is told how, after four mistakes" {
   set_time_limit(120s)
   (way, title, belief, flaw) = each(
     (Way.by_tips, titles[0], "printed near each other", "the order of the tips"),
@@ -56,9 +56,9 @@ test "someone who goes by the look of the picture is told how, after three mista
     (Way.by_lengths, titles[2], "short branches between them", "how much has changed"),
   )
   tab = open_drill(each(4, 5))
-  [a, b, c] = play_until_named(tab, way) else panic("it took some other number of mistakes")
+  [a, b, c, d] = play_until_named(tab, way) else panic("it took some other number of mistakes")
   expect text_of(tab, "#prompt") == title
-  expect text_of(tab, ".evidence").ends_with("to questions {a}, {b} and {c}.")
+  expect text_of(tab, ".evidence").ends_with("to questions {a}, {b}, {c} and {d}.")
   expect text_of(tab, ".evidence").contains(belief)
   for _ in 0..3 { tab.click(css(".story + button")) }
   expect text_of(tab, ".story").contains(flaw)
@@ -122,7 +122,7 @@ test "a reload during the naming comes back to it" {
   tab.reload()
   expect text_of(tab, "#prompt") == "Reading along the tips"
   watch_ambush(tab)
-  expect text_of(tab, ".sheet > header .eyebrow").starts_with("Question 4")
+  expect text_of(tab, ".sheet > header .eyebrow").starts_with("Question 5")
 }
 
 test "someone who double-clicks sees every drawing, and can carry on" {

@@ -14,9 +14,12 @@ test "clues are counted without a name, and then dodges are counted with one" {
   tab.click("Next")
   play(tab, :by_tips, 1)
   expect text_of(tab, ".findings li") == "On the trail of a shortcut: 2 clues"
+  play(tab, :by_tips, 1)
+  expect text_of(tab, ".findings li") == "On the trail of a shortcut: 3 clues"
   answer(tab, :by_tips)
   expect text_of(tab, ".findings li") == "A shortcut has been spotted"
   tab.click("Show me my shortcut")
+  expect text_of(tab, ".evidence").ends_with("to questions 1, 2, 3 and 4.")
   watch_ambush(tab)
 
   answer(tab, :by_ancestors)
@@ -30,8 +33,8 @@ test "clues are counted without a name, and then dodges are counted with one" {
   play(tab, :by_ancestors, 3)
   expect text_of(tab, ".findings li") == "Reading along the tips is shaken off"
   expect text_of(tab, ".bead")
-    == "1: wrong | 2: wrong | 3: wrong | 4: right | 5: wrong | 6: right | 7: right | 8: right | 9 | 10 | 11 | 12"
-  expect text_of(tab, "[aria-current=step]") == "9"
+    == "1: wrong | 2: wrong | 3: wrong | 4: wrong | 5: right | 6: wrong | 7: right | 8: right | 9: right | 10 | 11 | 12"
+  expect text_of(tab, "[aria-current=step]") == "10"
 }
 
 test "a reload or a second tab finds the drill where it was, and can't answer again" {
@@ -169,22 +172,24 @@ test "a second habit goes unnamed until its own screen, and is then followed by 
 
   tab.click("Show me my shortcut")
   expect text_of(tab, "#prompt") == "Counting forks"
-  expect text_of(tab, ".evidence").ends_with("to questions 5, 6 and 9.")
+  expect text_of(tab, ".evidence").ends_with("to questions 5, 6, 9 and 10.")
   watch_ambush(tab)
+
+  // The last of these would catch out both methods.
   play(tab, :by_ancestors, 3)
   expect text_of(tab, ".findings li")
-    == "Reading along the tips takes 3 more dodges to shake off | Counting forks is shaken off"
+    == "Reading along the tips takes 2 more dodges to shake off | Counting forks is shaken off"
 }
 
 test "a student who swaps one shortcut for another isn't told that the first is back" {
   tab = open_drill(2)
-  play(tab, :by_tips, 3)
+  play(tab, :by_tips, 4)
   watch_ambush(tab)
 
-  // Question 10 would catch out both methods, which give different answers to it.
+  // Questions 10 and 11 would catch out both methods, which give different answers to them.
   play(tab, :by_lengths, 7)
   expect text_of(tab, ".findings li")
-    == "Reading along the tips is shaken off | On the trail of a shortcut: 2 clues"
+    == "Reading along the tips is shaken off | On the trail of a shortcut: 3 clues"
   play(tab, :by_lengths, 1)
   expect text_of(tab, "#prompt") == "Measuring the branches"
 }

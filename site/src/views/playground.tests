@@ -107,7 +107,7 @@ test "a method can be tried out only once it's been named, and the drill waits m
   tab.click("Drill")
   expect text_of(tab, ".tray li") == "Dova | Jiro | Sira"
   tab.click("Dova")
-  play(tab, :by_tips, 1)
+  play(tab, :by_tips, 2)
   tab.click("Playground")
   expect text_of(tab, ".playground .side > h3") == "Reading along the tips"
   expect tab.count(css(".playground .gauge")) == 1

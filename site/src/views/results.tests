@@ -7,7 +7,7 @@ with test_tabs
 
 fn fall_for_the_tips() -> BrowserTab {
   tab = open_drill(2)
-  play(tab, :by_tips, 3)
+  play(tab, :by_tips, 4)
   watch_ambush(tab)
   tab
 }
@@ -26,11 +26,11 @@ test "a perfect drill names no shortcut" {
   expect text_of(tab, ".sheet > header .eyebrow") == "Question 1 · a new tree"
 }
 
-test "two mistakes are too few to name, even at the end" {
+test "three mistakes are too few to name, even at the end" {
   tab = open_drill(2)
-  play(tab, :by_tips, 2)
-  play(tab, :by_ancestors, 10)
-  expect text_of(tab, "#results") == "10 of 12 right"
+  play(tab, :by_tips, 3)
+  play(tab, :by_ancestors, 9)
+  expect text_of(tab, "#results") == "9 of 12 right"
   expect text_of(tab, ".outcome") == "No one shortcut fit your answers often enough to be named."
   tab.click("Question 2, wrong")
   expect text_of(tab, ".remark").starts_with("A common shortcut")
@@ -39,9 +39,9 @@ test "two mistakes are too few to name, even at the end" {
 
 test "a habit that was shaken off is reported, and its questions can be looked at again" {
   tab = fall_for_the_tips()
-  play(tab, :by_ancestors, 9)
-  expect text_of(tab, "#results") == "9 of 12 right"
-  expect text_of(tab, ".scores dd") == "4 of 6 | 2 of 3 | 3 of 3"
+  play(tab, :by_ancestors, 8)
+  expect text_of(tab, "#results") == "8 of 12 right"
+  expect text_of(tab, ".scores dd") == "4 of 6 | 2 of 3 | 2 of 3"
   expect text_of(tab, ".habit .eyebrow, .habit h3") == "Shaken off | Reading along the tips"
   expect text_of(tab, ".outcome") == "The picture had you fooled, and then you saw through it."
 
@@ -51,12 +51,12 @@ test "a habit that was shaken off is reported, and its questions can be looked a
   expect text_of(tab, ".remark") == "Reading along the tips gives that very answer."
 
   tab.click("Watch it fail: Reading along the tips")
-  expect text_of(tab, ".evidence").ends_with("to questions 1, 2 and 3.")
+  expect text_of(tab, ".evidence").ends_with("to questions 1, 2, 3 and 4.")
 }
 
 test "an unbroken habit earns extra questions, up to eighteen" {
   tab = fall_for_the_tips()
-  play(tab, :by_tips, 8)
+  play(tab, :by_tips, 7)
   answer(tab, :by_tips)
   tab.click("One more, to shake it off")
   expect tab.count(css(".bead")) == 13
@@ -70,7 +70,7 @@ test "an unbroken habit earns extra questions, up to eighteen" {
 
 test "the extra questions stop as soon as the habit is broken" {
   tab = fall_for_the_tips()
-  play(tab, :by_tips, 8)
+  play(tab, :by_tips, 7)
   play(tab, :by_ancestors, 3)
   expect text_of(tab, "#results") == "3 of 14 right"
 }
@@ -83,19 +83,19 @@ test "a student with two habits gets each one's own tally and demonstration" {
     watch_ambush(tab)
   }
 
-  play(tab, :by_forks, 5)
+  play(tab, :by_forks, 4)
   play(tab, :by_ancestors, 4)
   expect text_of(tab, ".habit .eyebrow, .habit h3")
     == "Still to shake off | Reading along the tips | Shaken off | Counting forks"
   expect text_of(tab, ".outcome").starts_with("The look of the picture is still steering you.")
   expect tab.texts(css(".tally")) == [
-    "You gave its answer to 3 of the 12 questions that could catch it out.",
+    "You gave its answer to 4 of the 13 questions that could catch it out.",
     "You gave its answer to 8 of the 11 questions that could catch it out.",
   ]
 
   for (title, unit, numbers) in [
     ("Counting forks", "fork", "5, 6, 9, 10, 11, 12, 13 and 14"),
-    ("Reading along the tips", "place", "1, 2 and 3"),
+    ("Reading along the tips", "place", "1, 2, 3 and 4"),
   ] {
     tab.click("Watch it fail: {title}")
     expect text_of(tab, "#review #prompt") == title
@@ -116,7 +116,7 @@ test "one mistake isn't a perfect drill, and it's the first thing to be looked b
   expect text_of(tab, "#review .sheet > header .eyebrow") == "Question 3"
 }
 
-test "a student who has just taken up another shortcut isn't sent to the results" {
+test "a student who has just taken up another shortcut is followed up, and isn't praised" {
   tab = open_drill(8)
   play_to_naming(tab, :by_forks)
   tab.click("Show me my shortcut")
@@ -124,9 +124,21 @@ test "a student who has just taken up another shortcut isn't sent to the results
   play(tab, :by_tips, 11 - tab.count(css(".bead.marked")))
   answer(tab, :by_tips)
   expect text_of(tab, ".findings li")
-    == "Counting forks is shaken off | On the trail of a shortcut: 3 clues"
+    == "Counting forks is shaken off | On the trail of a shortcut: 2 clues"
   tab.click("One more, to be sure")
   expect text_of(tab, ".sheet > header .eyebrow") == "Question 13 · a new tree"
+
+  // Following it every other time keeps the trail open, and never earns a name.
+  for _ in 0..3 {
+    play(tab, :by_ancestors, 1)
+    play(tab, :by_tips, 1)
+  }
+
+  expect text_of(tab, "#results") == "8 of 18 right"
+  expect text_of(tab, ".outcome")
+    == "You shook off what was spotted, but some of your other answers may point to a shortcut too. Have another go to find out."
+  expect text_of(tab, ".habit .eyebrow, .habit h3") == "Shaken off | Counting forks"
+  expect not tab.screen().lower_ascii().contains("reading along the tips")
 }
 
 test "the results mention a trail just when one is open, and then give no praise" {

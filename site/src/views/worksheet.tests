@@ -114,9 +114,8 @@ test "a drawing of the same history can be turned into the other, and back" {
 
 test "drawings that disagree each show the branch in dispute" {
   tab = open_drill(2)
-  play(tab, :by_tips, 3)
+  play(tab, :by_tips, 4)
   watch_ambush(tab)
-  play(tab, :by_tips, 1)
   play(tab, :by_ancestors, 7)
   answer(tab, :by_ancestors)
   expect text_of(tab, ".choice.tone-right") == "They disagree Your answer"
