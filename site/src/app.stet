@@ -35,7 +35,7 @@ view Page() {
         } else if @section == :drill {
           <Welcome has_outdated_drill={session.is_outdated} on.start={drill_screen.start()}/>
         }
-        if @section == :playground { <Playground named={session.current?.revealed() else []}/> }
+        if @section == :playground { <Playground named={session.current?.revealed else []}/> }
       </tabs.Panel>
     </main>
     <dialog.ConfirmDialog/>

@@ -44,9 +44,12 @@ pub type Casebook {
 }
   claim every method in @named { clues(@attempts, method) >= 4 }
   // Each name was earned by the answers up to some point, given the names that came before it.
-  claim every index, method in @named {
-    any count in 0..=@attempts.size { earns_a_name(@attempts[..count], @named[..index], method) }
+  claim every index, method in @named { was_earned(@attempts, @named[..index], method) }
+  // No name is overdue, and none is given twice.
+  claim every method: Method {
+    @named.has(method) or not earns_a_name(@attempts, @named, method)
   }
+  claim @named.all_distinct(method => method)
   // A streak that's under way is just the dodges since the last trap that wasn't dodged.
   claim every method: Method {
     streak = @streaks.get(method) else 0
@@ -76,6 +79,10 @@ pub spec fn earns_a_name(attempts: [Attempt], named: [Method], method: Method) -
     and supporting >= 3 * (unexplained - supporting)
 }
 
+spec fn was_earned(attempts: [Attempt], named: [Method], method: Method) -> Bool {
+  any count in 0..=attempts.size { earns_a_name(attempts[..count], named, method) }
+}
+
 // An answer that supports a named method isn't a chance for another.
 spec fn could_have_supported(attempts: [Attempt], named: [Method], method: Method) -> Int {
   attempts.count(attempt => {
@@ -83,13 +90,16 @@ spec fn could_have_supported(attempts: [Attempt], named: [Method], method: Metho
   })
 }
 
-// A method that isn't named has a supporting answer, and was followed at least as often as not.
 pub spec fn has_open_trail(book: Casebook) -> Bool {
   any method: Method {
-    supporting = book.attempts.count(attempt => attempt.supports == some(method))
-    could_have = could_have_supported(book.attempts, book.named, method)
-    not book.named.has(method) and supporting >= 1 and supporting >= could_have - supporting
+    not book.named.has(method) and is_worth_following(book.attempts, book.named, method)
   }
+}
+
+// The method has a supporting answer, and was followed at least as often as not.
+spec fn is_worth_following(attempts: [Attempt], named: [Method], method: Method) -> Bool {
+  supporting = attempts.count(attempt => attempt.supports == some(method))
+  supporting >= 1 and supporting >= could_have_supported(attempts, named, method) - supporting
 }
 
 pub fn Casebook.new() -> Casebook {
@@ -134,19 +144,18 @@ fn is_convincing(attempts: [Attempt], named: [Method], method: Method) -> Bool {
     and 4 * count >= 3 * open_mistakes(attempts, named)
 }
 
-// Adds an answer, and returns the method that it leads to naming, if any.
-pub fn Casebook.record(edit self, take attempt: Attempt) -> Method? {
+// Adds an answer, and names each method that has now earned it.
+pub fn Casebook.record(edit self, take attempt: Attempt) {
   claim @attempts == old @attempts + [attempt]
-  claim if result is some(method) { @named == old @named + [method] } else { @named == old @named }
-  claim every method: Method {
-    (result == some(method))
-      == (attempt.supports == some(method)
-        and not (old @named).has(method)
-        and earns_a_name(@attempts, old @named, method))
+  claim @named.size >= old @named.size and @named[..old @named.size] == old @named
+  claim every index in old @named.size..@named.size {
+    earns_a_name(@attempts, @named[..index], @named[index])
   }
 
   // Nobody is told of a habit that they've seen through more than one time in four.
-  claim if result is some(method) { 3 * dodges(@attempts, method) <= clues(@attempts, method) }
+  claim every method in @named {
+    (old @named).has(method) or 3 * dodges(@attempts, method) <= clues(@attempts, method)
+  }
 
   // Three dodges in a row break a habit, and nothing less does.
   claim every method: Method {
@@ -160,15 +169,57 @@ pub fn Casebook.record(edit self, take attempt: Attempt) -> Method? {
     if (old self).has_broken(method) { @has_broken(method) == (attempt.supports != some(method)) }
   }
 
-  supported = attempt.supports
+  spec before = self
+  spec latest = attempt
   @streaks = Map.of(Method.all, method => (method, streak_after(@escapes(method), attempt, method)))
   @attempts.push(attempt)
-  method = try supported
-  if @named.has(method) or not is_convincing(@attempts, @named, method) { return none }
+  prove @attempts[..@attempts.size - 1] == before.attempts and @attempts.last() == some(latest)
+  prove every method: Method {
+    streak = @streaks.get(method) else 0
+    streak >= 3 or streak == dodges_in_a_row(@attempts, method)
+  }
 
-  proof dodges_and_clues_are_chances(@attempts, @named, method)
-  @named.push(method)
-  method
+  @named = with_earned_names(@attempts, @named)
+
+  prove every index in before.named.size..@named.size {
+    3 * dodges(@attempts, @named[index]) <= clues(@attempts, @named[index])
+  } by {
+    a_named_method_was_seldom_dodged(@attempts, @named[..index], @named[index])
+  }
+
+  prove every index, method in @named { was_earned(@attempts, @named[..index], method) } by {
+    if index < before.named.size {
+      prove @named[..index] == before.named[..index] and method == before.named[index]
+    }
+
+    a_name_stays_earned(before.attempts, latest, @named[..index], method)
+  }
+}
+
+// One name explains some of the mistakes, which can be all that another was waiting for.
+fn with_earned_names(attempts: [Attempt], earlier: [Method]) -> List<Method> {
+  claim result.size >= earlier.size and result[..earlier.size] == earlier
+  claim every index in earlier.size..result.size {
+    not result[..index].has(result[index])
+      and earns_a_name(attempts, result[..index], result[index])
+  }
+
+  claim every method: Method {
+    result.has(method) or not earns_a_name(attempts, result, method)
+  }
+
+  var named = earlier.list()
+  while Method.all.first_where(it => not named.has(it) and is_convincing(attempts, named, it))
+      is some(method) {
+    invariant named.size >= earlier.size and named[..earlier.size] == earlier
+    invariant every index in earlier.size..named.size {
+      not named[..index].has(named[index]) and earns_a_name(attempts, named[..index], named[index])
+    }
+
+    named.push(method)
+  }
+
+  named
 }
 
 // Any mistake on a trap spoils a streak that's under way. Once the habit is broken, it takes the
@@ -183,9 +234,27 @@ spec fn dodges(attempts: [Attempt], method: Method) -> Int {
   attempts.count(attempt => attempt.is_right and attempt.exposes.has(method))
 }
 
-proof fn dodges_and_clues_are_chances(attempts: [Attempt], named: [Method], method: Method) {
-  require not named.has(method)
-  claim dodges(attempts, method) + clues(attempts, method) <= open_chances(attempts, named, method)
+proof fn a_name_stays_earned(
+  earlier: [Attempt],
+  attempt: Attempt,
+  named: [Method],
+  method: Method,
+) {
+  spec attempts = earlier + [attempt]
+
+  require was_earned(earlier, named, method) or earns_a_name(attempts, named, method)
+
+  claim was_earned(attempts, named, method)
+
+  prove every count in 0..=earlier.size { attempts[..count] == earlier[..count] }
+  prove attempts[..attempts.size] == attempts
+}
+
+proof fn a_named_method_was_seldom_dodged(attempts: [Attempt], named: [Method], method: Method) {
+  require not named.has(method), earns_a_name(attempts, named, method)
+  claim 3 * dodges(attempts, method) <= clues(attempts, method)
+
+  prove dodges(attempts, method) + clues(attempts, method) <= open_chances(attempts, named, method)
 }
 
 // Someone who has made fewer than four mistakes is never told that they have a false method.
@@ -211,6 +280,8 @@ pub fn Casebook.suspect(self) -> Method? {
 }
 
 fn Casebook.is_plausible(self, method: Method) -> Bool {
+  claim result == is_worth_following(@attempts, @named, method)
+
   count = clues(@attempts, method)
   count > 0 and 2 * count >= open_chances(@attempts, @named, method)
 }

@@ -26,7 +26,7 @@ fn attempt_for(letter: u8) -> Attempt {
 
 fn book_of(letters: Str) -> Casebook {
   var book = Casebook()
-  for letter in letters.bytes { _ = book.record(attempt_for(letter)) }
+  for letter in letters.bytes { book.record(attempt_for(letter)) }
   book
 }
 
@@ -38,9 +38,10 @@ fn named_at(letters: Str, method: Method) -> Int? {
 test "a method is named at the fourth answer that supports it, and only once" {
   var book = book_of("ttt")
   expect book.named == [] and book.suspect() == some(:tips)
-  expect book.record(attempt_for('t')) == some(:tips)
-  expect book.record(attempt_for('t')) is none
-  expect book.named == [:tips] and book.suspect() is none
+  for _ in 0..2 {
+    book.record(attempt_for('t'))
+    expect book.named == [:tips] and book.suspect() is none
+  }
 }
 
 test "mistakes of different kinds don't add up to a name" {
@@ -72,6 +73,11 @@ test "nor does such an answer close a trail, once its method is named" {
   expect book_of("lblbf").suspect() == some(:forks)
   expect book_of("lblbfFF").suspect() is none
   expect not book_of("fbbl").is_plausible(:forks) and book_of("fbbll").suspect() == some(:forks)
+}
+
+test "a name can explain the mistakes that were keeping another method from its own" {
+  expect book_of("tftftftfttttttt").named == []
+  expect book_of("tftftftftttttttt").named == [:tips, :forks]
 }
 
 test "the suspect has the most clues, and is dropped when right answers outweigh them" {

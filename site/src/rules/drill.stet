@@ -15,14 +15,25 @@ pub const usual_length = 12
 // The drill runs on while a habit is unbroken or a trail is open, but no further than this.
 pub const longest = 18
 
-pub type Stage = asking(Question) | explaining(newly_named: Method?) | naming(Method) | finished
+pub type Stage = asking(Question) | explaining | naming(Method) | finished
 
 pub type Step = answer(Answer) | advance
 pub Step is Json
 
-pub type Drill { pub readonly seed: u32, pub readonly book: Casebook, pub readonly stage: Stage }
-  claim if @stage is :naming(method) { @book.named.has(method) }
-  claim if @stage is :explaining(some(method)) { @book.named.has(method) }
+// `revealed` has the methods whose names the page may show. A new one is held back until its own
+// screen.
+pub type Drill {
+  pub readonly seed: u32,
+  pub readonly book: Casebook,
+  pub readonly stage: Stage,
+  pub readonly revealed: List<Method> = [],
+}
+  claim every method in @revealed { @book.named.has(method) }
+  claim if @stage is :naming(method) { @revealed.has(method) }
+  // No name waits until after the next question, or is left out of the results.
+  claim if @stage is :asking(_) | :finished {
+    every method in @book.named { @revealed.has(method) }
+  }
   claim if @stage is :asking(question) { is_fair(@book.attempts, question) }
   claim every index, attempt in @book.attempts {
     is_fair(@book.attempts[..index], attempt.question)
@@ -56,25 +67,34 @@ pub fn Drill.take_step(edit self, step: Step) {
   claim if step is :answer(answer)
       and old @stage is :asking(question)
       and answer.kind() == question.kind() {
-    @book.attempts == old @book.attempts + [Attempt(question, answer)] and @stage is :explaining(_)
+    @book.attempts == old @book.attempts + [Attempt(question, answer)] and @stage is :explaining
   } else {
     identical(@book, old @book)
   }
 
   // A name first shows on the screen that's about it, and is never taken back.
   claim every method: Method {
-    @revealed().has(method) == ((old @revealed()).has(method) or @stage == :naming(method))
+    @revealed.has(method) == ((old @revealed).has(method) or @stage == :naming(method))
   }
 
   match (step, @stage) {
     (:answer(answer), :asking(question)) if answer.kind() == question.kind() => {
-      attempt = Attempt(question, answer)
-      @stage = :explaining(@book.record(attempt))
+      @book.record(Attempt(question, answer))
+      @stage = :explaining
     }
-    (:advance, :explaining(some(method))) => @stage = :naming(method)
-    (:advance, :explaining(none) | :naming(_)) => @stage = next_stage(@seed, @book)
+    (:advance, :explaining | :naming(_)) => if @held_back() is some(method) {
+      @revealed.push(method)
+      @stage = :naming(method)
+    } else {
+      @stage = next_stage(@seed, @book)
+    }
     else => {}
   }
+}
+
+// The next method that has been named, but hasn't had its screen.
+pub fn Drill.held_back(self) -> Method? {
+  @book.named.first_where(method => not @revealed.has(method))
 }
 
 // Rule 2, for every answer in every drill. Nothing here depends on how the tree is drawn.
@@ -120,16 +140,6 @@ fn next_stage(seed: u32, book: Casebook) -> Stage {
 pub fn is_complete(book: Casebook) -> Bool {
   asked = book.attempts.size
   asked >= longest or (asked >= usual_length and book.favorite() is none and book.suspect() is none)
-}
-
-// The methods whose names the page may show. A new one is held back until its own screen.
-pub fn Drill.revealed(self) -> List<Method> {
-  claim every method in result { casebook.clues(@book.attempts, method) >= 4 }
-  claim every method: Method {
-    result.has(method) == (@book.named.has(method) and @stage != :explaining(some(method)))
-  }
-
-  @book.named.filter(method => @stage != :explaining(some(method)))
 }
 
 // Shows a named method going wrong, on the tree that was asked about last.

@@ -29,11 +29,12 @@ test "the naming comes between an explanation and the next question" {
     expect run.ambush(:tips) is none
     :asking(question) = run.stage else panic("no question")
     run.take_step(:answer(answer_by(:tips, question)))
-    expect run.stage == :explaining(if number == 4 { some(:tips) } else { none })
+    expect run.stage == :explaining and run.revealed == []
+    expect run.held_back() == if number == 4 { some(Method.tips) } else { none }
     run.take_step(:advance)
   }
 
-  expect run.stage == :naming(:tips)
+  expect run.stage == :naming(:tips) and run.revealed == [:tips]
   expect run.ambush(:tips) is not none and run.ambush(:forks) is none
   run.take_step(:advance)
   expect run.stage is :asking(_)

@@ -83,7 +83,7 @@ test "a question is new even if no trap can be found for it" {
     var rng = random.new(seed), book = Casebook()
     for _ in 0..2 {
       question = next_question(edit rng, book, drafts: 0)
-      _ = book.record(Attempt(question, question.right_answer()))
+      book.record(Attempt(question, question.right_answer()))
     }
 
     [:closer(_, one), :closer(_, other)] = book.attempts.map(attempt => attempt.question)

@@ -15,13 +15,13 @@ import ./worksheet { Worksheet }
 
 pub view DrillScreen(run: Drill) {
   match run.stage {
-    :asking(_) | :explaining(_) => {
+    :asking(_) | :explaining => {
       <Bar run={run}/>
       <CurrentQuestion run={run}/>
     }
     :naming(method) => {
       <Bar run={run}/>
-      <Naming run={run} method={method}/>
+      <Naming key={method} run={run} method={method}/>
     }
     :finished => <Results run={run} on.restart={start()}/>
   }
@@ -33,7 +33,7 @@ view Bar(run: Drill) {
       book={run.book}
       current={if run.stage is :asking(_) { run.book.attempts.size } else { none }}
     />
-    <Findings book={run.book} named={run.revealed()}/>
+    <Findings book={run.book} named={run.revealed}/>
     <button class="ghost small end" aria-label="Start over" on.click={await start_over()}>
       <Icon name={icons.rotate_ccw}/><span class="wide-only">"Start over"</span>
     </button>
@@ -66,13 +66,13 @@ view CurrentQuestion(run: Drill) {
     heading={heading(index, question)}
     on.answer={give(value)}
   >
-    if attempt is some(marked) { <Remark attempt={marked} named={run.revealed()}/> }
+    if attempt is some(marked) { <Remark attempt={marked} named={run.revealed}/> }
     <Onward label={onward_label(run)}/>
   </Worksheet>
 }
 
 fn onward_label(run: Drill) -> Str {
-  if run.stage is :explaining(some(_)) { return "Show me my shortcut" }
+  if run.held_back() is not none { return "Show me my shortcut" }
   if drill.is_complete(run.book) { return "See my results" }
   if run.book.attempts.size < drill.usual_length { return "Next" }
   if run.book.favorite() is none { "One more, to be sure" } else { "One more, to shake it off" }

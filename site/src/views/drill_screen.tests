@@ -181,6 +181,26 @@ test "a second habit goes unnamed until its own screen, and is then followed by 
     == "Reading along the tips takes 2 more dodges to shake off | Counting forks is shaken off"
 }
 
+test "two names that one answer earns get a screen each, even after the last question" {
+  set_time_limit(120s)
+  tab = open_drill(3)
+  play(tab, :by_forks, 4)
+  play(tab, :by_tips, 2)
+  play(tab, :by_forks, 1)
+  play_to_naming(tab, :by_tips)
+  expect tab.count(css(".bead.marked")) == 18
+
+  tab.click("Show me my shortcut")
+  expect text_of(tab, "#prompt") == "Reading along the tips"
+  expect not tab.screen().lower_ascii().contains("counting forks")
+  watch_ambush(tab)
+  expect text_of(tab, "#prompt") == "Counting forks"
+  expect text_of(tab, ".evidence").ends_with("to questions 2, 3, 4 and 7.")
+  expect text_of(tab, ".story").ends_with("Now redraw the tree.")
+  watch_ambush(tab)
+  expect text_of(tab, ".habit h3") == "Reading along the tips | Counting forks"
+}
+
 test "a student who swaps one shortcut for another isn't told that the first is back" {
   tab = open_drill(2)
   play(tab, :by_tips, 4)

@@ -37,7 +37,7 @@ pub view Results(run: Drill, on.restart) {
       </button>
     </section>
     <section class="notes">
-      for method in run.revealed() key method {
+      for method in run.revealed key method {
         <Habit book={run.book} method={method} on.watch={open(:ambush(method))}/>
       }
       <TheRule/>
@@ -123,7 +123,7 @@ view Revisit(run: Drill, review: Review) {
     :question(index) => {
       attempt = run.book.attempts.get(index) else return
       <Worksheet question={attempt.question} attempt={attempt} heading="Question {index + 1}">
-        <Remark attempt={attempt} named={run.revealed()}/>
+        <Remark attempt={attempt} named={run.revealed}/>
       </Worksheet>
     }
     :ambush(method) => {
