@@ -20,12 +20,25 @@ fn attribute(tab: BrowserTab, selector: Str, name: Str) -> Text {
   tab.attribute(css(selector), name) else panic("{selector} has no {name}")
 }
 
+fn points_of(tab: BrowserTab, path: Str) -> List<Spot> {
+  attribute(tab, path, "d")[1..].split('L').list().map(spot)
+}
+
+// How long the paint on a route is, in pixels, whichever way it runs.
+pub fn painted_length(tab: BrowserTab, tone: Str) -> F64 {
+  paths = ".glow.tone-{tone} path"
+  var total = 0.0
+  for number in 1..=tab.count(css(paths)) {
+    points = points_of(tab, "{paths}:nth-child({number})")
+    for i in 1..points.size { total += gap(points[i - 1], points[i]) }
+  }
+
+  total
+}
+
 pub fn read_tree(tab: BrowserTab, within: Str) -> Reading {
   lines = List.filled_by(tab.count(css("{within} .lines path")), i => {
-    points = attribute(tab, "{within} .lines path:nth-child({i + 1})", "d")[1..]
-      .split('L')
-      .list()
-      .map(spot)
+    points = points_of(tab, "{within} .lines path:nth-child({i + 1})")
     (points[0], points[points.size - 1])
   })
 

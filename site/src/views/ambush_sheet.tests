@@ -1,6 +1,6 @@
 import test_tabs { BrowserTab, css }
 import ../playing { Way, answer, compare, glowing, open_drill, settle, text_of, watch_ambush }
-import ../reading { Reading, read_tree }
+import ../reading { Reading, painted_length, read_tree }
 
 with test_tabs
 
@@ -142,4 +142,13 @@ test "a drill can be started over during the naming" {
   tab.click("Start over")
   tab.click("Yes, start over")
   expect text_of(tab, ".sheet > header .eyebrow") == "Question 1 · a new tree"
+}
+
+test "the route that the gauge calls longer is painted longer" {
+  tab = open_drill(4)
+  _ = play_until_named(tab, :by_lengths)
+  for _ in 0..3 { tab.click(css(".story + button")) }
+  settle()
+  expect text_of(tab, ".measure") == "Dova to Bika 11 units | Dova to Hazo 9 units"
+  expect (painted_length(tab, "first") / painted_length(tab, "second") - 11.0 / 9.0).abs() < 0.01
 }
