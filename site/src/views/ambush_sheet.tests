@@ -152,3 +152,34 @@ test "the route that the gauge calls longer is painted longer" {
   expect text_of(tab, ".measure") == "Dova to Bika 11 units | Dova to Hazo 9 units"
   expect (painted_length(tab, "first") / painted_length(tab, "second") - 11.0 / 9.0).abs() < 0.01
 }
+
+test "at every step and in every style, a route's paint is just as long as what's counted" {
+  set_time_limit(120s)
+  var styles = Set<Text>()
+  for seed in [3, 6, 8, 9, 20, 27, 41] {
+    tab = open_drill(seed)
+    _ = play_until_named(tab, :by_lengths)
+    for _ in 0..=3 {
+      settle()
+      tree = read_tree(tab, ".plate")
+      var units = List<F64>()
+      for tone in ["first", "second"] {
+        // As in "Dova to Bika 11 units".
+        row = text_of(tab, ".measure.tone-{tone}").words().list()
+        painted = painted_length(tab, tone)
+        expect (painted - tree.length(row[0], row[2])).abs() < 0.5
+        units.push(painted / (row[3].to_float() else panic("no figure")))
+      }
+
+      expect (units[0] - units[1]).abs() < 0.2
+      styles.add(
+        ["data-shape", "data-facing"].filter_map(it => tab.attribute(css(".tree"), it)).join(" ")
+      )
+      tab.click(css(".story + button"))
+    }
+
+    tab.close()
+  }
+
+  expect styles.size == 3 * 5
+}
