@@ -1,5 +1,5 @@
 // What the page says about a false method. Only call these for one that the casebook has named.
-import ./picture/marks { Glow, Marks, Tone, Walk, route }
+import ./picture/marks { Glow, Marks, Span, Tone, Walk, route }
 import ./explanation
 import ./rules/drawing { Drawing }
 import ./rules/kinship { Trio }
@@ -36,10 +36,10 @@ pub fn lens(method: Method, shown: Drawing, trio: Trio) -> Marks {
   var marks = Marks { ..explanation.of_trio(shown.tree, trio).marks, glows: [] }
   for (relative, tone) in [(trio.second, Tone.second), (trio.first, Tone.first)] {
     is_wide = tone == :second
-    if method == :tips {
-      marks.walks.push(Walk { stops: printed_from(shown, trio.subject, relative), tone, is_wide })
-    } else {
-      marks.glows.push(Glow { nodes: route(shown.tree, trio.subject, relative), tone, is_wide })
+    match method {
+      :tips => marks.walks.push(Walk { stops: printed_from(shown, trio.subject, relative), tone, is_wide })
+      :forks => marks.glows.push(Glow { nodes: route(shown.tree, trio.subject, relative), tone, is_wide })
+      :lengths => marks.spans.push(Span { a: trio.subject, b: relative, tone, is_wide })
     }
   }
 

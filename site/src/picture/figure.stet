@@ -1,6 +1,7 @@
 // The lines and places that make up a picture of a tree.
 import ../rules/species { Species }
 import ../rules/tree { Ancestor, Tree }
+import ./marks { Span }
 import ./point { Point, mix }
 
 // A tip or a fork. It also stands for the line that leads to it.
@@ -27,6 +28,10 @@ pub data Tip { key species: Species, portrait: Point, label: Point }
 // An extinct side branch. One that isn't shown has no growth, so that it can sprout smoothly.
 pub data Twig { species: Species, from: Point, to: Point, growth: F64 }
 
+// One species' part of a length. `level` runs sideways from the ancestor, and isn't counted. `bar`
+// runs from there straight out to the tip, and is.
+pub data Ruler { span: Span, species: Species, level: List<Point>, bar: List<Point> }
+
 // The lists are in an order that doesn't depend on the drawing, so that any two figures of one
 // tree match up part for part.
 pub data Figure {
@@ -34,11 +39,13 @@ pub data Figure {
   joints: List<Joint>,
   tips: List<Tip>,
   twigs: List<Twig>,
+  rulers: List<Ruler>,
   root_label: Point,
 }
 
 pub fn Figure.matches(self, other: Figure) -> Bool {
   @lines.map(line => line.node) == other.lines.map(line => line.node)
+    and @rulers.size == other.rulers.size
 }
 
 // The figure part of the way to another that it matches. A spin mirrors a branch, so moving each
@@ -46,7 +53,7 @@ pub fn Figure.matches(self, other: Figure) -> Bool {
 pub fn Figure.toward(self, goal: Figure, share: F64) -> Figure {
   Figure {
     lines: pairwise(@lines, goal.lines, (from, to) => {
-      Line { ..to, points: pairwise(from.points, to.points, (a, b) => a.toward(b, share)) }
+      Line { ..to, points: between(from.points, to.points, share) }
     }),
     joints: pairwise(@joints, goal.joints, (from, to) => Joint {
       ..to,
@@ -63,8 +70,17 @@ pub fn Figure.toward(self, goal: Figure, share: F64) -> Figure {
       to: from.to.toward(to.to, share),
       growth: mix(from.growth, to.growth, share),
     }),
+    rulers: pairwise(@rulers, goal.rulers, (from, to) => Ruler {
+      ..to,
+      level: between(from.level, to.level, share),
+      bar: between(from.bar, to.bar, share),
+    }),
     root_label: @root_label.toward(goal.root_label, share),
   }
+}
+
+fn between(from: [Point], to: [Point], share: F64) -> List<Point> {
+  pairwise(from, to, (a, b) => a.toward(b, share))
 }
 
 fn pairwise<T: Owned>(from: [T], to: [T], combine: fn(T, T) -> T) -> List<T> {

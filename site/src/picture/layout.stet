@@ -1,9 +1,11 @@
 // Works out where each part of a drawing goes.
 import ../rules/drawing { Drawing, Shape, height, max_fossils }
+import ../rules/kinship
 import ../rules/species { Species }
 import ../rules/tree { Tree }
 import ./canvas
-import ./figure { Figure, Joint, Line, Tip, Twig, node_of }
+import ./figure { Figure, Joint, Line, Ruler, Tip, Twig, node_of }
+import ./marks { Span }
 import ./point { Point, mix }
 
 pub const portrait_radius = 25.0
@@ -25,7 +27,7 @@ data Spot { age: F64, lane: F64 }
 
 data Layout { drawing: Drawing, oldest: F64, youngest: F64, last_lane: F64 }
 
-pub fn figure_of(shown: Drawing) -> Figure {
+pub fn figure_of(shown: Drawing, spans: [Span] = []) -> Figure {
   members = shown.tree.members()
   layout = Layout {
     drawing: shown,
@@ -42,6 +44,7 @@ pub fn figure_of(shown: Drawing) -> Figure {
       .sorted_by(joint => joint.ancestor),
     tips: members.map(species => layout.tip(species)),
     twigs: members.flat_map(species => layout.twigs(species)),
+    rulers: spans.flat_map(span => [layout.ruler(span, span.a), layout.ruler(span, span.b)]),
     root_label: beside(
       layout.point(root),
       canvas.outward(shown.facing, 0.5).turned(half_turn),
@@ -85,15 +88,30 @@ fn Layout.outward(self, spot: Spot) -> Point {
 // The line from `parent` to `branch`, and all the lines beyond it.
 fn Layout.lines(self, parent: Spot, branch: Tree) -> List<Line> {
   spot = @spot_of(branch)
-  var points = List.filled_by(points_in_a_bend + 1, i => {
-    @point(bend(@drawing.shape, parent, spot, F64(i) / F64(points_in_a_bend)))
-  })
-
+  var points = @points_along(@drawing.shape, parent, spot)
   points.push(@point(@end_of(branch)))
 
   own = Line { node: node_of(branch), points }
   :fork(fork) = branch else return [own]
   [own] + @lines(spot, fork.left) + @lines(spot, fork.right)
+}
+
+// It keeps to the species' own lane, whatever shape the lines have.
+fn Layout.ruler(self, span: Span, species: Species) -> Ruler {
+  ancestor = @spot_of(kinship.common_branch(@drawing.tree, span.a, span.b))
+  end = @end_of(:tip(species))
+  Ruler {
+    span,
+    species,
+    level: @points_along(:square, ancestor, end),
+    bar: [@point(Spot { ..end, age: ancestor.age }), @point(end)],
+  }
+}
+
+fn Layout.points_along(self, shape: Shape, from: Spot, to: Spot) -> List<Point> {
+  List.filled_by(points_in_a_bend + 1, i => {
+    @point(bend(shape, from, to, F64(i) / F64(points_in_a_bend)))
+  })
 }
 
 // A place part of the way from a fork over to the lane of one of its branches.

@@ -1,5 +1,5 @@
 import random
-import ../rules/drawing { Facing }
+import ../rules/drawing { Facing, Stretch }
 import ../rules/invent { TreeSize }
 import ../rules/samples { parse }
 
@@ -103,6 +103,23 @@ test "the drawn lengths are in proportion to the ones that are measured" (recipe
     ends = [Tree.fork(fork), :tip(a), :tip(b)].map(it => line_to(drawn, it).last()?.x else 0.0)
     expect (ends[1] + ends[2] - 2.0 * ends[0] - unit * F64(shown.length_between(a, b))).abs() < 0.01
   }
+}
+
+test "lengths of 11 and 9 are marked as 11 to 9, with any kind of line" {
+  stretches = Map.of([(Species.dova, Stretch(1)), (Species.bika, Stretch(6))], it => it)
+  shown = Drawing {
+    tree: parse("(j((v(d(bk)))h))"),
+    shape: each(Shape.square, Shape.slanted, Shape.curved),
+    facing: :up,
+    detail: :stretched(stretches),
+  }
+
+  expect shown.length_between(:dova, :bika) == 11 and shown.length_between(:dova, :hazo) == 9
+
+  spans = [Span { a: :dova, b: :bika, tone: :first }, Span { a: :dova, b: :hazo, tone: :second }]
+  unit = 334.0 / 11.7
+  bars = figure_of(shown, spans: spans).rulers.map(it => it.bar[0].distance_to(it.bar[1]) / unit)
+  expect bars.map(it => it.to_fixed(2)) == ["3.00", "8.00", "5.00", "4.00"]
 }
 
 test "any two drawings of a tree melt into each other" (recipe: Recipe, moves: List<drawing.Move>) {

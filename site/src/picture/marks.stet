@@ -14,11 +14,15 @@ pub data Flag { ancestor: Ancestor, label: Text, tone: Tone }
 // A walk along the tips from one species to another.
 pub data Walk { stops: List<Species>, tone: Tone, is_wide: Bool = false }
 
+// The length between two species, which is marked without any of its sideways distance.
+pub data Span { a: Species, b: Species, tone: Tone, is_wide: Bool = false }
+
 pub data Marks {
   rings: Map<Species, Tone> = Map(),
   glows: List<Glow> = [],
   flags: List<Flag> = [],
   walks: List<Walk> = [],
+  spans: List<Span> = [],
 }
 
 // The lines from one species back to their common ancestor, and out to the other.

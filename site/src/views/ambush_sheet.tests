@@ -102,6 +102,8 @@ test "the tree is redrawn until the method fails, and the gauge follows the pict
       }
     }
 
+    expect text_of(tab, ".gauge").contains("Sideways distance doesn't count.")
+      == (way == :by_lengths)
     expect_lens(tab, tree, way, subject, near, "first")
     expect_lens(tab, tree, way, subject, far, "second")
     expect (bar_width(tab, "first") < bar_width(tab, "second")) == (step < 3)

@@ -26,6 +26,9 @@ pub view Gauge(method: Method, shown: Drawing, trio: Trio) {
         <b>{habits.measurement(method, amount)}</b>
       </p>
     }
+    if method == :lengths {
+      <p class="hint">"Measured from the root toward the tips. Sideways distance doesn't count."</p>
+    }
     <dl>
       <div class="tone-{if guess == truth { "right" } else { "wrong" }}">
         <dt>"The shortcut picks"</dt>

@@ -163,6 +163,8 @@ test "the gauge says what the shortcut and the ancestors pick, and a tie is a ti
         expect tab.texts(css(".playground .gauge dd")) == [picks[guess + 1], picks[truth + 1]]
         expect text_of(tab, ".playground .gauge .tone-wrong dt")
           == if guess == truth { "" } else { "The shortcut picks" }
+        expect text_of(tab, ".playground .gauge").contains("Sideways distance doesn't count.")
+          == (way == :by_lengths)
         press_all(tab, [subject, first, second])
       }
     }

@@ -7,6 +7,9 @@ text { text-anchor: middle; dominant-baseline: central; fill: var(--foreground);
 
 .glow { stroke: color-mix(in srgb, var(--tone) 72%, var(--card)); stroke-width: 11; animation: appear .5s; }
 .glow.broad { stroke-width: 22; opacity: .5; }
+/* A round end would add to the length. */
+.ruler path { stroke-linecap: butt; }
+.level { stroke: var(--muted-foreground); stroke-width: 1.5; stroke-dasharray: 1 5; }
 .walk { stroke: color-mix(in srgb, var(--tone) 45%, var(--card)); stroke-width: 30; }
 .walk.broad { stroke-width: 46; }
 

@@ -22,8 +22,8 @@ pub view TreePicture(
   on.pick: Species,
   on.spin: Ancestor,
 ) {
-  live goal = layout.figure_of(shown)
-  var figure = layout.figure_of(shown)
+  live goal = layout.figure_of(shown, spans: marks.spans)
+  var figure = layout.figure_of(shown, spans: marks.spans)
 
   // Each glide sets out from wherever the last one had got to.
   task glide {
@@ -88,6 +88,14 @@ view Highlights(figure: Figure, marks: Marks) {
     <g class="glow tone-{glow.tone.name}" class.broad={glow.is_wide}>
       for line in figure.lines if glow.nodes.has(line.node) key line.node.id() {
         <path data-to={line.node.id()} d={path(line.points)}/>
+      }
+    </g>
+  }
+  for i, ruler in figure.rulers key i { <path class="level" d={path(ruler.level)}/> }
+  for i, span in marks.spans key i {
+    <g class="glow ruler tone-{span.tone.name}" class.broad={span.is_wide}>
+      for ruler in figure.rulers if ruler.span == span key ruler.species {
+        <path data-to={ruler.species.name} d={path(ruler.bar)}/>
       }
     </g>
   }
