@@ -6,11 +6,11 @@ import ./point { Point, mix }
 pub const width = 600.0
 pub const height = 460.0
 
-const fan_center = Point { x: 300.0, y: 350.0 }
-const fan_radius = 197.0
+const fan_center = Point { x: 300.0, y: 418.0 }
+const fan_radius = 320.0
 
-// A fan that went much further round would look as if it had no root.
-const fan_radians = 2.7
+// A fan that went further round would have to be smaller, to fit between the sides.
+const fan_radians = 1.8
 
 // The margins leave room for a portrait and a name beyond each tip, and a word behind the root.
 pub fn project(facing: Facing, along: F64, across: F64) -> Point {

@@ -11,6 +11,11 @@ import ./point { Point, mix }
 pub const portrait_radius = 25.0
 
 const root_stub = 0.7
+
+// A fan's lanes all meet at its center, so the first fork is kept well away from there. This is the
+// root's length for each unit of the tree's height.
+const fan_root_share = 0.45
+
 const word_half_width = 27.0
 const word_half_height = 15.0
 const twig_length = 21.0
@@ -29,9 +34,10 @@ data Layout { drawing: Drawing, oldest: F64, youngest: F64, last_lane: F64 }
 
 pub fn figure_of(shown: Drawing, spans: [Span] = []) -> Figure {
   members = shown.tree.members()
+  depth = F64(height(shown.tree))
   layout = Layout {
     drawing: shown,
-    oldest: F64(height(shown.tree)) + root_stub,
+    oldest: depth + if shown.facing == :fan { depth * fan_root_share } else { root_stub },
     youngest: -F64(members.map(species => stem(shown, species)).max() else 0),
     last_lane: F64(members.size - 1),
   }
@@ -130,7 +136,10 @@ fn bend(shape: Shape, from: Spot, to: Spot, share: F64) -> Spot {
 fn Layout.tip(self, species: Species) -> Tip {
   end = @end_of(:tip(species))
   portrait = @point(end).moved(@outward(end), portrait_radius)
-  Tip { species, portrait, label: beside(portrait, @outward(end), portrait_radius + 4.0) }
+
+  // A fan's names all go above their portraits, which leaves its branches the whole width.
+  onward = canvas.outward(@drawing.facing, 0.5)
+  Tip { species, portrait, label: beside(portrait, onward, portrait_radius + 4.0) }
 }
 
 // The middle of a short word whose nearest edge is `gap` away from `anchor`.

@@ -86,6 +86,31 @@ test "portraits and names fit the canvas, and portraits don't overlap" (recipe: 
   }
 }
 
+test "no name on a fan touches another lemur's portrait or name" (recipe: Recipe) {
+  tips = figure_of(Recipe { ..recipe, facing: :fan, extra: :nothing }.drawing()).tips
+  for tip in tips {
+    for other in tips.filter(it => it != tip) {
+      gap_x = max((tip.label.x - other.portrait.x).abs() - word_half_width, 0.0)
+      gap_y = max((tip.label.y - other.portrait.y).abs() - word_half_height, 0.0)
+      expect gap_x.hypot(gap_y) > portrait_radius + 2.0
+      expect tip.label.distance_to(other.label) > 2.0 * word_half_width
+    }
+  }
+}
+
+test "a fan fills the canvas, and has room at its root and between its forks" (recipe: Recipe) {
+  drawn = figure_of(Recipe { ..recipe, facing: :fan, extra: :nothing }.drawing())
+  expect drawn.tips.any(tip => tip.portrait.x < 40.0)
+    and drawn.tips.any(tip => tip.portrait.x > 560.0)
+  expect drawn.tips.any(tip => tip.label.y < 40.0) and 420.0 < drawn.root_label.y < 450.0
+
+  // A fork's handle has a radius of 17.
+  for i, joint in drawn.joints {
+    expect joint.at.distance_to(drawn.root_label) > 100.0
+    expect drawn.joints[..i].all(other => other.at.distance_to(joint.at) > 34.0)
+  }
+}
+
 test "each species has as many twigs as the fork count allows for" (recipe: Recipe) {
   shown = recipe.drawing()
   grown = figure_of(shown).twigs.filter(twig => twig.growth == 1.0)
