@@ -1,6 +1,7 @@
 // Says why the right answer is right, in words and in marks on the picture.
 import ./picture/marks { Glow, Marks, Tone, flag_on, lines_within, route }
 import ./rules/casebook { Attempt }
+import ./rules/drawing { Detail }
 import ./rules/kinship { Trio, common_branch }
 import ./rules/question { Question }
 import ./rules/species { Species }
@@ -17,7 +18,7 @@ pub fn explain(attempt: Attempt) -> Explanation {
       picked = if attempt.answer is :branch(group) { group } else { Set<Species>() }
       of_branch(common_branch(shown.tree, a, b), [a, b], picked)
     }
-    :agree(one, other) => of_comparison(one.tree, other.tree)
+    :agree(one, other) => of_comparison(one.tree, other.tree, other.detail)
   }
 }
 
@@ -95,9 +96,16 @@ fn of_branch(branch: Tree, pair: [Species], picked: Set<Species>) -> Explanation
   Explanation { text, marks }
 }
 
-fn of_comparison(one: Tree, other: Tree) -> Explanation {
+// Only drawing B ever has any detail.
+table why_it_changes_nothing(detail: Detail) -> Str {
+  :plain        => ""
+  :fossils(_)   => " B adds extinct branches, but they lead to no living lemur, so the same living ones still share each ancestor."
+  :stretched(_) => " B is drawn to scale, but a longer branch only means that a gene changed more, so the same lemurs still share each ancestor."
+}
+
+fn of_comparison(one: Tree, other: Tree, detail: Detail) -> Explanation {
   disputed = kinship.disputed_branch(one, other) else return Explanation {
-    text: "The same lemurs make up each complete branch in A and in B. It's one history, drawn twice.",
+    text: "The same lemurs make up each complete branch in A and in B. It's one history, drawn twice.{why_it_changes_nothing(detail)}",
     marks: Marks {},
   }
 

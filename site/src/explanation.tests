@@ -1,4 +1,4 @@
-import ./rules/drawing { Drawing }
+import ./rules/drawing { Drawing, FossilCount, Stretch }
 import ./rules/samples { initials, parse, trio }
 
 // Its ancestors are 1 at the root, 2 for bdk, 3 for bd and 4 for hj.
@@ -45,6 +45,24 @@ test "two histories are told apart by one branch" {
     == "Drawing A gives Bika and Dova an ancestor of their own, X. In drawing B they only meet at Y, which they share with Kely. No spin can change that."
   expect flags(shown.marks) == ["X=3 first"] and flags(shown.other_marks) == ["Y=2 second"]
   expect rings(shown.other_marks, :first) == "bd" and rings(shown.other_marks, :second) == "k"
+}
+
+test "two drawings of one history are explained along with whatever B adds" {
+  (detail, more) = each(
+    (Detail.plain, ""),
+    (
+      Detail.fossils(Map.of([Species.hazo], it => (it, FossilCount(3)))),
+      " B adds extinct branches, but they lead to no living lemur, so the same living ones still share each ancestor.",
+    ),
+    (
+      Detail.stretched(Map.of([Species.hazo], it => (it, Stretch(6)))),
+      " B is drawn to scale, but a longer branch only means that a gene changed more, so the same lemurs still share each ancestor.",
+    ),
+  )
+  attempt = Attempt(:agree(sample(), Drawing { ..sample(), detail }), :agree(each(true, false)))
+  expect attempt.is_right == (attempt.answer == :agree(true))
+  expect explain(attempt).text
+    == "The same lemurs make up each complete branch in A and in B. It's one history, drawn twice.{more}"
 }
 
 test "an open question gives nothing away" {

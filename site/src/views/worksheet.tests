@@ -112,6 +112,18 @@ test "a drawing of the same history can be turned into the other, and back" {
   expect read_tree(tab, "#drawing") == b
 }
 
+test "extinct branches in B are explained away, and no method is named" {
+  tab = open_drill(3)
+  play(tab, :by_forks, 3)
+  expect tab.count(css("#drawing .fossil[data-species=hazo]")) == 3
+  tab.click("They agree")
+  expect text_of(tab, "#verdict h3") == "Right"
+  expect text_of(tab, ".reason").contains("extinct branches, but they lead to no living lemur")
+  for word in ["reading along", "counting", "measuring"] {
+    expect not tab.screen().lower_ascii().contains(word)
+  }
+}
+
 test "drawings that disagree each show the branch in dispute" {
   tab = open_drill(2)
   play(tab, :by_tips, 4)
