@@ -42,10 +42,10 @@ button.large { min-height: 3rem; padding-inline: 1.4rem; font-size: 1.05rem; }
 
 @media (min-width: 861px) {
   .sheet.comparing { --tree-height: max(18rem, 100dvh - 25.5rem); grid-template: "heading" "plate" "side" / minmax(0, 1fr); gap: .7rem; }
-  .sheet.comparing > .side > button { grid-area: 1 / 3; }
+  .sheet.comparing > .side > button { grid-area: 1 / 3; min-width: 11rem; }
   .sheet.comparing > .side > p { grid-area: 2 / 2; }
   .sheet.comparing > .side > :first-child { grid-row: span 2; }
-  .sheet.comparing > .side { grid-template-columns: minmax(0, 23rem) minmax(0, 3fr) minmax(11rem, 1fr); gap: .6rem 1.5rem; align-items: start; }
+  .sheet.comparing > .side { grid-template-columns: min(23rem, 38%) minmax(0, 1fr) max-content; gap: .6rem 1.5rem; align-items: start; }
 }
 
 @media (max-width: 860px) {

@@ -131,6 +131,23 @@ test "a double click doesn't skip an explanation" {
   expect text_of(tab, "#verdict h3") == "Not quite"
 }
 
+test "on a comparison, even the longest labels have room inside their button" {
+  set_time_limit(120s)
+  tab = open_drill(2)
+  tab.resize(each(870, 1280), 800)
+  for (count, label) in [(3, "Show me my shortcut"), (7, "One more, to shake it off")] {
+    play(tab, :by_tips, count)
+    answer(tab, :by_tips)
+    expect tab.is_visible(css("#drawing-a"))
+
+    // The label is centered, so it has the room on its left that its arrow has on its right.
+    (button, arrow) = (tab.bounding_box(label), tab.bounding_box(css(".side > .primary svg")))
+    expect button.x + button.width - (arrow.x + arrow.width) >= 16.0
+    tab.click(label)
+    if tab.is_visible(css(".story")) { watch_ambush(tab) }
+  }
+}
+
 test "a tree that's said to be the same is drawn with the same branches, in a new picture" {
   set_time_limit(120s)
   way = each(Way.by_tips, Way.by_forks, Way.by_lengths)
