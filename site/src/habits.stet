@@ -37,8 +37,10 @@ pub fn lens(method: Method, shown: Drawing, trio: Trio) -> Marks {
   for (relative, tone) in [(trio.second, Tone.second), (trio.first, Tone.first)] {
     is_wide = tone == :second
     match method {
-      :tips => marks.walks.push(Walk { stops: printed_from(shown, trio.subject, relative), tone, is_wide })
-      :forks => marks.glows.push(Glow { nodes: route(shown.tree, trio.subject, relative), tone, is_wide })
+      :tips =>
+        marks.walks.push(Walk { stops: printed_from(shown, trio.subject, relative), tone, is_wide })
+      :forks =>
+        marks.glows.push(Glow { nodes: route(shown.tree, trio.subject, relative), tone, is_wide })
       :lengths => marks.spans.push(Span { a: trio.subject, b: relative, tone, is_wide })
     }
   }

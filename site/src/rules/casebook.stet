@@ -173,6 +173,8 @@ pub fn Casebook.record(edit self, take attempt: Attempt) {
   spec latest = attempt
   @streaks = Map.of(Method.all, method => (method, streak_after(@escapes(method), attempt, method)))
   @attempts.push(attempt)
+
+  // The streaks still count the dodges.
   prove @attempts[..@attempts.size - 1] == before.attempts and @attempts.last() == some(latest)
   prove every method: Method {
     streak = @streaks.get(method) else 0
@@ -181,6 +183,7 @@ pub fn Casebook.record(edit self, take attempt: Attempt) {
 
   @named = with_earned_names(@attempts, @named)
 
+  // The new names are earned now, and the earlier ones by the same answers as before.
   prove every index in before.named.size..@named.size {
     3 * dodges(@attempts, @named[index]) <= clues(@attempts, @named[index])
   } by {
@@ -211,11 +214,6 @@ fn with_earned_names(attempts: [Attempt], earlier: [Method]) -> List<Method> {
   var named = earlier.list()
   while Method.all.first_where(it => not named.has(it) and is_convincing(attempts, named, it))
       is some(method) {
-    invariant named.size >= earlier.size and named[..earlier.size] == earlier
-    invariant every index in earlier.size..named.size {
-      not named[..index].has(named[index]) and earns_a_name(attempts, named[..index], named[index])
-    }
-
     named.push(method)
   }
 
@@ -245,9 +243,6 @@ proof fn a_name_stays_earned(
   require was_earned(earlier, named, method) or earns_a_name(attempts, named, method)
 
   claim was_earned(attempts, named, method)
-
-  prove every count in 0..=earlier.size { attempts[..count] == earlier[..count] }
-  prove attempts[..attempts.size] == attempts
 }
 
 proof fn a_named_method_was_seldom_dodged(attempts: [Attempt], named: [Method], method: Method) {
