@@ -30,26 +30,37 @@ It's written in Stet, whose pages are experimental. It has only been tried in Ch
    answer, and neither of the others does. Naming takes four such answers. They must also be at
    least three in four of the chances to give one, and at least three in four of the mistakes that
    no named method explains. An answer that supports a named method isn't a chance for another,
-   though the results' tally counts every question that could catch a method out.
+   though the results' tally counts every question that could catch a method out. So one name can
+   complete the case for a second, and each then gets its screen in turn.
 4. **A drill ends after 18 questions, or from the twelfth on as soon as no named habit lasts and no
    trail is open.** A trail is open while a method that isn't named has a supporting answer, and
    those are at least half of its chances. If one is open at 18, the results say that some answers
    may point to a shortcut, without naming it, and never that the student saw through it.
 5. **Saved answers are never marked against other questions than those that they were given to.** A
    drill from an earlier edition of the rules doesn't open, and the welcome screen says that it must
-   be started again.
+   be started again. A tab that has missed another's changes catches up, and drops that one press.
 
 No spin can change a count of forks or a length. Those two methods are upset by changes of style:
 drawing in extinct side branches, or drawing the branches to scale. Extinct branches are never asked
 about. Only reading along the tips is taken to have an answer to a question about a complete branch.
 
 A length is measured from the root toward the tips. Every gauge of lengths says that sideways
-distance doesn't count, and the demonstration of measuring marks only what does. When two drawings
-agree and B has extinct branches or is drawn to scale, the explanation says why that changes nothing.
+distance doesn't count, and the demonstration of measuring marks only what does, with a straight bar
+from each lemur back to the level of the ancestor. The playground paints the way to the ancestors,
+and not what a gauge measures. When two drawings agree and B has extinct branches or is drawn to
+scale, the explanation says why that changes nothing.
 
 ## Limits
 
+The figures are from simulated students.
+
+- Four answers are evidence and not certainty. Of 400 students who guess every answer, 38 have a
+  method named, and so do 51 of 400 who always press the first button.
+- A real habit can be missed. Of 200 who keep to a method but guess one question in five, it's named
+  for 193 who read along the tips, 193 who count forks and 183 who measure. None has another named.
 - Questions are aimed at one habit at a time, so a second one can go unnamed while the first lasts.
+  Of 200 who give up measuring once it's named, both are named for 29 who turn to the tips and 61
+  who turn to forks. For the other four switches it's 195 or more.
 - The kinds of question are judged together. Someone who reads along the tips only for complete
   branches has nothing named, since their right answers to the other kinds outweigh it.
 - A branch that's picked but not yet checked isn't saved, and nor is the playground's tree.
@@ -76,19 +87,25 @@ agree and B has extinct branches or is drawn to scale, the explanation says why 
 
 **Rule 3**
 
-- A method is named at the first supporting answer that meets all three conditions: three answers,
-  more than half of the chances, and two in three of the unexplained mistakes. It's never named
-  otherwise. What each false method would answer is only tested.
-- A right answer never supports a method, so nobody with fewer than three mistakes has one named.
-  Nor is one named while the student has dodged it as often as they've followed it.
+- A method is named at the first answer after which all three conditions are met: four supporting
+  answers, three in four of the chances, and three in four of the unexplained mistakes. It's never
+  named otherwise, or twice. What each false method would answer is only tested.
+- A right answer never supports a method, so nobody with fewer than four mistakes has one named.
+  Nor is one named while the student has dodged it more than once for every three times that they've
+  followed it.
 - A name joins the list that the page may show when the drill reaches the screen about it, and no
-  sooner, and then it stays. That the screens keep to that list is only tested.
+  sooner, and then it stays. That screen comes before the next question or the results. That the
+  screens keep to the list is only tested.
+
+**Rule 4**
+
+- A drill ends after 18 questions, or from the twelfth on as soon as every named habit is broken and
+  no trail is open. What the results then say is only tested.
 
 **The drill**
 
 - An answer is recorded once, and only while its question is open.
 - No three species are compared twice on one tree.
-- A drill ends after 18 questions, or from the twelfth on as soon as every named habit is broken.
 - A habit is broken by three right answers in a row to questions that would catch it out, and by
   nothing less. It then stays broken until an answer supports it. Which questions those are depends
   on what each method would answer, which is only tested.
@@ -104,7 +121,8 @@ move and then wrong.
 - **The pictures.** Page tests rebuild each tree from the coordinates of its lines, with none of the
   page's code, and take whole drills from that: by ancestors, and by each false method. They check
   that "the same tree, redrawn" has the same branches in a new order, and that an open question
-  can't be spun. Generated layouts are checked for crossed lines and overlapping portraits.
+  can't be spun. Generated layouts are checked for crossed lines and overlapping portraits, and fans
+  for room. The marks for a length are measured against the gauge in all 15 styles.
 - **What each false method answers,** and that the page shows a name only once it's been earned.
   That includes the playground, and a student with two habits.
 - **That the traps are found.** Each method gets a demonstration on all 188 shapes of tree that the
@@ -112,12 +130,9 @@ move and then wrong.
   a question about relatives catches out measuring, the two lengths differ by at least two units.
 - **The words, figures and highlights on the screen,** including the explanations and the gauge's
   ties, a second tab, fitting a phone, and that a double click on a drill's button counts as one.
-- **Saving.** A save is a seed and the answers, so a test pins every question of 240 drills. If it
+- **Rule 5.** A save is a seed and the answers, so a test pins every question of 240 drills. If it
   fails, old saves would be replayed against other questions, and session.stet needs a new edition.
-  A save from the first edition keeps its answers for as long as their questions are still the same.
-
-Three answers are evidence and not certainty. Of simulated students who keep to a method but guess
-one question in five, over nine in ten have it named.
+  Page tests open saves from other editions, and press buttons in a tab that has fallen behind.
 
 ## The code
 
