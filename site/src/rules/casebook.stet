@@ -249,7 +249,8 @@ proof fn a_named_method_was_seldom_dodged(attempts: [Attempt], named: [Method], 
   require not named.has(method), earns_a_name(attempts, named, method)
   claim 3 * dodges(attempts, method) <= clues(attempts, method)
 
-  prove dodges(attempts, method) + clues(attempts, method) <= open_chances(attempts, named, method)
+  prove dodges(attempts, method) + clues(attempts, method)
+    <= could_have_supported(attempts, named, method)
 }
 
 // Someone who has made fewer than four mistakes is never told that they have a false method.
