@@ -39,6 +39,15 @@ It's written in Stet, whose pages are experimental. It has only been tried in Ch
 5. **Saved answers are never marked against other questions than those that they were given to.** A
    drill from an earlier edition of the rules doesn't open, and the welcome screen says that it must
    be started again. A tab that has missed another's changes catches up, and drops that one press.
+6. **However species are left out, spun or restyled, any three are related exactly as in the pasted
+   tree.** The only exception is a drawing B that disagrees, and its explanation says that it was
+   made up.
+7. **A drill keeps the tree that it began with,** whatever is pasted or removed afterwards.
+8. **A fork with three or more branches is one fork.** A complete branch takes all of them, and
+   spins reach every order of them. Three species on three of its branches are a tie. If the pasted
+   tree has such a fork, every drill on it asks about at least one such tie.
+9. **Two drawings in a question have the same complete branches, or contradict each other.** One is
+   never just a more resolved version of the other.
 
 No spin can change a count of forks or a length. Those two methods are upset by changes of style:
 drawing in extinct side branches, or drawing the branches to scale. Extinct branches are never asked
@@ -50,7 +59,29 @@ from each lemur back to the level of the ancestor. The playground paints the way
 and not what a gauge measures. When two drawings agree and B has extinct branches or is drawn to
 scale, the explanation says why that changes nothing.
 
+The results give the score on ties, if the drill asked any. Those count among the closer pairs too.
+
+## Your tree
+
+The tab **Your tree** takes a tree in Newick. It's kept over a reload, and supplies new drills and
+the playground until it's replaced, or the user goes back to invented lemurs.
+
+- The outermost brackets are the root, and a fork with one branch is passed over.
+- A bare name may have spaces inside it, and an underscore stands for one. A name in single quotes
+  is taken as written, with `''` for a quote.
+- Branch lengths, labels on forks, [comments] and white space between parts are ignored, and the
+  final semicolon is optional.
+- Malformed text, text after the tree, a nameless tip and a repeated name are refused, and so is a
+  tree that's outside the limits below. A refusal says what's wrong and where, and changes neither
+  the pasted text nor the tree in use.
+- Each of a drill's trees shows 5, 6 or 7 of the species, or all if there are fewer, chosen afresh.
+  The playground starts with up to seven, and any three to seven can be chosen.
+- Portraits, lengths and extinct branches are made up, and the captions say so.
+
 ## Limits
+
+A pasted tree has 5 to 200 species, with names of up to 30 characters. It needs a complete branch of
+three or more besides the whole.
 
 The figures are from simulated students.
 
