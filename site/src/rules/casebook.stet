@@ -290,3 +290,8 @@ pub fn Casebook.clue_numbers(self, method: Method) -> List<Int> {
 }
 
 pub fn Casebook.score(self) -> Int { @attempts.count(attempt => attempt.is_right) }
+
+// The answers to the questions whose right answer was a tie.
+pub fn Casebook.ties(self) -> List<Attempt> {
+  @attempts.filter(attempt => attempt.question.right_answer() == :closer(:tie))
+}

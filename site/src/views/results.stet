@@ -1,7 +1,7 @@
 // The end of a drill: the score, the habits that were found, and a way back to each question.
 import icons { Icon }
 import ../habits
-import ../rules/casebook { Casebook, chances, clues }
+import ../rules/casebook { Attempt, Casebook, chances, clues }
 import ../rules/drill { Drill }
 import ../rules/method { Method }
 import ../rules/question { Kind }
@@ -81,13 +81,16 @@ table after_mistakes(has_named: Bool, habit_lasts: Bool, is_on_trail: Bool) -> S
 view Scores(book: Casebook) {
   <dl class="scores">
     for kind in Kind.all key kind {
-      asked = book.attempts.filter(attempt => attempt.question.kind() == kind)
-      if asked.is_empty() { continue }
-      <div>
-        <dt>{topic(kind)}</dt><dd>"{asked.count(attempt => attempt.is_right)} of {asked.size}"</dd>
-      </div>
+      <Score topic={topic(kind)} asked={book.attempts.filter(it => it.question.kind() == kind)}/>
+      if kind == :closer { <Score topic="Ties among them" asked={book.ties()}/> }
     }
   </dl>
+}
+
+view Score(topic: Str, asked: [Attempt]) {
+  if not asked.is_empty() {
+    <div><dt>{topic}</dt><dd>"{asked.count(attempt => attempt.is_right)} of {asked.size}"</dd></div>
+  }
 }
 
 view Habit(book: Casebook, method: Method, on.watch) {

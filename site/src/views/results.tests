@@ -1,5 +1,7 @@
 import test_tabs { BrowserTab, css }
-import ../playing { Way, answer, open_drill, play, play_to_naming, text_of, watch_ambush }
+import ../playing {
+  Way, answer, compare, open_drill, play, play_to_naming, settle, text_of, watch_ambush,
+}
 import ../reading { read_tree }
 import ../rules/students { sit }
 
@@ -18,7 +20,7 @@ test "a perfect drill names no shortcut" {
   answer(tab, :by_ancestors)
   tab.click("See my results")
   expect text_of(tab, "#results") == "12 of 12 right" and tab.is_focused(css("#results"))
-  expect text_of(tab, ".scores dd") == "6 of 6 | 3 of 3 | 3 of 3"
+  expect text_of(tab, ".scores dd") == "6 of 6 | 2 of 2 | 3 of 3 | 3 of 3"
   expect text_of(tab, ".outcome").starts_with("No redrawing fooled you.")
   expect tab.count(css(".habit")) == 0
 
@@ -41,7 +43,7 @@ test "a habit that was shaken off is reported, and its questions can be looked a
   tab = fall_for_the_tips()
   play(tab, :by_ancestors, 8)
   expect text_of(tab, "#results") == "8 of 12 right"
-  expect text_of(tab, ".scores dd") == "4 of 6 | 2 of 3 | 2 of 3"
+  expect text_of(tab, ".scores dd") == "4 of 6 | 3 of 4 | 2 of 3 | 2 of 3"
   expect text_of(tab, ".habit .eyebrow, .habit h3") == "Shaken off | Reading along the tips"
   expect text_of(tab, ".outcome") == "The picture had you fooled, and then you saw through it."
 
@@ -157,4 +159,36 @@ test "the results mention a trail just when one is open, and then give no praise
 
   // A trail was left open with nothing named, with a habit that lasts, and with one shaken off.
   expect seen.size == 3
+}
+
+test "a student who never accepts a tie is shown that, and the ties still count as closer pairs" {
+  tab = open_drill(3)
+  while not tab.is_visible(css("#results")) {
+    settle()
+    pairs = tab.texts(css(".choice"))
+    is_tie = pairs.size == 3
+      and compare(
+        read_tree(tab, "#drawing"),
+        :by_ancestors,
+        pairs[0][..4],
+        pairs[0][9..],
+        pairs[1][9..],
+      ) == 0
+    if is_tie { tab.click(pairs[0]) } else { answer(tab, :by_ancestors) }
+    tab.click(css(".side > .primary"))
+  }
+
+  expect text_of(tab, "#results") == "9 of 12 right"
+  expect text_of(tab, ".scores dt")
+    == "Closer pairs | Ties among them | Complete branches | Two drawings"
+
+  // A trail was followed for a while, which put pairs in the place of two complete branches.
+  expect text_of(tab, ".scores dd") == "5 of 8 | 0 of 3 | 1 of 1 | 3 of 3"
+}
+
+test "a drill that asked no tie has no score on ties" {
+  tab = open_drill(18)
+  play(tab, :by_ancestors, 12)
+  expect text_of(tab, ".scores dt") == "Closer pairs | Complete branches | Two drawings"
+  expect text_of(tab, ".scores dd") == "6 of 6 | 3 of 3 | 3 of 3"
 }
