@@ -66,7 +66,11 @@ pub fn of_trio(tree: Tree, trio: Trio) -> Explanation {
 
   if closer == :tie {
     marks.flags = flag_on(common_branch(tree, subject, near), "X", :subject)
-    text = "{subject.label} meets both {near.label} and {far.label} at the same ancestor, X. So it's a tie."
+    var text = "{subject.label} meets both {near.label} and {far.label} at the same ancestor, X. So it's a tie."
+    if kinship.is_unresolved(tree, trio) {
+      text += " The three are on different branches of one fork, so the tree doesn't show which split off first."
+    }
+
     return Explanation { text, marks }
   }
 

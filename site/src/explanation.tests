@@ -78,3 +78,11 @@ test "an open question's relatives are ringed in the order of the choices" {
     and rings(marks, :second) == "b"
   expect marks.glows == [] and marks.flags == []
 }
+
+test "a tie at an unresolved fork says that the tree doesn't show who split off first" {
+  branch = parse("(b((dh)(jk)m))")
+  expect of_trio(branch, trio("hjm")).text
+    == "Hazo meets both Jiro and Mena at the same ancestor, X. So it's a tie. The three are on different branches of one fork, so the tree doesn't show which split off first."
+  expect of_trio(branch, trio("hjk")).text
+    == "Hazo meets both Jiro and Kely at the same ancestor, X. So it's a tie."
+}

@@ -15,7 +15,7 @@ pub fn in_a_row(items: [Text]) -> Text {
 pub fn bracketed(branch: Tree) -> Text {
   match branch {
     :tip(species) => species.label
-    :fork(fork) => "({bracketed(fork.left)}, {bracketed(fork.right)})"
+    :fork(fork) => "({fork.branches.map(bracketed).join(", ")})"
   }
 }
 

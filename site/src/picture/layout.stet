@@ -2,7 +2,7 @@
 import ../rules/drawing { Drawing, Shape, height, max_fossils }
 import ../rules/kinship
 import ../rules/species { Species }
-import ../rules/tree { Tree }
+import ../rules/tree { Fork, Tree }
 import ./canvas
 import ./figure { Figure, Joint, Line, Ruler, Tip, Twig, node_of }
 import ./marks { Span }
@@ -68,8 +68,8 @@ fn stem(shown: Drawing, species: Species) -> Int {
 fn Layout.spot_of(self, branch: Tree) -> Spot {
   lanes = branch.tips().map(species => F64(@drawing.place(species)))
   lane = match branch {
-    :fork(fork) if @drawing.shape != :slanted =>
-      mix(@spot_of(fork.left).lane, @spot_of(fork.right).lane, 0.5)
+    :fork(Fork { branches, .. }) if @drawing.shape != :slanted =>
+      mix(@spot_of(branches[0]).lane, @spot_of(branches[branches.size - 1]).lane, 0.5)
     else => lanes.sum() / F64(lanes.size)
   }
 
@@ -99,7 +99,7 @@ fn Layout.lines(self, parent: Spot, branch: Tree) -> List<Line> {
 
   own = Line { node: node_of(branch), points }
   :fork(fork) = branch else return [own]
-  [own] + @lines(spot, fork.left) + @lines(spot, fork.right)
+  [own] + fork.branches.flat_map(it => @lines(spot, it))
 }
 
 // It keeps to the species' own lane, whatever shape the lines have.

@@ -1,15 +1,29 @@
 import random
 import ../rules/drawing { Facing, Stretch }
 import ../rules/invent { TreeSize }
-import ../rules/samples { parse }
+import ../rules/samples { every_shape, parse }
 
 type Extra = nothing | stretches | fossils
 
-data Recipe { seed: u32, size: TreeSize, shape: Shape, facing: Facing, extra: Extra }
+data Recipe {
+  seed: u32,
+  size: TreeSize,
+  may_be_unresolved: Bool,
+  shape: Shape,
+  facing: Facing,
+  extra: Extra,
+}
+
+const shapes = List.filled_by(8, size => every_shape("bdhjkmn"[..size]))
 
 fn Recipe.drawing(self) -> Drawing {
   var rng = random.new(@seed)
-  grown = invent.new_tree(edit rng, @size)
+  grown = if @may_be_unresolved {
+    parse(invent.pick(edit rng, shapes[@size]))
+  } else {
+    invent.new_tree(edit rng, @size)
+  }
+
   pair = rng.sample(grown.members(), 2)
   detail: drawing.Detail = match @extra {
     :nothing => :plain
@@ -52,7 +66,7 @@ test "a small square tree is where it was worked out to be by hand" {
   expect drawn.joints.map(joint => joint.at.written()) == ["164.9 279.5", "320.4 137.0"]
 }
 
-test "both of a fork's lines start at that fork, and each tip's line ends at its portrait" (
+test "all of a fork's lines start at that fork, and each tip's line ends at its portrait" (
   recipe: Recipe,
 ) {
   shown = recipe.drawing()
@@ -60,8 +74,7 @@ test "both of a fork's lines start at that fork, and each tip's line ends at its
   for fork in shown.tree.forks() {
     joint = drawn.joints.first_where(it => it.ancestor == fork.ancestor)?.at
     expect is_near(line_to(drawn, :fork(fork)).last(), joint)
-    expect is_near(line_to(drawn, fork.left).first(), joint)
-    expect is_near(line_to(drawn, fork.right).first(), joint)
+    for branch in fork.branches { expect is_near(line_to(drawn, branch).first(), joint) }
   }
 
   for tip in drawn.tips {
@@ -71,10 +84,24 @@ test "both of a fork's lines start at that fork, and each tip's line ends at its
 }
 
 test "no two lines cross" (recipe: Recipe) {
-  lines = figure_of(recipe.drawing()).lines
-  for i, line in lines {
-    expect not lines[..i].any(other => crosses(line.points, other.points))
+  lines = figure_of(recipe.drawing()).lines.map(line => line.points)
+  for i, one in lines {
+    for other in lines[..i] {
+      // Square lines that leave an unresolved fork on the same side run along one bar, which on a
+      // fan is an arc that each cuts into chords of its own.
+      if recipe.shape == :square and share_a_bar(one, other) {
+        expect not crosses(one.last_items(2), other) and not crosses(one, other.last_items(2))
+      } else {
+        expect not crosses(one, other)
+      }
+    }
   }
+}
+
+fn share_a_bar(one: [Point], other: [Point]) -> Bool {
+  (start, a, b) = (one[0], one[1], other[1])
+  is_near(start, other[0])
+    and (a.x - start.x) * (b.x - start.x) + (a.y - start.y) * (b.y - start.y) > 0.0
 }
 
 test "portraits and names fit the canvas, and portraits don't overlap" (recipe: Recipe) {
@@ -124,7 +151,7 @@ test "the drawn lengths are in proportion to the ones that are measured" (recipe
   drawn = figure_of(shown)
   unit = 420.0 / (F64(recipe.size - 1 + 6) + 0.7)
   for fork in shown.tree.forks() {
-    (a, b) = (fork.left.tips()[0], fork.right.tips()[0])
+    (a, b) = (fork.branches[0].tips()[0], fork.branches[1].tips()[0])
     ends = [Tree.fork(fork), :tip(a), :tip(b)].map(it => line_to(drawn, it).last()?.x else 0.0)
     expect (ends[1] + ends[2] - 2.0 * ends[0] - unit * F64(shown.length_between(a, b))).abs() < 0.01
   }

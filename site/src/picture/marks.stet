@@ -33,9 +33,7 @@ pub fn route(tree: Tree, a: Species, b: Species) -> List<Node> {
 // Every line beyond a branch's first fork.
 pub fn lines_within(branch: Tree) -> List<Node> { offshoots(branch).map(node_of) }
 
-fn offshoots(branch: Tree) -> List<Tree> {
-  branch.forks().flat_map(fork => [fork.left, fork.right])
-}
+fn offshoots(branch: Tree) -> List<Tree> { branch.forks().flat_map(fork => fork.branches) }
 
 // A flag on the ancestor at the base of a branch. A lone tip has none.
 pub fn flag_on(branch: Tree, label: Str, tone: Tone) -> List<Flag> {

@@ -9,7 +9,7 @@ fn every_tree(tips: [Species], first: Int) -> List<Tree> {
   for cut in 1..tips.size {
     for left in every_tree(tips[..cut], first + 1) {
       for right in every_tree(tips[cut..], first + cut) {
-        trees.push(tree.join(first, left, right))
+        trees.push(tree.join(first, [left, right]))
       }
     }
   }

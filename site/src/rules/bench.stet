@@ -26,8 +26,7 @@ pub fn Bench.redraw(edit self, moves: [Move]) {
   @orders_seen.add(@shown.tree.tips())
 }
 
-// Each fork can hang in two ways.
-pub fn Bench.possible_orders(self) -> Int { 1 << @original.forks().size }
+pub fn Bench.possible_orders(self) -> Int { @original.order_count() }
 
 // Three species are as many as can be compared, so a fourth takes the place of the third.
 pub fn Bench.toggle(edit self, species: Species) {

@@ -41,3 +41,8 @@ test "a fan is never drawn with detail" {
   expect sample().after_all([:face(:fan), :show(detail)])
     == Drawing { ..sample(), facing: :up, detail }
 }
+
+test "an unresolved fork counts as one" {
+  drawing = Drawing { tree: parse("(b((dh)(jk)m))") }
+  expect drawing.forks_between(:hazo, :jiro) == 3 and drawing.forks_between(:hazo, :mena) == 2
+}

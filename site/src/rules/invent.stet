@@ -19,15 +19,15 @@ fn grow(edit rng: Rng, tips: [Species], first: Ancestor) -> Tree {
   if tips is [only] { return :tip(only) }
   cut = rng.between(1, tips.size - 1)
   left = grow(edit rng, tips[..cut], first + 1)
-  tree.join(first, left, grow(edit rng, tips[cut..], first + cut))
+  tree.join(first, [left, grow(edit rng, tips[cut..], first + cut)])
 }
 
-// A different history, which is easy to take for the same one. A branch moves from one neighbor
-// to the other, so the tips stay in order.
+// A different history, which is easy to take for the same one. A fork gives up a branch at one end
+// and takes in its neighbor at the other, so the tips stay in order.
 pub fn lookalike(edit rng: Rng, original: Tree) -> Tree {
   claim same_species(result, original)
 
-  forks = original.forks().filter(fork => fork.members().size > 2)
+  forks = original.forks().filter(fork => fork.branches.any(branch => branch is :fork(_)))
   regrafted(original, pick(edit rng, forks).ancestor)
 }
 
@@ -36,20 +36,34 @@ fn regrafted(branch: Tree, at: Ancestor) -> Tree {
 
   :fork(fork) = branch else return branch
   if fork.ancestor != at {
-    return tree.join(fork.ancestor, regrafted(fork.left, at), regrafted(fork.right, at))
+    return tree.join(fork.ancestor, fork.branches.map(it => regrafted(it, at)))
   }
 
-  match (fork.left, fork.right) {
-    (:fork(inner), right) =>
-      tree.join(at, inner.left, tree.join(inner.ancestor, inner.right, right))
-    (left, :fork(inner)) => tree.join(at, tree.join(inner.ancestor, left, inner.left), inner.right)
-    else => panic("a branch of three or more has a second fork")
+  for index, offshoot in fork.branches {
+    :fork(inner) = offshoot else continue
+    row = fork.branches[..index].list() + inner.branches + fork.branches[index + 1..].list()
+    from = if index + 1 < fork.branches.size { index + 1 } else { index - 1 }
+    return tree.join(at, gathered(row, from, from + inner.branches.size, inner.ancestor))
   }
+
+  panic("the fork was chosen for having a second one")
 }
 
-// Spins of `count` different forks.
+// The row of branches, with a stretch of it joined under one ancestor.
+fn gathered(row: [Tree], from: Int, to: Int, ancestor: Ancestor) -> List<Tree> {
+  row[..from].list() + [tree.join(ancestor, row[from..to].list())] + row[to..].list()
+}
+
+// Spins of `count` different forks. An unresolved one has more than two orders, so it may be spun
+// several times.
 pub fn spins(edit rng: Rng, branch: Tree, count: Size) -> List<Move> {
-  rng.sample(branch.forks(), count).map(fork => Move.spin(fork.ancestor))
+  var moves = List<Move>()
+  for fork in rng.sample(branch.forks(), count) {
+    times = if fork.is_unresolved() { rng.between(1, 2 * fork.branches.size - 1) } else { 1 }
+    moves.grow_by(times, :spin(fork.ancestor))
+  }
+
+  moves
 }
 
 // A change to the lines or to the direction, which is never the one that the drawing has already.

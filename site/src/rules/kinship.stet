@@ -32,8 +32,10 @@ pub fn common_branch(tree: Tree, a: Species, b: Species) -> Tree {
   }
 
   :fork(fork) = tree else return tree
-  if fork.left.has(a) and fork.left.has(b) { return common_branch(fork.left, a, b) }
-  if fork.right.has(a) and fork.right.has(b) { return common_branch(fork.right, a, b) }
+  for branch in fork.branches {
+    if branch.has(a) and branch.has(b) { return common_branch(branch, a, b) }
+  }
+
   tree
 }
 
@@ -53,6 +55,22 @@ pub fn closer(tree: Tree, trio: Trio) -> Closer {
 
 proof fn at_most_one_is_closer(tree: Tree, subject: Species, a: Species, b: Species) {
   claim not (sets_apart(tree, subject, a, b) and sets_apart(tree, subject, b, a))
+}
+
+// No two of the three share an ancestor that the third doesn't, so they're on three different
+// branches of one fork.
+pub spec fn splits_three_ways(tree: Tree, trio: Trio) -> Bool {
+  Trio { subject, first, second } = trio
+  not sets_apart(tree, subject, first, second)
+    and not sets_apart(tree, subject, second, first)
+    and not sets_apart(tree, first, second, subject)
+}
+
+// Whether it's the kind of tie in which the tree doesn't show who split off first.
+pub fn is_unresolved(tree: Tree, trio: Trio) -> Bool {
+  claim if holds_all(tree, trio) { result == splits_three_ways(tree, trio) }
+
+  closer(tree, trio) == :tie and common_branch(tree, trio.first, trio.second).has(trio.subject)
 }
 
 // Every trio of three different species on the tree.
@@ -103,8 +121,10 @@ fn same_common_branch(one: Tree, other: Tree, a: Species, b: Species) -> Bool {
 // The smallest complete branch that has the whole group.
 pub fn branch_around(tree: Tree, group: [Species]) -> Tree {
   :fork(fork) = tree else return tree
-  if group.all(species => fork.left.has(species)) { return branch_around(fork.left, group) }
-  if group.all(species => fork.right.has(species)) { return branch_around(fork.right, group) }
+  for branch in fork.branches {
+    if group.all(species => branch.has(species)) { return branch_around(branch, group) }
+  }
+
   tree
 }
 

@@ -52,3 +52,20 @@ test "two trees of the same species have a disputed branch just when they disagr
     expect (disputed_branch(one, other) is none) == agree(one, other)
   }
 }
+
+test "three species on three branches of one fork tie, whichever is the subject" {
+  branch = parse("(b((dh)(jk)m))")
+  asked = trio(each("hjm", "jmh", "mhj"))
+  expect closer(branch, asked) == :tie and is_unresolved(branch, asked)
+  expect closer(branch, trio("hjk")) == :tie and not is_unresolved(branch, trio("hjk"))
+  expect closer(branch, trio("jkm")) == :first and not is_unresolved(branch, trio("jkm"))
+}
+
+test "a complete branch takes every branch of an unresolved fork" {
+  expect initials(common_branch(parse("(b((dh)(jk)m))"), :hazo, :jiro).members()) == "dhjkm"
+}
+
+test "a tree doesn't agree with a more resolved one" {
+  expect agree(parse("((bdh)jk)"), parse("(k(hbd)j)"))
+  expect not agree(parse("((bdh)jk)"), parse(each("((bdj)hk)", "(((bd)h)jk)", "(bdhjk)")))
+}

@@ -11,15 +11,16 @@ pub fn initials(group: [Species]) -> Text { group.map(species => Text(species.na
 
 // The ancestors are numbered from 1, in the order of their opening parentheses.
 pub fn parse(text: Str) -> Tree {
-  var branches = List<Tree>(), open = List<Int>(), count = 0
+  var branches = List<Tree>(), open = List<(Int, Int)>(), count = 0
   for byte in text.bytes {
     if byte == '(' {
       count += 1
-      open.push(count)
+      open.push((count, branches.size))
     } else if byte == ')' {
-      right = branches.pop() else panic("a fork has two sides")
-      left = branches.pop() else panic("a fork has two sides")
-      branches.push(tree.join(open.pop() else panic("unbalanced"), left, right))
+      (ancestor, from) = open.pop() else panic("unbalanced")
+      joined = tree.join(ancestor, branches[from..].list())
+      branches.truncate(from)
+      branches.push(joined)
     } else {
       branches.push(:tip(by_initial(byte)))
     }
@@ -28,10 +29,30 @@ pub fn parse(text: Str) -> Tree {
   branches.pop() else panic("empty")
 }
 
+// Every shape of tree whose tips are in this order, with unresolved forks or without.
+pub fn every_shape(tips: Str) -> List<Text> {
+  if tips.size == 1 { return [tips] }
+  rows(tips).map(row => "({row})")
+}
+
+// Every way to print the tips as two or more trees side by side.
+fn rows(tips: Str) -> List<Text> {
+  var found = List<Text>()
+  for cut in 1..tips.size {
+    rests = every_shape(tips[cut..]) + rows(tips[cut..])
+    for first in every_shape(tips[..cut]) { found.append(rests.map(rest => first + rest)) }
+  }
+
+  found
+}
+
+expect every_shape("bdh") == ["(b(dh))", "(bdh)", "((bd)h)"]
+expect every_shape("bdhjkmn").size == 903
+
 pub fn written(branch: Tree) -> Text {
   match branch {
     :tip(species) => initials([species])
-    :fork(fork) => "({written(fork.left)}{written(fork.right)})"
+    :fork(fork) => "({fork.branches.map(written).join("")})"
   }
 }
 

@@ -6,22 +6,33 @@ pub type Ancestor = Int
 
 pub type Tree = tip(Species) | fork(Fork)
 
-pub type Fork { pub readonly ancestor: Ancestor, pub readonly left: Tree, pub readonly right: Tree }
+// A fork with three or more branches is unresolved: it doesn't say which of them split off first.
+pub type Fork { pub readonly ancestor: Ancestor, pub readonly branches: List<Tree> }
+  claim @branches.size >= 2
   // No species is on a tree twice.
-  claim every species: Species { not (holds(@left, species) and holds(@right, species)) }
+  claim are_apart(@branches)
+
+pub spec fn are_apart(branches: [Tree]) -> Bool {
+  every later in 0..branches.size {
+    every earlier in 0..later {
+      every species: Species {
+        not (holds(branches[earlier], species) and holds(branches[later], species))
+      }
+    }
+  }
+}
 
 pub spec fn holds(tree: Tree, species: Species) -> Bool {
   match tree {
     :tip(own) => own == species
-    :fork(fork) => holds(fork.left, species) or holds(fork.right, species)
+    :fork(fork) => any branch in fork.branches { holds(branch, species) }
   }
 }
 
 pub spec fn descends(tree: Tree, species: Species, ancestor: Ancestor) -> Bool {
   :fork(fork) = tree else return false
   (fork.ancestor == ancestor and holds(tree, species))
-    or descends(fork.left, species, ancestor)
-    or descends(fork.right, species, ancestor)
+    or any branch in fork.branches { descends(branch, species, ancestor) }
 }
 
 // Whether `a` and `b` share an ancestor that `outsider` doesn't descend from.
@@ -30,7 +41,7 @@ pub spec fn sets_apart(tree: Tree, a: Species, b: Species, outsider: Species) ->
 
   if holds(tree, a) and holds(tree, b) and not holds(tree, outsider) { return true }
   :fork(fork) = tree else return false
-  sets_apart(fork.left, a, b, outsider) or sets_apart(fork.right, a, b, outsider)
+  any branch in fork.branches { sets_apart(branch, a, b, outsider) }
 }
 
 pub spec fn same_species(one: Tree, other: Tree) -> Bool {
@@ -48,17 +59,23 @@ pub spec fn same_history(one: Tree, other: Tree) -> Bool {
   }
 }
 
-// Joins two trees that have no species in common.
-pub fn join(ancestor: Ancestor, take left: Tree, take right: Tree) -> Tree {
+// Joins trees that have no species in common. A fork with one branch is passed over.
+pub fn join(ancestor: Ancestor, take branches: List<Tree>) -> Tree {
+  require not branches.is_empty()
   claim every species: Species {
-    holds(result, species) == (holds(left, species) or holds(right, species))
+    holds(result, species) == any branch in branches { holds(branch, species) }
   }
 
-  if Species.all.any(species => left.has(species) and right.has(species)) {
-    panic("a species can't be on both sides of a fork")
+  if branches is [only] { return only }
+  for later, branch in branches {
+    for earlier in branches[..later] {
+      if branch.tips().any(species => earlier.has(species)) {
+        panic("a species can't be on two branches of a fork")
+      }
+    }
   }
 
-  :fork(Fork { ancestor, left, right })
+  :fork(Fork { ancestor, branches })
 }
 
 pub fn Tree.has(self, species: Species) -> Bool {
@@ -66,7 +83,7 @@ pub fn Tree.has(self, species: Species) -> Bool {
 
   match self {
     :tip(own) => own == species
-    :fork(fork) => fork.left.has(species) or fork.right.has(species)
+    :fork(fork) => fork.branches.any(branch => branch.has(species))
   }
 }
 
@@ -76,7 +93,7 @@ pub fn Tree.tips(self) -> List<Species> {
 
   match self {
     :tip(species) => [species]
-    :fork(fork) => fork.left.tips() + fork.right.tips()
+    :fork(fork) => fork.branches.flat_map(branch => branch.tips())
   }
 }
 
@@ -91,23 +108,47 @@ pub fn Tree.members(self) -> List<Species> {
 // Every fork, each before those that descend from it.
 pub fn Tree.forks(self) -> List<Fork> {
   :fork(fork) = self else return []
-  [fork] + fork.left.forks() + fork.right.forks()
+  [fork] + fork.branches.flat_map(branch => branch.forks())
 }
 
 pub fn Fork.members(self) -> List<Species> { Tree.fork(self).members() }
 
-// Turns the branch that grows from `ancestor` half way round, like an arm of a hanging mobile.
+pub fn Fork.is_unresolved(self) -> Bool { @branches.size >= 3 }
+
+// Turns the branch that grows from `ancestor` like an arm of a hanging mobile. That's half way
+// round, or for an unresolved fork, on to the next order of its branches.
 pub fn Tree.spun(self, ancestor: Ancestor) -> Tree {
   claim same_history(result, self)
 
   :fork(fork) = self else return self
-  if fork.ancestor == ancestor { return @mirrored() }
-  :fork(Fork { ..fork, left: fork.left.spun(ancestor), right: fork.right.spun(ancestor) })
+  if fork.ancestor != ancestor {
+    return :fork(Fork { ..fork, branches: fork.branches.map(branch => branch.spun(ancestor)) })
+  }
+
+  if not fork.is_unresolved() { return @mirrored() }
+  :fork(Fork { ..fork, branches: next_order(fork.branches) })
 }
 
 fn Tree.mirrored(self) -> Tree {
   claim same_history(result, self)
 
   :fork(fork) = self else return self
-  :fork(Fork { ..fork, left: fork.right.mirrored(), right: fork.left.mirrored() })
+  :fork(Fork { ..fork, branches: fork.branches.map(branch => branch.mirrored()).reversed() })
+}
+
+// The first branch goes round to the back. Each time that this brings the alphabetically first one
+// to the front, those behind it go round too. Like an odometer, that passes through every order.
+fn next_order(branches: [Tree]) -> List<Tree> {
+  if branches.size < 2 { return branches.list() }
+  turned = branches[1..].list() + [branches[0]]
+  if turned.find_min_by(branch => branch.members()[0].label) != some(0) { return turned }
+  [turned[0]] + next_order(turned[1..])
+}
+
+// How many orders the tips can be printed in.
+pub fn Tree.order_count(self) -> Int {
+  :fork(fork) = self else return 1
+  var count = 1
+  for index, branch in fork.branches { count *= (index + 1) * branch.order_count() }
+  count
 }

@@ -59,7 +59,7 @@ pub view Welcome(has_outdated_drill: Bool, on.start) {
 }
 
 fn sample_tree() -> tree.Tree {
-  pair = tree.join(3, :tip(:mena), :tip(:bika))
-  others = tree.join(4, :tip(:jiro), tree.join(5, :tip(:rano), :tip(:sira)))
-  tree.join(1, tree.join(2, pair, :tip(:nofy)), others)
+  pair = tree.join(3, [:tip(:mena), :tip(:bika)])
+  others = tree.join(4, [:tip(:jiro), tree.join(5, [:tip(:rano), :tip(:sira)])])
+  tree.join(1, [tree.join(2, [pair, :tip(:nofy)]), others])
 }
