@@ -16,7 +16,7 @@ var section = Section.drill
 view Page() {
   <div class="page">
     <header class="masthead">
-      <h1><Portrait species={:bika}/>"Reading Family Trees of Species"</h1>
+      <h1><Portrait species={:bika} among={:tip(:bika)}/>"Reading Family Trees of Species"</h1>
       <tabs.Tabs
         id="sections"
         aria-label="Sections"

@@ -4,7 +4,7 @@ import ./rules/casebook { Attempt }
 import ./rules/drawing { Detail }
 import ./rules/kinship { Trio, common_branch }
 import ./rules/question { Question }
-import ./rules/species { Species }
+import ./rules/species { Species, alphabetical }
 import ./rules/tree { Tree }
 import ./words { listed }
 
@@ -66,7 +66,7 @@ pub fn of_trio(tree: Tree, trio: Trio) -> Explanation {
 
   if closer == :tie {
     marks.flags = flag_on(common_branch(tree, subject, near), "X", :subject)
-    var text = "{subject.label} meets both {near.label} and {far.label} at the same ancestor, X. So it's a tie."
+    var text = "{subject.label()} meets both {near.label()} and {far.label()} at the same ancestor, X. So it's a tie."
     if kinship.is_unresolved(tree, trio) {
       text += " The three are on different branches of one fork, so the tree doesn't show which split off first."
     }
@@ -76,7 +76,7 @@ pub fn of_trio(tree: Tree, trio: Trio) -> Explanation {
 
   marks.flags = flag_on(common_branch(tree, subject, near), "X", near_tone)
     + flag_on(common_branch(tree, subject, far), "Y", far_tone)
-  text = "{subject.label} meets {near.label} at ancestor X, and only meets {far.label} further back, at Y. So {subject.label} and {near.label} are closer."
+  text = "{subject.label()} meets {near.label()} at ancestor X, and only meets {far.label()} further back, at Y. So {subject.label()} and {near.label()} are closer."
   Explanation { text, marks }
 }
 
@@ -87,7 +87,7 @@ pub fn of_pair(tree: Tree, a: Species, b: Species) -> Explanation {
 
 fn of_branch(branch: Tree, pair: [Species], picked: Set<Species>) -> Explanation {
   missed = branch.members().filter(it => not picked.has(it))
-  strays = Species.all.filter(it => picked.has(it) and not branch.has(it))
+  strays = alphabetical(picked.keys()).filter(it => not branch.has(it))
 
   var text = "{listed(pair)} meet at ancestor X. Everything that descends from X makes the branch: {listed(branch.members())}."
   if not missed.is_empty() { text += " You left out {listed(missed)}." }
@@ -119,8 +119,9 @@ fn of_comparison(one: Tree, other: Tree, detail: Detail) -> Explanation {
   other_marks.rings = ringed(disputed.members(), :first)
   for intruder in intruders { other_marks.rings[intruder] = :second }
 
+  caveat = if one.is_real() { " B was made up, and isn't the lab's tree." } else { "" }
   Explanation {
-    text: "Drawing A gives {listed(disputed.members())} an ancestor of their own, X. In drawing B they only meet at Y, which they share with {listed(intruders)}. No spin can change that.",
+    text: "Drawing A gives {listed(disputed.members())} an ancestor of their own, X. In drawing B they only meet at Y, which they share with {listed(intruders)}. No spin can change that.{caveat}",
     marks: branch_marks(disputed, "X", :first),
     other_marks,
   }

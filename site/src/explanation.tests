@@ -13,7 +13,7 @@ fn glows(marks: Marks) -> List<Text> {
 }
 
 fn rings(marks: Marks, tone: Tone) -> Text {
-  initials(Species.all.filter(it => marks.rings.get(it) == some(tone)))
+  initials(species.invented.filter(it => marks.rings.get(it) == some(tone)))
 }
 
 test "the closer pair meets at X, and the other further back at Y" {
@@ -85,4 +85,12 @@ test "a tie at an unresolved fork says that the tree doesn't show who split off 
     == "Hazo meets both Jiro and Mena at the same ancestor, X. So it's a tie. The three are on different branches of one fork, so the tree doesn't show which split off first."
   expect of_trio(branch, trio("hjk")).text
     == "Hazo meets both Jiro and Kely at the same ancestor, X. So it's a tie."
+}
+
+test "a drawing that disagrees with the lab's tree is said to be made up" {
+  one = Drawing { tree: parse("((PQR)ST)") }
+  expect explain(Attempt(:agree(one, Drawing { tree: parse("((PQS)RT)") }), :agree(false))).text
+    == "Drawing A gives P, Q and R an ancestor of their own, X. In drawing B they only meet at Y, which they share with S and T. No spin can change that. B was made up, and isn't the lab's tree."
+  expect explain(Attempt(:agree(one, Drawing { tree: parse("(T(RPQ)S)") }), :agree(false))).text
+    == "The same lemurs make up each complete branch in A and in B. It's one history, drawn twice."
 }

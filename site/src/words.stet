@@ -1,10 +1,15 @@
 // Puts species and trees into words.
-import ./rules/drawing { Detail }
+import ./rules/drawing { Detail, Drawing }
 import ./rules/species { Species }
 import ./rules/tree { Tree }
 
 // As in "Bika, Dova and Hazo".
-pub fn listed(group: [Species]) -> Text { in_a_row(group.map(species => Text(species.label))) }
+pub fn listed(group: [Species]) -> Text { in_a_row(group.map(in_a_list)) }
+
+// A name with a comma of its own is quoted, so that it isn't read as two.
+fn in_a_list(species: Species) -> Text {
+  if species.label().has(',') { "“{species.label()}”" } else { species.label() }
+}
 
 pub fn in_a_row(items: [Text]) -> Text {
   if items.size < 2 { return items.join("") }
@@ -14,7 +19,7 @@ pub fn in_a_row(items: [Text]) -> Text {
 // The branching, for someone who can't see the picture.
 pub fn bracketed(branch: Tree) -> Text {
   match branch {
-    :tip(species) => species.label
+    :tip(species) => in_a_list(species)
     :fork(fork) => "({fork.branches.map(bracketed).join(", ")})"
   }
 }
@@ -22,9 +27,20 @@ pub fn bracketed(branch: Tree) -> Text {
 expect listed([]) == ""
 expect listed([:bika]) == "Bika"
 expect listed([:bika, :dova, :hazo]) == "Bika, Dova and Hazo"
+expect listed([:real("Eulemur, red"), :real("Indri")]) == "“Eulemur, red” and Indri"
 
-pub table legend(detail: Detail) -> Str {
+// The pasted tree gives only the branching, so a caption owns up to the rest.
+pub fn legend(shown: Drawing) -> Text {
+  "{meaning(shown.detail)}{if shown.tree.is_real() { admission(shown.detail) } else { "" }}"
+}
+
+table meaning(detail: Detail) -> Str {
   :plain        => "Time runs from the root to the tips."
   :stretched(_) => "Here a longer branch means that a gene changed more."
   :fossils(_)   => "Side branches marked † have died out."
+}
+
+table admission(detail: Detail) -> Str {
+  :fossils(_) => " The extinct branches, lengths and portraits are made up."
+  else        => " The lengths and portraits are made up."
 }

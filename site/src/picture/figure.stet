@@ -1,6 +1,7 @@
 // The lines and places that make up a picture of a tree.
 import ../rules/species { Species }
 import ../rules/tree { Ancestor, Tree }
+import ./faces { FaceNumber }
 import ./marks { Span }
 import ./point { Point, mix }
 
@@ -16,14 +17,14 @@ pub fn node_of(branch: Tree) -> Node {
 
 pub fn Node.id(self) -> Text {
   match self {
-    :tip(species) => species.name
+    :tip(species) => species.id()
     :fork(ancestor) => "{ancestor}"
   }
 }
 
 pub data Line { node: Node, points: List<Point> }
 pub data Joint { key ancestor: Ancestor, at: Point }
-pub data Tip { key species: Species, portrait: Point, label: Point }
+pub data Tip { key species: Species, face: FaceNumber, portrait: Point, label: Point }
 
 // An extinct side branch. One that isn't shown has no growth, so that it can sprout smoothly.
 pub data Twig { species: Species, from: Point, to: Point, growth: F64 }

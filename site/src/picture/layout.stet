@@ -4,6 +4,7 @@ import ../rules/kinship
 import ../rules/species { Species }
 import ../rules/tree { Fork, Tree }
 import ./canvas
+import ./faces { face_of }
 import ./figure { Figure, Joint, Line, Ruler, Tip, Twig, node_of }
 import ./marks { Span }
 import ./point { Point, mix }
@@ -139,7 +140,8 @@ fn Layout.tip(self, species: Species) -> Tip {
 
   // A fan's names all go above their portraits, which leaves its branches the whole width.
   onward = canvas.outward(@drawing.facing, 0.5)
-  Tip { species, portrait, label: beside(portrait, onward, portrait_radius + 4.0) }
+  label = beside(portrait, onward, portrait_radius + 4.0)
+  Tip { species, face: face_of(species, @drawing.tree), portrait, label }
 }
 
 // The middle of a short word whose nearest edge is `gap` away from `anchor`.

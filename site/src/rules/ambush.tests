@@ -22,7 +22,7 @@ test "each method can be ambushed on every shape of tree that the page draws" {
   method = each(Method.tips, Method.forks, Method.lengths)
   var rng = random.new(1), count = 0
   for size in 5..=7 {
-    for shape in every_tree(Species.all[..size], 1) {
+    for shape in every_tree(species.invented[..size], 1) {
       ambush = plan(edit rng, method, Drawing { tree: shape }) else panic("no ambush")
       end = ambush.drawing_after(3)
       Trio { subject, first, second } = ambush.trio

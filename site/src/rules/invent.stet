@@ -11,7 +11,7 @@ pub fn pick<T: Copy>(edit rng: Rng, choices: [T]) -> T {
 }
 
 pub fn new_tree(edit rng: Rng, size: TreeSize) -> Tree {
-  grow(edit rng, rng.sample(Species.all, size), 1)
+  grow(edit rng, rng.sample(species.invented, size), 1)
 }
 
 // The ancestors are numbered from `first` on, and a branch of n tips uses n - 1 numbers.

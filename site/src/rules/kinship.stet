@@ -1,7 +1,7 @@
 // What a tree really says about its species. Nothing here looks at how the tree is drawn.
 import json { Json }
 import ./species { Species }
-import ./tree { Tree, holds, same_history, sets_apart }
+import ./tree { Tree, holds, same_history, same_species, sets_apart }
 
 // Asks which of `first` and `second` is the closer relative of `subject`.
 pub data Trio { subject: Species, first: Species, second: Species }
@@ -98,8 +98,9 @@ pub fn agree(one: Tree, other: Tree) -> Bool {
     holds(one, a) == holds(other, a) and every b: Species { grouped_alike(one, other, a, b) }
   }
 
-  Species.all.all(a => one.has(a) == other.has(a))
-    and Species.all.all(a => Species.all.all(b => same_common_branch(one, other, a, b)))
+  tips = one.tips()
+  have_same_species(one, other)
+    and tips.all(a => tips.all(b => same_common_branch(one, other, a, b)))
 }
 
 pub spec fn grouped_alike(one: Tree, other: Tree, a: Species, b: Species) -> Bool {
@@ -114,8 +115,13 @@ fn same_common_branch(one: Tree, other: Tree, a: Species, b: Species) -> Bool {
   }
 
   if not one.has(a) or not one.has(b) { return true }
-  (here, there) = (common_branch(one, a, b), common_branch(other, a, b))
-  Species.all.all(c => here.has(c) == there.has(c))
+  have_same_species(common_branch(one, a, b), common_branch(other, a, b))
+}
+
+fn have_same_species(one: Tree, other: Tree) -> Bool {
+  claim result == same_species(one, other)
+
+  one.tips().all(species => other.has(species)) and other.tips().all(species => one.has(species))
 }
 
 // The smallest complete branch that has the whole group.

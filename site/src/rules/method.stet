@@ -42,7 +42,7 @@ pub fn printed_from(drawing: Drawing, a: Species, b: Species) -> List<Species> {
 fn Method.measures_alike(self, one: Drawing, other: Drawing) -> Bool {
   members = one.tree.members()
   members == other.tree.members() and members.all(a => {
-    members.all(b => Int(a) >= Int(b) or @measure(one, a, b) == @measure(other, a, b))
+    members.all(b => a.label() >= b.label() or @measure(one, a, b) == @measure(other, a, b))
   })
 }
 

@@ -1,13 +1,17 @@
-// Trees for tests, written by the species' initials, as in "((bd)h)".
+// Trees for tests, written by the species' initials, as in "((bd)h)". A capital letter is a real
+// species of that name.
 import ./kinship { Trio }
 import ./species { Species }
 import ./tree { Tree }
 
 pub fn by_initial(initial: u8) -> Species {
-  Species.all.first_where(species => species.name[0] == initial) else panic("no such species")
+  if initial is 'A'..='Z' { return :real("{Char(initial)}") }
+  species.invented.first_where(it => it.id()[0] == initial) else panic("no such species")
 }
 
-pub fn initials(group: [Species]) -> Text { group.map(species => Text(species.name[..1])).join("") }
+pub fn initials(group: [Species]) -> Text {
+  group.map(it => if it is :real(name) { name } else { Text(it.id()[..1]) }).join("")
+}
 
 // The ancestors are numbered from 1, in the order of their opening parentheses.
 pub fn parse(text: Str) -> Tree {

@@ -1,18 +1,52 @@
 import json { Json }
 
-// The invented lemurs. Each name begins with a different letter, and all are the same length, so
-// that a name is easy to find on a tree and says nothing about kinship.
-pub table Species | label: Str {
-  bika            | "Bika"
-  dova            | "Dova"
-  hazo            | "Hazo"
-  jiro            | "Jiro"
-  kely            | "Kely"
-  mena            | "Mena"
-  nofy            | "Nofy"
-  rano            | "Rano"
-  sira            | "Sira"
-  vato            | "Vato"
-}
+// One of the invented lemurs, or a species from the lab's own tree.
+pub type Species =
+  | bika
+  | dova
+  | hazo
+  | jiro
+  | kely
+  | mena
+  | nofy
+  | rano
+  | sira
+  | vato
+  | real(name: Text)
 
 pub Species is Json
+
+pub const invented: [Species] = [
+  :bika, :dova, :hazo, :jiro, :kely, :mena, :nofy, :rano, :sira, :vato,
+]
+
+// Each invented name begins with a different letter, and all are the same length, so that a name is
+// easy to find on a tree and says nothing about kinship.
+pub fn Species.label(self) -> Str {
+  match self {
+    :bika => "Bika"
+    :dova => "Dova"
+    :hazo => "Hazo"
+    :jiro => "Jiro"
+    :kely => "Kely"
+    :mena => "Mena"
+    :nofy => "Nofy"
+    :rano => "Rano"
+    :sira => "Sira"
+    :vato => "Vato"
+    :real(name) => name
+  }
+}
+
+// What the markup calls a species. It can't be taken for an ancestor's number, as a real name
+// could.
+pub fn Species.id(self) -> Text {
+  if self is :real(name) { "real {name}" } else { @label().lower_ascii() }
+}
+
+pub fn alphabetical(take group: List<Species>) -> List<Species> {
+  claim is_permutation(result, group)
+
+  group.sort_with((a, b) => a.label() < b.label())
+  group
+}

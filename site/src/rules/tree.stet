@@ -1,5 +1,5 @@
 // A family tree of species, with its branches in the order that they're drawn.
-import ./species { Species }
+import ./species { Species, alphabetical }
 
 // An ancestor keeps its number however the tree is spun.
 pub type Ancestor = Int
@@ -102,8 +102,11 @@ pub fn Tree.members(self) -> List<Species> {
   claim every species: Species { result.has(species) == holds(self, species) }
   claim result.all_distinct(species => species)
 
-  Species.all.filter(species => @has(species))
+  alphabetical(@tips())
 }
+
+// Whether the species are the lab's own, and not invented.
+pub fn Tree.is_real(self) -> Bool { @tips().any(species => species is :real(_)) }
 
 // Every fork, each before those that descend from it.
 pub fn Tree.forks(self) -> List<Fork> {
@@ -141,7 +144,7 @@ fn Tree.mirrored(self) -> Tree {
 fn next_order(branches: [Tree]) -> List<Tree> {
   if branches.size < 2 { return branches.list() }
   turned = branches[1..].list() + [branches[0]]
-  if turned.find_min_by(branch => branch.members()[0].label) != some(0) { return turned }
+  if turned.find_min_by(branch => Text(branch.members()[0].label())) != some(0) { return turned }
   [turned[0]] + next_order(turned[1..])
 }
 

@@ -25,10 +25,10 @@ pub view AmbushSheet(ambush: Ambush, clues: [Int], children: view()) {
     </header>
     <figure class="plate">
       <TreePicture shown={@shown} marks={habits.lens(ambush.method, @shown, ambush.trio)}/>
-      <figcaption>{words.legend(@shown.detail)}</figcaption>
+      <figcaption>{words.legend(@shown)}</figcaption>
     </figure>
     <div class="side">
-      <h3>"Which is closer to {ambush.trio.subject.label}?"</h3>
+      <h3>"Which is closer to {ambush.trio.subject.label()}?"</h3>
       <Gauge method={ambush.method} shown={@shown} trio={ambush.trio}/>
       <p class="story" role="status">{story(ambush, @steps)}</p>
       <button
@@ -47,7 +47,7 @@ pub view AmbushSheet(ambush: Ambush, clues: [Int], children: view()) {
 fn story(ambush: Ambush, steps: Int) -> Text {
   if steps == 0 {
     Trio { subject, first, second } = ambush.trio
-    return "{subject.label} meets {first.label} at X, and {second.label} further back at Y. So on this drawing the shortcut happens to be right. Now redraw the tree."
+    return "{subject.label()} meets {first.label()} at X, and {second.label()} further back at Y. So on this drawing the shortcut happens to be right. Now redraw the tree."
   }
 
   if steps < ambush.moves.size {

@@ -3,6 +3,7 @@ import icons { Icon }
 import ../rules/kinship { Closer }
 import ../rules/question { Answer, Question }
 import ../rules/species { Species }
+import ../rules/tree { Tree }
 import ../words
 import ./clicks { is_deliberate }
 import ./portrait { Portrait }
@@ -10,7 +11,7 @@ import ./portrait { Portrait }
 // `picked` has the species that have been pressed on the tree, for a question about a branch.
 pub view Choices(question: Question, given: read Answer?, picked: Set<Species>, on.answer: Answer) {
   match question {
-    :closer(_, trio) => <div class="choices">
+    :closer(shown, trio) => <div class="choices">
       for (closer, relative) in [(Closer.first, trio.first), (Closer.second, trio.second)]
           key closer {
         <Choice
@@ -20,7 +21,8 @@ pub view Choices(question: Question, given: read Answer?, picked: Set<Species>, 
           on.choose={on.answer(value)}
         >
           <span class="faces">
-            <Portrait species={trio.subject}/><Portrait species={relative}/>
+            <Portrait species={trio.subject} among={shown.tree}/>
+            <Portrait species={relative} among={shown.tree}/>
           </span>
           {words.listed([trio.subject, relative])}
         </Choice>
@@ -29,9 +31,14 @@ pub view Choices(question: Question, given: read Answer?, picked: Set<Species>, 
         <span class="faces"><Icon name={icons.scale}/></span>"They're equally close"
       </Choice>
     </div>
-    :branch(_, a, b) => {
+    :branch(shown, a, b) => {
       group = if given is some(:branch(answered)) { answered } else { with_both(picked, a, b) }
-      <BranchChoice group={group} is_open={given is none} on.check={on.answer(:branch(group))}/>
+      <BranchChoice
+        among={shown.tree}
+        group={group}
+        is_open={given is none}
+        on.check={on.answer(:branch(group))}
+      />
     }
     :agree(..) => <div class="choices">
       <Choice answer={:agree(true)} question={question} given={given} on.choose={on.answer(value)}>
@@ -74,7 +81,7 @@ view Choice(
 
 // Everything stays in place once the branch is checked, so that nothing new slides under the
 // pointer.
-view BranchChoice(group: Set<Species>, is_open: Bool, on.check) {
+view BranchChoice(among: Tree, group: Set<Species>, is_open: Bool, on.check) {
   <div class="choices">
     <p class="muted">
       "A complete branch is one ancestor and all its descendants. Press each lemur on the tree that belongs in it."
@@ -82,8 +89,8 @@ view BranchChoice(group: Set<Species>, is_open: Bool, on.check) {
     <div class="tray">
       <p class="eyebrow">"Your branch"</p>
       <ul>
-        for species in Species.all if group.has(species) key species {
-          <li><Portrait species={species}/>{species.label}</li>
+        for species in among.members() if group.has(species) key species {
+          <li><Portrait species={species} among={among}/>{species.label()}</li>
         }
       </ul>
     </div>

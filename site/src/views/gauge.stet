@@ -21,7 +21,7 @@ pub view Gauge(method: Method, shown: Drawing, trio: Trio) {
     for (relative, tone) in [(trio.first, Tone.first), (trio.second, Tone.second)] key tone {
       amount = method.measure(shown, trio.subject, relative)
       <p class="measure tone-{tone.name}">
-        <span>"{trio.subject.label} to {relative.label}"</span>
+        <span>"{trio.subject.label()} to {relative.label()}"</span>
         <span class="track"><span style.width="{100 * amount / longest}%"></span></span>
         <b>{habits.measurement(method, amount)}</b>
       </p>
@@ -47,8 +47,8 @@ pub view Gauge(method: Method, shown: Drawing, trio: Trio) {
 
 fn pick(trio: Trio, closer: Closer) -> Str {
   match closer {
-    :first => trio.first.label
-    :second => trio.second.label
+    :first => trio.first.label()
+    :second => trio.second.label()
     :tie => "A tie"
   }
 }

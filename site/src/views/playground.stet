@@ -55,7 +55,7 @@ pub view Playground(named: [Method]) {
         on.spin={@current.redraw([:spin(value)])}
       />
       <figcaption>
-        <span>{words.legend(@current.shown.detail)}</span><span>"Press a fork to spin it."</span>
+        <span>{words.legend(@current.shown)}</span><span>"Press a fork to spin it."</span>
       </figcaption>
       <StyleControls shown={@current.shown} on.move={@current.redraw([value])}/>
     </figure>
@@ -89,7 +89,7 @@ fn explain(bench: Bench) -> Explanation {
 
   pair = explanation.of_pair(bench.shown.tree, a, b)
   Explanation {
-    text: "{pair.text} Add a third lemur to see which is closer to {a.label}.",
+    text: "{pair.text} Add a third lemur to see which is closer to {a.label()}.",
     marks: Marks { ..pair.marks, rings },
   }
 }

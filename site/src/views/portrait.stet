@@ -1,27 +1,29 @@
 // The lemurs' faces. They're there to help the eye follow a species as it moves, and are no guide
-// to kinship, since every tree deals the species out afresh.
+// to kinship, since they're dealt out with no regard to it.
+import ../picture/faces { FaceNumber, face_of }
 import ../rules/species { Species }
+import ../rules/tree { Tree }
 
 type Ears = round | pointed | tufted
 
 data Looks { coat: Literal, face: Literal, eyes: Literal, ears: Ears }
 
-table looks_of(species: Species) -> Looks {
-  :bika => Looks { coat: "#8d949c", face: "#fbf7ee", eyes: "#f2a516", ears: :pointed }
-  :dova => Looks { coat: "#f1e6cf", face: "#6a5a52", eyes: "#f6d33c", ears: :round }
-  :hazo => Looks { coat: "#7a5236", face: "#e9cfa6", eyes: "#f08a24", ears: :round }
-  :jiro => Looks { coat: "#e8b03a", face: "#fff4d6", eyes: "#c8531c", ears: :tufted }
-  :kely => Looks { coat: "#c9a487", face: "#fdf1e4", eyes: "#e39b2d", ears: :round }
-  :mena => Looks { coat: "#bf4a26", face: "#f7d9b8", eyes: "#f6d33c", ears: :tufted }
-  :nofy => Looks { coat: "#8f7aa8", face: "#f4ecf7", eyes: "#ffc94d", ears: :pointed }
-  :rano => Looks { coat: "#4f7391", face: "#e3eef2", eyes: "#8fe0f0", ears: :round }
-  :sira => Looks { coat: "#35333a", face: "#f2efe9", eyes: "#b9d94a", ears: :tufted }
-  :vato => Looks { coat: "#75804f", face: "#eeeccb", eyes: "#f2a516", ears: :pointed }
-}
+const all_looks = [
+  Looks { coat: "#8d949c", face: "#fbf7ee", eyes: "#f2a516", ears: :pointed },
+  Looks { coat: "#f1e6cf", face: "#6a5a52", eyes: "#f6d33c", ears: :round },
+  Looks { coat: "#7a5236", face: "#e9cfa6", eyes: "#f08a24", ears: :round },
+  Looks { coat: "#e8b03a", face: "#fff4d6", eyes: "#c8531c", ears: :tufted },
+  Looks { coat: "#c9a487", face: "#fdf1e4", eyes: "#e39b2d", ears: :round },
+  Looks { coat: "#bf4a26", face: "#f7d9b8", eyes: "#f6d33c", ears: :tufted },
+  Looks { coat: "#8f7aa8", face: "#f4ecf7", eyes: "#ffc94d", ears: :pointed },
+  Looks { coat: "#4f7391", face: "#e3eef2", eyes: "#8fe0f0", ears: :round },
+  Looks { coat: "#35333a", face: "#f2efe9", eyes: "#b9d94a", ears: :tufted },
+  Looks { coat: "#75804f", face: "#eeeccb", eyes: "#f2a516", ears: :pointed },
+]
 
 // A face about 44 units across, centered on the origin of an SVG.
-pub view Face(species: Species) {
-  looks = looks_of(species)
+pub view Face(number: FaceNumber) {
+  looks = all_looks[number]
 
   <g class="face">
     <g><HalfFace looks={looks}/></g>
@@ -56,6 +58,8 @@ view HalfFace(looks: Looks) {
 }
 
 // A face to set in a line of text or a button.
-pub view Portrait(species: Species) {
-  <svg class="portrait" viewBox="-25 -25 50 50" aria-hidden="true"><Face species={species}/></svg>
+pub view Portrait(species: Species, among: Tree) {
+  <svg class="portrait" viewBox="-25 -25 50 50" aria-hidden="true">
+    <Face number={face_of(species, among)}/>
+  </svg>
 }

@@ -95,7 +95,7 @@ view Highlights(figure: Figure, marks: Marks) {
   for i, span in marks.spans key i {
     <g class="glow ruler tone-{span.tone.name}" class.broad={span.is_wide}>
       for ruler in figure.rulers if ruler.span == span key ruler.species {
-        <path data-to={ruler.species.name} d={path(ruler.bar)}/>
+        <path data-to={ruler.species.id()} d={path(ruler.bar)}/>
       }
     </g>
   }
@@ -108,7 +108,7 @@ view Highlights(figure: Figure, marks: Marks) {
 view Fossil(twig: Twig) {
   cross = twig.from.toward(twig.to, 1.35)
 
-  <g class="fossil" data-species={twig.species.name} opacity={twig.growth}>
+  <g class="fossil" data-species={twig.species.id()} opacity={twig.growth}>
     <path d={path([twig.from, twig.to])}/>
     <circle cx={twig.from.x} cy={twig.from.y} r="4.5"/>
     <text x={cross.x} y={cross.y}>"†"</text>
@@ -144,10 +144,10 @@ view Knot(joint: Joint, flag: Flag?, spin_label: Text?, on.press) {
 view Lemur(tip: Tip, ring: Tone?, can_pick: Bool, on.press) {
   <g
     class="lemur tone-{ring?.name else "none"}"
-    data-species={tip.species.name}
+    data-species={tip.species.id()}
     role={if can_pick { "button" }}
     tabindex={if can_pick { 0 }}
-    aria-label={if can_pick { tip.species.label }}
+    aria-label={if can_pick { tip.species.label() }}
     aria-pressed={if can_pick { some(ring is not none) } else { none }}
     on.click={if can_pick { on.press() }}
     on.keydown.enter={on.press()}
@@ -155,8 +155,8 @@ view Lemur(tip: Tip, ring: Tone?, can_pick: Bool, on.press) {
   >
     <g class="head" transform="translate({tip.portrait.written()})">
       <circle class="ring" r={portrait_radius + 2.0}/>
-      <Face species={tip.species}/>
+      <Face number={tip.face}/>
     </g>
-    <text x={tip.label.x} y={tip.label.y}>{tip.species.label}</text>
+    <text x={tip.label.x} y={tip.label.y}>{tip.species.label()}</text>
   </g>
 }

@@ -75,7 +75,7 @@ pub view Worksheet(
         </div>
       </div>
       <figcaption>
-        <span>{words.legend(spinnable(question, @scribbles).detail)}</span>
+        <span>{words.legend(spinnable(question, @scribbles))}</span>
         if attempt is not none {
           <span>"Press a fork to spin it. The answer won't change."</span>
         }
@@ -114,7 +114,7 @@ pub view Worksheet(
 fn prompt(question: Question) -> Text {
   match question {
     :closer(..) => "Which pair is more closely related?"
-    :branch(_, a, b) => "What's the smallest complete branch with both {a.label} and {b.label}?"
+    :branch(_, a, b) => "What's the smallest complete branch with both {a.label()} and {b.label()}?"
     :agree(..) => "Do these two drawings agree on how the lemurs are related?"
   }
 }
