@@ -69,13 +69,20 @@ pub fn join(ancestor: Ancestor, take branches: List<Tree>) -> Tree {
   if branches is [only] { return only }
   for later, branch in branches {
     for earlier in branches[..later] {
-      if branch.tips().any(species => earlier.has(species)) {
-        panic("a species can't be on two branches of a fork")
-      }
+      if overlap(earlier, branch) { panic("a species can't be on two branches of a fork") }
     }
   }
 
   :fork(Fork { ancestor, branches })
+}
+
+fn overlap(one: Tree, other: Tree) -> Bool {
+  claim result == any species: Species { holds(one, species) and holds(other, species) }
+
+  match one {
+    :tip(species) => other.has(species)
+    :fork(fork) => fork.branches.any(branch => overlap(branch, other))
+  }
 }
 
 pub fn Tree.has(self, species: Species) -> Bool {
