@@ -50,7 +50,7 @@ pub fn Drawing.after_all(self, moves: [Move]) -> Drawing {
 
 // How far back a branch's first fork is drawn. A branch is as deep as it's wide, which keeps
 // slanted lines straight and stops them from crossing.
-pub fn height(branch: Tree) -> Int { branch.tips().size - 1 }
+pub fn height(branch: Tree) -> Int { branch.tip_count() - 1 }
 
 // How much further a species' own branch runs than an unstretched one.
 pub fn Drawing.stretch(self, species: Species) -> Int {

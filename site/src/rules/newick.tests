@@ -1,9 +1,9 @@
+import ./samples
+
 fn names(text: Str) -> List<Text> { read(text).tips().map(species => Text(species.label())) }
 
 test "lengths, labels, comments and single branches are passed over" {
-  found = read(
-    "[&R] ((Lemur_catta:0.1, 'Eulemur (red), Ranomafana':2e-3)98:0.5, ((Indri indri)), (Avahi,Mirza,'Coquerel''s sifaka')0.71)"
-  )
+  found = read(samples.untidy_example)
   expect found.tips().map(species => Text(species.label())) == [
     "Lemur catta",
     "Eulemur (red), Ranomafana",

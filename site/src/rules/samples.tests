@@ -1,5 +1,6 @@
 // Trees for tests, written by the species' initials, as in "((bd)h)". A capital letter is a real
 // species of that name.
+import random { Rng }
 import ./kinship { Trio }
 import ./species { Species }
 import ./tree { Tree }
@@ -63,4 +64,31 @@ pub fn written(branch: Tree) -> Text {
 // The subject's initial comes first.
 pub fn trio(text: Str) -> Trio {
   Trio { subject: by_initial(text[0]), first: by_initial(text[1]), second: by_initial(text[2]) }
+}
+
+pub const example = "(Daubentonia,((Varecia,(Eulemur,(Lemur,(Hapalemur,Prolemur)))),(Indri,(Avahi,Propithecus)),(Lepilemur,(Phaner,(Cheirogaleus,(Allocebus,(Mirza,Microcebus)))))));"
+
+pub const untidy_example = "[&R] ((Lemur_catta:0.1, 'Eulemur (red), Ranomafana':2e-3)98:0.5, ((Indri indri)), (Avahi,Mirza,'Coquerel''s sifaka')0.71)"
+
+// It has little but unresolved forks.
+pub const bush = "((Lemur,Eulemur,Varecia),Indri,Lepilemur,Mirza,Phaner)"
+
+// In Newick, with names of 30 characters.
+pub fn ladder(size: Size) -> Text {
+  names = List.filled_by(size, i => "Microcebus_mittermeieri_MM{i.zero_pad(4)}")
+  names[..size - 1].map(name => "({name},").join("") + names[size - 1] + ")".repeat(size - 1)
+}
+
+// A tree of any shape in Newick, whose species are numbered from `first`.
+pub fn random_newick(edit rng: Rng, size: Int, first: Int = 0) -> Text {
+  if size == 1 { return "{first}" }
+  var branches = List<Text>(), used = 0
+  widest = rng.between(1, size - 1)
+  while used < size {
+    count = rng.between(1, min(widest, size - used))
+    branches.push(random_newick(edit rng, count, first: first + used))
+    used += count
+  }
+
+  "({branches.join(",")})"
 }

@@ -59,6 +59,24 @@ pub spec fn same_history(one: Tree, other: Tree) -> Bool {
   }
 }
 
+// Every species on `part` is on `whole`, and any three of them are related just as they are there.
+pub spec fn is_part_of(part: Tree, whole: Tree) -> Bool {
+  every a: Species {
+    (not holds(part, a) or holds(whole, a)) and every b: Species {
+      every c: Species {
+        if holds(part, a) and holds(part, b) and holds(part, c) {
+          sets_apart(part, a, b, c) == sets_apart(whole, a, b, c)
+        }
+      }
+    }
+  }
+}
+
+pub spec fn has_unresolved_fork(tree: Tree) -> Bool {
+  :fork(fork) = tree else return false
+  fork.branches.size >= 3 or any branch in fork.branches { has_unresolved_fork(branch) }
+}
+
 // Joins trees that have no species in common. A fork with one branch is passed over.
 pub fn join(ancestor: Ancestor, take branches: List<Tree>) -> Tree {
   require not branches.is_empty()
@@ -124,6 +142,37 @@ pub fn Tree.forks(self) -> List<Fork> {
 pub fn Fork.members(self) -> List<Species> { Tree.fork(self).members() }
 
 pub fn Fork.is_unresolved(self) -> Bool { @branches.size >= 3 }
+
+pub fn Tree.unresolved_count(self) -> Int {
+  claim result >= 0 and (result > 0) == has_unresolved_fork(self)
+
+  :fork(fork) = self else return 0
+  Int(fork.is_unresolved()) + fork.branches.sum(branch => branch.unresolved_count())
+}
+
+pub fn Tree.tip_count(self) -> Int {
+  :fork(fork) = self else return 1
+  fork.branches.sum(branch => branch.tip_count())
+}
+
+// Leaves out some species, along with any fork that then has one branch.
+pub fn Tree.without(self, gone: [Species]) -> Tree? {
+  claim every species: Species {
+    (result is some(rest) and holds(rest, species))
+      == (holds(self, species) and not gone.has(species))
+  }
+
+  claim if result is some(rest) { is_part_of(rest, self) }
+
+  match self {
+    :tip(species) => if gone.has(species) { none } else { self }
+    :fork(fork) => {
+      var branches = fork.branches.filter_map(branch => branch.without(gone))
+      if branches.size < 2 { return branches.pop() }
+      Tree.fork(Fork { ancestor: fork.ancestor, branches })
+    }
+  }
+}
 
 // Turns the branch that grows from `ancestor` like an arm of a hanging mobile. That's half way
 // round, or for an unresolved fork, on to the next order of its branches.
