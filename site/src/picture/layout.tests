@@ -149,7 +149,9 @@ test "each species has as many twigs as the fork count allows for" (recipe: Reci
 test "the drawn lengths are in proportion to the ones that are measured" (recipe: Recipe) {
   shown = Drawing { ..Recipe { ..recipe, extra: :stretches }.drawing(), facing: :right }
   drawn = figure_of(shown)
-  unit = 420.0 / (F64(recipe.size - 1 + 6) + 0.7)
+  longest = shown.tree.tips().map(it => shown.stretch(it)).max() else 0
+  expect longest == 6 or (longest > 6 and shown.tree.unresolved_count() > 0)
+  unit = 420.0 / (F64(recipe.size - 1 + longest) + 0.7)
   for fork in shown.tree.forks() {
     (a, b) = (fork.branches[0].tips()[0], fork.branches[1].tips()[0])
     ends = [Tree.fork(fork), :tip(a), :tip(b)].map(it => line_to(drawn, it).last()?.x else 0.0)

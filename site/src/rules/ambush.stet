@@ -7,7 +7,11 @@ import ./method { Method }
 import ./tree { same_history, sets_apart }
 
 // Far more than any tree needs.
-const max_tries = 3000
+const max_tries = 5000
+
+// Three moves nearly always do. But an unresolved fork can take a few spins to bring round, so
+// after each batch of tries, one more spin comes first.
+const tries_per_batch = 500
 
 // The trio's `first` is always the closer relative.
 pub data Ambush { method: Method, trio: Trio, start: Drawing, moves: List<Move> }
@@ -44,9 +48,11 @@ pub fn plan(edit rng: Rng, method: Method, shown: Drawing) -> Ambush? {
 
   start = Drawing { ..shown, detail: :plain }
   trios = kinship.trios(start.tree).filter(trio => kinship.closer(start.tree, trio) == :first)
-  for _ in 0..max_tries {
+  for tries in 0..max_tries {
     trio = invent.pick(edit rng, trios)
-    ambush = Ambush { method, trio, start, moves: propose_moves(edit rng, method, start, trio) }
+    lead_in = List.filled_by(tries / tries_per_batch, _ => invent.spins(edit rng, start.tree, 1)[0])
+    moves = lead_in + propose_moves(edit rng, method, start, trio)
+    ambush = Ambush { method, trio, start, moves }
     if ambush.springs() { return ambush }
   }
 

@@ -1,30 +1,15 @@
-import ./samples { parse }
-import ./species { Species }
-import ./tree { Tree }
-
-// Every tree whose tips are in this order.
-fn every_tree(tips: [Species], first: Int) -> List<Tree> {
-  if tips is [only] { return [:tip(only)] }
-  var trees = List<Tree>()
-  for cut in 1..tips.size {
-    for left in every_tree(tips[..cut], first + 1) {
-      for right in every_tree(tips[cut..], first + cut) {
-        trees.push(tree.join(first, [left, right]))
-      }
-    }
-  }
-
-  trees
-}
+import ./samples { every_shape, parse }
 
 test "each method can be ambushed on every shape of tree that the page draws" {
   set_time_limit(120s)
   method = each(Method.tips, Method.forks, Method.lengths)
   var rng = random.new(1), count = 0
   for size in 5..=7 {
-    for shape in every_tree(species.invented[..size], 1) {
+    for shape in every_shape("hkbmjdn"[..size]).map(it => parse(it)) {
+      if not shape.forks()[1..].any(fork => fork.members().size >= 3) { continue }
       ambush = plan(edit rng, method, Drawing { tree: shape }) else panic("no ambush")
-      end = ambush.drawing_after(3)
+      expect ambush.moves.size == 3 or (method == :tips and shape.unresolved_count() > 0)
+      end = ambush.drawing_after(ambush.moves.size)
       Trio { subject, first, second } = ambush.trio
       expect kinship.closer(end.tree, ambush.trio) == :first
       expect method.measure(ambush.start, subject, first)
@@ -34,7 +19,8 @@ test "each method can be ambushed on every shape of tree that the page draws" {
     }
   }
 
-  expect count == 14 + 42 + 132
+  // Of the 45, 197 and 903 shapes, 8, 13 and 21 have no branch of three besides the whole.
+  expect count == 37 + 184 + 882
 }
 
 test "an ambush doesn't count if the method is wrong too soon, or never" {

@@ -3,7 +3,7 @@ import ./kinship
 import ./species { Species }
 import ./tree { Ancestor, Tree, same_history }
 
-pub const max_stretch = 6
+pub const max_stretch = 12
 pub const max_fossils = 3
 
 pub type Shape = square | slanted | curved

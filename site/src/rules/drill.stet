@@ -3,12 +3,16 @@ import json { Json }
 import random
 import ./ambush { Ambush }
 import ./casebook { Attempt, Casebook, has_open_trail }
-import ./examiner { compares_a_new_trio, keeps_the_history }
+import ./examiner {
+  asks_an_unresolved_tie, compares_a_new_trio, follows_the_lab, is_clear_cut, keeps_the_history,
+  meets_the_deadline,
+}
 import ./kinship { grouped_alike }
+import ./lab { LabTree }
 import ./method { Method }
 import ./question { Answer, Question, is_well_posed }
 import ./species { Species }
-import ./tree { sets_apart }
+import ./tree { has_unresolved_fork, is_part_of, sets_apart }
 
 pub const usual_length = 12
 
@@ -20,10 +24,11 @@ pub type Stage = asking(Question) | explaining | naming(Method) | finished
 pub type Step = answer(Answer) | advance
 pub Step is Json
 
-// `revealed` has the methods whose names the page may show. A new one is held back until its own
-// screen.
+// `lab` is none for a drill on invented lemurs. `revealed` has the methods whose names the page may
+// show. A new one is held back until its own screen.
 pub type Drill {
   pub readonly seed: u32,
+  pub readonly lab: LabTree?,
   pub readonly book: Casebook,
   pub readonly stage: Stage,
   pub readonly revealed: List<Method> = [],
@@ -34,9 +39,9 @@ pub type Drill {
   claim if @stage is :asking(_) | :finished {
     every method in @book.named { @revealed.has(method) }
   }
-  claim if @stage is :asking(question) { is_fair(@book.attempts, question) }
+  claim if @stage is :asking(question) { is_fair(@lab, @book.attempts, question) }
   claim every index, attempt in @book.attempts {
-    is_fair(@book.attempts[..index], attempt.question)
+    is_fair(@lab, @book.attempts[..index], attempt.question)
   }
   // A drill is 12 questions, or up to 18 while a habit lasts or a trail is open.
   claim @book.attempts.size <= 18
@@ -51,15 +56,20 @@ spec fn may_end(book: Casebook) -> Bool {
 }
 
 // What's true of every question that a drill asks, given the answers that came before it.
-spec fn is_fair(earlier: [Attempt], question: Question) -> Bool {
+spec fn is_fair(lab: LabTree?, earlier: [Attempt], question: Question) -> Bool {
   is_well_posed(question)
     and keeps_the_history(earlier, question)
     and compares_a_new_trio(earlier, question)
+    and follows_the_lab(lab, question)
+    and is_clear_cut(question)
+    and meets_the_deadline(lab, earlier, question)
 }
 
-pub fn Drill.new(seed: u32) -> Drill {
+pub fn Drill.new(seed: u32, lab: LabTree? = none) -> Drill {
+  claim result.lab == lab
+
   book = Casebook()
-  Drill { seed, stage: next_stage(seed, book), book }
+  Drill { seed, lab, stage: next_stage(seed, lab, book), book }
 }
 
 // A step that doesn't fit the stage does nothing, so that no question is answered twice.
@@ -71,6 +81,8 @@ pub fn Drill.take_step(edit self, step: Step) {
   } else {
     identical(@book, old @book)
   }
+
+  claim @lab == old @lab
 
   // A name first shows on the screen that's about it, and is never taken back.
   claim every method: Method {
@@ -86,7 +98,7 @@ pub fn Drill.take_step(edit self, step: Step) {
       @revealed.push(method)
       @stage = :naming(method)
     } else {
-      @stage = next_stage(@seed, @book)
+      @stage = next_stage(@seed, @lab, @book)
     }
     else => {}
   }
@@ -128,13 +140,30 @@ pub proof fn marks_follow_the_ancestors(run: Drill, attempt: Attempt) {
   }
 }
 
-fn next_stage(seed: u32, book: Casebook) -> Stage {
+// Rule 6, for both drawings of a comparison. B is only let off if the right answer is to disagree.
+pub proof fn drawings_follow_the_lab(run: Drill, given: LabTree, attempt: Attempt) {
+  require run.lab == some(given), run.book.attempts.has(attempt)
+  claim is_part_of(attempt.question.drawing().tree, given.tree)
+  claim if attempt.question is :agree(_, other)
+      and attempt.question.right_answer() == :agree(true) {
+    is_part_of(other.tree, given.tree)
+  }
+}
+
+// Rule 8.
+pub proof fn an_unresolved_fork_is_asked_about(run: Drill, given: LabTree) {
+  require run.lab == some(given), has_unresolved_fork(given.tree), run.stage is :finished
+  claim any attempt in run.book.attempts { asks_an_unresolved_tie(attempt.question) }
+}
+
+fn next_stage(seed: u32, lab: LabTree?, book: Casebook) -> Stage {
+  proved require every attempt in book.attempts { follows_the_lab(lab, attempt.question) }
   claim if may_end(book) { result is :finished } else { result is :asking(_) }
-  claim if result is :asking(question) { is_fair(book.attempts, question) }
+  claim if result is :asking(question) { is_fair(lab, book.attempts, question) }
 
   if is_complete(book) { return :finished }
   var rng = random.stream(seed, book.attempts.size)
-  :asking(examiner.next_question(edit rng, book))
+  :asking(examiner.next_question(edit rng, book, lab))
 }
 
 pub fn is_complete(book: Casebook) -> Bool {

@@ -1,6 +1,6 @@
 import crc
 import ./drawing { Drawing }
-import ./samples { initials, written }
+import ./samples { bush, example, initials, random_newick, written }
 import ./students { answer_by, sit }
 
 test "a careful student finishes in twelve questions, with nothing named" (seed: u32) {
@@ -113,4 +113,36 @@ test "every question of a saved drill comes back as it was asked" {
   }
 
   expect sum == 2456982953
+}
+
+type LabSize = Int where 5 <= it <= 12
+
+fn expect_only_that_method_named(seed: u32, method: Method, given: LabTree) {
+  run = sit(seed, method, lab: given)
+  expect run.book.named == [method] and run.book.attempts.size == 18
+  expect run.ambush(method) is some(shown) and shown.start.tree.is_real()
+  expect run.book.attempts.any(it => examiner.is_unresolved_tie(it.question))
+    == (given.tree.unresolved_count() > 0)
+}
+
+test "on a lab's tree of any shape, a student who keeps to one method has that one named" (
+  seed: u32,
+  size: LabSize,
+  method: Method,
+) {
+  set_time_limit(120s)
+  var rng = random.new(seed)
+  given = LabTree(random_newick(edit rng, size)) catch :no_branch_of_three { return }
+  expect_only_that_method_named(seed, method, given)
+}
+
+test "each method is named and shaken off on the ticket's trees" {
+  set_time_limit(120s)
+  (given, method) =
+    (LabTree(each(example, bush, "((P,Q,R),S,T)")), each(Method.tips, Method.forks, Method.lengths))
+  for seed in 0..10 {
+    expect_only_that_method_named(u32(seed), method, given)
+    book = sit(u32(seed), method, learns: true, lab: given).book
+    expect book.has_broken(method) and book.score() == book.attempts.size - 4
+  }
 }

@@ -3,11 +3,12 @@ import random { Rng }
 import ./casebook { Attempt, Casebook, chances }
 import ./drawing { Detail, Drawing, Move }
 import ./invent { TreeSize, pick }
-import ./kinship { Closer, Trio, is_trio_of }
+import ./kinship { Closer, Trio, are_at_odds, is_trio_of, splits_three_ways }
+import ./lab { LabTree }
 import ./method { Method }
 import ./question { Kind, Question, is_well_posed }
 import ./species { Species }
-import ./tree { same_history, same_species }
+import ./tree { has_unresolved_fork, is_part_of, same_history, same_species }
 
 // Each tree is asked about this many times, and is redrawn in between.
 pub const questions_per_tree = 4
@@ -20,9 +21,13 @@ const max_drafts = 300
 // Lengths are judged by eye, so a trap that rests on them has to be obvious.
 const plain_length_gap = 2
 
+// The index of the last question about relatives that every drill asks. If the lab's tree has an
+// unresolved fork and no tie at one has come up by then, this is it.
+pub const tie_deadline = 9
+
 // Ties make the easiest traps, and would crowd out the other answers if they were left to chance.
 // So the right answer to a question about relatives is drawn first.
-data Plan { kind: Kind, target: Method?, closer: Closer }
+data Plan { kind: Kind, target: Method?, closer: Closer, is_unresolved: Bool = false }
 
 // Whether the question at this index is on the same tree as the one before it.
 pub fn is_redrawn(index: Int) -> Bool { index % questions_per_tree != 0 }
@@ -48,38 +53,97 @@ spec fn is_in(trio: Trio, species: Species) -> Bool {
   species == trio.subject or species == trio.first or species == trio.second
 }
 
-pub fn next_question(edit rng: Rng, book: Casebook, drafts: Int = max_drafts) -> Question {
-  claim is_well_posed(result)
-  claim keeps_the_history(book.attempts, result)
-  claim compares_a_new_trio(book.attempts, result)
+// Rule 6. It's about the question's drawing, or the first of its two.
+pub spec fn follows_the_lab(lab: LabTree?, question: Question) -> Bool {
+  given = lab else return true
+  is_part_of(question.drawing().tree, given.tree)
+}
 
-  start = starting_point(edit rng, book)
-  is_first = book.attempts.is_empty()
+// Rule 9.
+pub spec fn is_clear_cut(question: Question) -> Bool {
+  :agree(one, other) = question else return true
+  kinship.agree(one.tree, other.tree) or are_at_odds(one.tree, other.tree)
+}
 
-  // Some trees have no fresh trap left with the answer that's drawn first, so the others follow.
-  for closer in rng.sample(Closer.all, 3) {
-    plan = plan_for(book, closer)
-    for _ in 0..drafts {
-      question = draft(edit rng, plan, start, is_first: is_first)
-      if is_fresh(question, book) and suits(question, plan) { return question }
-    }
-  }
+pub spec fn asks_an_unresolved_tie(question: Question) -> Bool {
+  question is :closer(shown, trio)
+    and is_trio_of(shown.tree, trio)
+    and splits_three_ways(shown.tree, trio)
+}
 
-  // The smallest tree has ten trios, and at most three have been used, so this soon ends.
-  loop {
-    question = draft(edit rng, plan_for(book, :tie), start, is_first: is_first)
-    if is_fresh(question, book) { return question }
+// Rule 8, for a question that's asked after the `earlier` ones.
+pub spec fn meets_the_deadline(lab: LabTree?, earlier: [Attempt], question: Question) -> Bool {
+  given = lab else return true
+  if earlier.size == tie_deadline and has_unresolved_fork(given.tree) {
+    asks_an_unresolved_tie(question)
+      or any attempt in earlier { asks_an_unresolved_tie(attempt.question) }
+  } else {
+    true
   }
 }
 
-fn plan_for(book: Casebook, closer: Closer) -> Plan {
+// With no `lab`, the trees are invented.
+pub fn next_question(
+  edit rng: Rng,
+  book: Casebook,
+  lab: LabTree?,
+  drafts: Int = max_drafts,
+) -> Question {
+  claim is_well_posed(result)
+  claim keeps_the_history(book.attempts, result)
+  claim compares_a_new_trio(book.attempts, result)
+  claim is_clear_cut(result)
+  claim meets_the_deadline(lab, book.attempts, result)
+  claim if every attempt in book.attempts { follows_the_lab(lab, attempt.question) } {
+    follows_the_lab(lab, result)
+  }
+
+  owes_tie = lab is some(given)
+    and given.tree.unresolved_count() > 0
+    and not book.attempts.any(attempt => is_unresolved_tie(attempt.question))
+  is_due = owes_tie and book.attempts.size == tie_deadline
+  start = starting_point(edit rng, book, lab, owes_tie)
+  is_first = book.attempts.is_empty()
+
+  // Some trees have no fresh trap left with the answer that's drawn first, so the others follow.
+  for closer in if is_due { [Closer.tie].list() } else { rng.sample(Closer.all, 3) } {
+    plan = plan_for(book, closer, owes_tie)
+    for _ in 0..drafts {
+      question = draft(edit rng, plan, start, is_first: is_first)
+      if suits(question, plan) and may_ask(question, book, is_due) { return question }
+    }
+  }
+
+  // The smallest tree has ten trios, and at most three have been used, so this soon ends. While an
+  // unresolved tie is owed, the tree has one that hasn't been used.
+  loop {
+    question = draft(edit rng, plan_for(book, :tie, owes_tie), start, is_first: is_first)
+    if may_ask(question, book, is_due) { return question }
+  }
+}
+
+fn may_ask(question: Question, book: Casebook, is_tie_due: Bool) -> Bool {
+  if question is :agree(one, other) and not kinship.agree(one.tree, other.tree) {
+    if not kinship.contradict(one.tree, other.tree) { return false }
+  }
+
+  is_fresh(question, book) and (not is_tie_due or is_unresolved_tie(question))
+}
+
+pub fn is_unresolved_tie(question: Question) -> Bool {
+  question is :closer(shown, trio) and kinship.is_unresolved(shown.tree, trio)
+}
+
+// A drill that owes a tie at an unresolved fork asks it as its first tie.
+fn plan_for(book: Casebook, closer: Closer, owes_tie: Bool) -> Plan {
+  (kind, target) = kind_and_target(book)
+  Plan { kind, target, closer, is_unresolved: owes_tie and kind == :closer and closer == :tie }
+}
+
+fn kind_and_target(book: Casebook) -> (Kind, Method?) {
   kind = usual_kinds[book.attempts.size % questions_per_tree]
   if (book.favorite() else book.suspect()) is some(method) {
-    return Plan {
-      kind: if method.applies_to(kind) { kind } else { :closer },
-      target: method,
-      closer,
-    }
+    return (if method.applies_to(kind) { kind } else { :closer }, method)
   }
 
   // With nothing to go on, each method is tried in turn. Comparisons are left to chance, so that
@@ -90,23 +154,25 @@ fn plan_for(book: Casebook, closer: Closer) -> Plan {
     :agree => none
   }
 
-  Plan { kind, target, closer }
+  (kind, target)
 }
 
 // The last question's picture, or a new and larger tree when that one has been used up.
-fn starting_point(edit rng: Rng, book: Casebook) -> Drawing {
+fn starting_point(edit rng: Rng, book: Casebook, lab: LabTree?, owes_tie: Bool) -> Drawing {
   asked = book.attempts.size
   previous = book.attempts.last()?.question.drawing()
   if previous is some(shown) and is_redrawn(asked) { return Drawing { ..shown, detail: :plain } }
 
-  Drawing { tree: invent.new_tree(edit rng, TreeSize(min(5 + asked / questions_per_tree, 7))) }
+  size = TreeSize(min(5 + asked / questions_per_tree, 7))
+  given = lab else return Drawing { tree: invent.new_tree(edit rng, size) }
+  Drawing { tree: given.sample(edit rng, size, owes_tie) }
 }
 
 fn draft(edit rng: Rng, plan: Plan, start: Drawing, is_first: Bool = false) -> Question {
   claim is_well_posed(result)
   claim same_history(result.drawing().tree, start.tree)
 
-  trio = pick_trio(edit rng, start)
+  trio = pick_trio(edit rng, plan, start)
   var moves = invent.spins(edit rng, start.tree, rng.between(1, 3))
   if not is_first { moves.push(invent.restyle(edit rng, start)) }
   moves.push(:show(lure(edit rng, plan, start, trio)))
@@ -118,8 +184,15 @@ fn draft(edit rng: Rng, plan: Plan, start: Drawing, is_first: Bool = false) -> Q
   }
 }
 
-fn pick_trio(edit rng: Rng, shown: Drawing) -> Trio {
+fn pick_trio(edit rng: Rng, plan: Plan, shown: Drawing) -> Trio {
   claim is_trio_of(shown.tree, result)
+
+  if plan.is_unresolved {
+    return pick(
+      edit rng,
+      kinship.trios(shown.tree).filter(it => kinship.is_unresolved(shown.tree, it)),
+    )
+  }
 
   chosen = rng.sample(shown.tree.members(), 3)
   Trio { subject: chosen[0], first: chosen[1], second: chosen[2] }

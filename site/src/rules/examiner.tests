@@ -1,5 +1,5 @@
 import ./drawing { Stretch }
-import ./samples { initials, parse, trio }
+import ./samples { bush, example, initials, parse, random_newick, trio, written }
 import ./students { sit }
 
 test "a careful student meets every kind of question and every trap" (seed: u32) {
@@ -82,12 +82,73 @@ test "a question is new even if no trap can be found for it" {
   for seed in 0..60 {
     var rng = random.new(seed), book = Casebook()
     for _ in 0..2 {
-      question = next_question(edit rng, book, drafts: 0)
+      question = next_question(edit rng, book, none, drafts: 0)
       book.record(Attempt(question, question.right_answer()))
     }
 
     [:closer(_, one), :closer(_, other)] = book.attempts.map(attempt => attempt.question)
       else panic("the first two questions compare relatives")
     expect Set.of(one.members()) != Set.of(other.members())
+  }
+}
+
+type LabSize = Int where 5 <= it <= 12
+
+test "a drill on any tree has its usual questions, and asks about an unresolved fork if there is one" (
+  seed: u32,
+  size: LabSize,
+) {
+  set_time_limit(120s)
+  var rng = random.new(seed)
+  given = LabTree(random_newick(edit rng, size)) catch :no_branch_of_three { return }
+  questions = sit(seed, none, lab: given).book.attempts.map(attempt => attempt.question)
+  expect questions.map(it => it.kind()) == usual_kinds.repeat(3)
+  expect questions.map(it => it.drawing().tree.members().size)
+    == [5, 5, 5, 5, 6, 6, 6, 6, 7, 7, 7, 7].map(it => min(it, size))
+  expect questions.any(is_unresolved_tie) == (given.tree.unresolved_count() > 0)
+  for question in questions {
+    if question is :branch(shown, a, b) {
+      expect 2 < kinship.common_branch(shown.tree, a, b).tip_count() < shown.tree.tip_count()
+    }
+  }
+}
+
+test "the unresolved tie is asked even if no trap can be found for it" {
+  var rng = random.new(1), book = Casebook()
+  for _ in 0..2 {
+    question = next_question(edit rng, book, LabTree(example), drafts: 0)
+    book.record(Attempt(question, question.right_answer()))
+  }
+
+  expect is_unresolved_tie(book.attempts[0].question)
+}
+
+test "the unresolved tie comes at no fixed place, and no one answer is usually right" {
+  set_time_limit(120s)
+  given = LabTree(each(example, bush))
+  books = List.filled_by(50, seed => sit(u32(seed), none, lab: given).book)
+  places = books.filter_map(book => book.attempts.find_where(it => is_unresolved_tie(it.question)))
+  expect places.size == 50 and Set.of(places) == Set.of([0, 1, 4, 5, 8, 9])
+  for closer in Closer.all {
+    expect 50 <= books.sum(book => book.attempts.count(it => it.answer == :closer(closer))) <= 150
+  }
+
+  expect 50 <= books.sum(book => book.attempts.count(it => it.answer == :agree(true))) <= 100
+}
+
+test "drawing B has A's branches or contradicts them, and is never a resolved or blurred A" {
+  start = Drawing { tree: parse("((PQR)ST)") }
+  var rng = random.new(1), seen = Set<Text>()
+  for _ in 0..20_000 {
+    question = draft(edit rng, Plan { kind: :agree, target: none, closer: :tie }, start)
+    :agree(_, other) = question else panic("not a comparison")
+    seen.add(written(other.tree))
+  }
+
+  expect seen.has("(T(RPQ)S)") and seen.has("((PQS)RT)")
+  expect seen.keys()
+    .all(it => may_ask(:agree(start, Drawing { tree: parse(it) }), Casebook(), false))
+  for never_drawn in ["(((PQ)R)ST)", "((PQR)(ST))", "(PQRST)", "((PQ)R(ST))"] {
+    expect not may_ask(:agree(start, Drawing { tree: parse(never_drawn) }), Casebook(), false)
   }
 }

@@ -1,8 +1,10 @@
 // Makes up trees and drawings at random.
 import random { Rng }
-import ./drawing { Detail, Drawing, Facing, FossilCount, Move, Shape, Stretch }
+import ./drawing { Detail, Drawing, Facing, FossilCount, Move, Shape, Stretch, height }
 import ./species { Species }
-import ./tree { Ancestor, Tree, same_species }
+import ./tree { Ancestor, Fork, Tree, same_species }
+
+const usual_stretch = 6
 
 pub type TreeSize = Int where 5 <= it <= 7
 
@@ -27,8 +29,16 @@ fn grow(edit rng: Rng, tips: [Species], first: Ancestor) -> Tree {
 pub fn lookalike(edit rng: Rng, original: Tree) -> Tree {
   claim same_species(result, original)
 
+  // An unresolved fork is sometimes spun first, so that its middle branches can take part.
+  var turned = Drawing { tree: original }
+  for fork in original.forks() {
+    if fork.is_unresolved() and rng.chance(0.5) {
+      turned = turned.after_all(spins_of(edit rng, fork))
+    }
+  }
+
   forks = original.forks().filter(fork => fork.branches.any(branch => branch is :fork(_)))
-  regrafted(original, pick(edit rng, forks).ancestor)
+  regrafted(turned.tree, pick(edit rng, forks).ancestor)
 }
 
 fn regrafted(branch: Tree, at: Ancestor) -> Tree {
@@ -54,16 +64,15 @@ fn gathered(row: [Tree], from: Int, to: Int, ancestor: Ancestor) -> List<Tree> {
   row[..from].list() + [tree.join(ancestor, row[from..to].list())] + row[to..].list()
 }
 
-// Spins of `count` different forks. An unresolved one has more than two orders, so it may be spun
-// several times.
+// Spins of `count` different forks.
 pub fn spins(edit rng: Rng, branch: Tree, count: Size) -> List<Move> {
-  var moves = List<Move>()
-  for fork in rng.sample(branch.forks(), count) {
-    times = if fork.is_unresolved() { rng.between(1, 2 * fork.branches.size - 1) } else { 1 }
-    moves.grow_by(times, :spin(fork.ancestor))
-  }
+  rng.sample(branch.forks(), count).flat_map(fork => spins_of(edit rng, fork))
+}
 
-  moves
+// An unresolved fork has more than two orders, so it may be spun several times.
+fn spins_of(edit rng: Rng, fork: Fork) -> List<Move> {
+  times = if fork.is_unresolved() { rng.between(1, 2 * fork.branches.size - 1) } else { 1 }
+  List.filled(times, Move.spin(fork.ancestor))
 }
 
 // A change to the lines or to the direction, which is never the one that the drawing has already.
@@ -78,10 +87,23 @@ pub fn restyle(edit rng: Rng, current: Drawing) -> Move {
 // One species in the tree gets the longest stretch and another gets none, so that it's plain to
 // see that the lengths differ.
 pub fn stretches(edit rng: Rng, branch: Tree, longest: Species, shortest: Species) -> Detail {
-  var amounts = Map.of(branch.members(), it => (it, Stretch(rng.below(drawing.max_stretch))))
-  amounts[longest] = drawing.max_stretch
+  limit = longest_stretch(branch)
+  var amounts = Map.of(branch.members(), it => (it, Stretch(rng.below(limit))))
+  amounts[longest] = limit
   amounts[shortest] = 0
   :stretched(amounts)
+}
+
+// It has to plainly outweigh the way from some fork back to the one before, and out again. That
+// takes more than the usual only where a wide unresolved fork is drawn far behind its branches.
+fn longest_stretch(branch: Tree) -> Stretch {
+  steps = branch.forks().flat_map(fork => {
+    own = height(:fork(fork))
+    fork.branches.filter(it => it is :fork(_)).map(it => own - height(it))
+  })
+
+  shortest = steps.min() else return usual_stretch
+  Stretch(max(usual_stretch, 2 * shortest + 2))
 }
 
 pub fn fossils(edit rng: Rng, branch: Tree, most: Species, fewest: Species) -> Detail {

@@ -124,6 +124,24 @@ fn have_same_species(one: Tree, other: Tree) -> Bool {
   one.tips().all(species => other.has(species)) and other.tips().all(species => one.has(species))
 }
 
+// Some three species have one closest pair in one tree, and another in the other. Trees that
+// disagree needn't do that, since one may only resolve a fork that the other leaves open.
+pub spec fn are_at_odds(one: Tree, other: Tree) -> Bool {
+  any trio: Trio {
+    is_trio_of(one, trio)
+      and is_trio_of(other, trio)
+      and sets_apart(one, trio.subject, trio.first, trio.second)
+      and sets_apart(other, trio.subject, trio.second, trio.first)
+  }
+}
+
+pub fn contradict(one: Tree, other: Tree) -> Bool {
+  claim if result { are_at_odds(one, other) }
+
+  have_same_species(one, other)
+    and trios(one).any(trio => closer(one, trio) == :first and closer(other, trio) == :second)
+}
+
 // The smallest complete branch that has the whole group.
 pub fn branch_around(tree: Tree, group: [Species]) -> Tree {
   :fork(fork) = tree else return tree

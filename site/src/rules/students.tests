@@ -3,6 +3,7 @@ import random { Rng }
 import ./drill { Drill }
 import ./invent
 import ./kinship { Closer }
+import ./lab { LabTree }
 import ./method { Method }
 import ./question { Answer, Question }
 
@@ -23,8 +24,8 @@ fn guess(edit rng: Rng, question: Question) -> Answer {
 
 // Takes the drill to its end. A student who learns gives up the method once it's named, and
 // `guesses` is the share of questions that are answered at random.
-pub fn sit(seed: u32, method: Method?, learns: Bool = false, guesses: F64 = 0.0) -> Drill {
-  var run = Drill(seed), rng = random.stream(seed, 1000)
+pub fn sit(seed: u32, method: Method?, learns: Bool = false, guesses: F64 = 0.0, lab: LabTree? = none) -> Drill {
+  var run = Drill(seed, lab: lab), rng = random.stream(seed, 1000)
   while run.stage is not :finished {
     if run.stage is :asking(question) {
       trusted = if learns and not run.book.named.is_empty() { none } else { method }
