@@ -5,10 +5,12 @@ import ./views/drill_screen { DrillScreen }
 import ./views/playground { Playground }
 import ./views/portrait { Portrait }
 import ./views/welcome { Welcome }
+import ./views/your_tree { YourTree }
 
 table Section | label: Str {
   drill       | "Drill"
   playground  | "Playground"
+  your_tree   | "Your tree"
 }
 
 var section = Section.drill
@@ -33,9 +35,10 @@ view Page() {
         if session.current is some(run) {
           <div hidden={@section != :drill}><DrillScreen run={run}/></div>
         } else if @section == :drill {
-          <Welcome has_outdated_drill={session.is_outdated} on.start={drill_screen.start()}/>
+          <Welcome has_own_tree={session.tree_in_use is not none} has_outdated_drill={session.is_outdated} on.start={drill_screen.start()}/>
         }
         if @section == :playground { <Playground named={session.current?.revealed else []}/> }
+        if @section == :your_tree { <YourTree/> }
       </tabs.Panel>
     </main>
     <dialog.ConfirmDialog/>

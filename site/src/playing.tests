@@ -1,4 +1,5 @@
 // Takes the drill in a page test, going only by what's on the screen.
+import json
 import test_tabs { BrowserTab, css, open_blank_tab, wait }
 import ./reading { Reading, read_tree }
 import ./session
@@ -12,6 +13,21 @@ pub fn open_drill(seed: Int) -> BrowserTab {
   tab.store(:local, "drill", "\{\"log\":\{\"seed\":{seed}},\"edition\":{session.edition}}")
   tab.reload()
   tab
+}
+
+pub fn open_lab_drill(seed: Int, newick: Str) -> BrowserTab {
+  tab = open_drill(seed)
+  log = "\{\"seed\":{seed},\"lab\":{json.quote(newick)}}"
+  tab.store(:local, "drill", "\{\"log\":{log},\"edition\":{session.lab_edition}}")
+  tab.reload()
+  tab
+}
+
+pub fn give_tree(tab: BrowserTab, newick: Str) {
+  tab.click("Your tree")
+  tab.type("Newick text", "")
+  tab.paste("Newick text", newick)
+  tab.click("Use this tree")
 }
 
 pub fn text_of(tab: BrowserTab, selector: Str) -> Text { tab.texts(css(selector)).join(" | ") }
@@ -40,7 +56,8 @@ pub fn answer(tab: BrowserTab, way: Way) {
   prompt = text_of(tab, "#prompt")
   if prompt.starts_with("Which pair") {
     pairs = tab.texts(css(".choice"))
-    tab.click(match compare(tree, way, pairs[0][..4], pairs[0][9..], pairs[1][9..]) {
+    ((subject, first), (_, second)) = (pair_in(pairs[0]), pair_in(pairs[1]))
+    tab.click(match compare(tree, way, subject, first, second) {
       -1 => pairs[0]
       1 => pairs[1]
       else => "They're equally close"
@@ -49,9 +66,16 @@ pub fn answer(tab: BrowserTab, way: Way) {
     is_same = seem_alike(read_tree(tab, "#drawing-a"), tree, way)
     tab.click(if is_same { "They agree" } else { "They disagree" })
   } else {
-    pair = prompt.bytes.last_items(14).utf8() else panic("not text")
-    pick_branch(tab, tree, way, pair[..4], pair[9..13])
+    (a, b) = pair_in(prompt[..prompt.size - 1].cut_text("both ").1 else panic("no pair"))
+    pick_branch(tab, tree, way, a, b)
   }
+}
+
+// The two names in a text such as "Bika and Dova".
+pub fn pair_in(text: Str) -> (Text, Text) {
+  [a, b] = text.replace("“", "").replace("”", "").split_text(" and ").list().map(it => Text(it))
+    else panic("not a pair")
+  (a, b)
 }
 
 fn seem_alike(one: Reading, other: Reading, way: Way) -> Bool {

@@ -36,6 +36,12 @@ pub fn painted_length(tab: BrowserTab, tone: Str) -> F64 {
   total
 }
 
+// What the markup calls a species, ready for a selector.
+pub fn quoted_id(tab: BrowserTab, name: Str) -> Text {
+  real = "\"real {name}\""
+  if tab.count(css("[data-species={real}]")) > 0 { real } else { "\"{name.lower_ascii()}\"" }
+}
+
 pub fn read_tree(tab: BrowserTab, within: Str) -> Reading {
   lines = List.filled_by(tab.count(css("{within} .lines path")), i => {
     points = points_of(tab, "{within} .lines path:nth-child({i + 1})")
@@ -44,7 +50,7 @@ pub fn read_tree(tab: BrowserTab, within: Str) -> Reading {
 
   var lineages = List<Lineage>(), root = Spot { x: 0.0, y: 0.0 }
   for name in tab.texts(css("{within} .lemur > text")) {
-    species = "[data-species={name.lower_ascii()}]"
+    species = "[data-species={quoted_id(tab, name)}]"
     place = attribute(tab, "{within} .lemur{species} .head", "transform")
     portrait = spot(place["translate(".size..place.size - 1])
     (start, end) = lines.min_by(((_, to)) => gap(to, portrait)) else panic("no lines")

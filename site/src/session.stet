@@ -1,10 +1,17 @@
-// The drill that's under way, which is kept in the browser.
+// The drill that's under way and the tree in use, which are kept in the browser.
 import json { Json }
 import storage
 import ./rules/drill { Drill, Log, Step }
+import ./rules/lab { LabTree }
 
 // A log only means anything to the edition of the rules that chose its questions.
 pub const edition = 3
+
+// A drill on a lab's tree has a later one, or a page from before there were any would mark its
+// answers against invented lemurs.
+pub const lab_edition = 4
+
+fn edition_for(log: Log?) -> Int { if log?.lab is none { edition } else { lab_edition } }
 
 data Saved { log: Log? = none, edition: Int = 1 }
 Saved is Json
@@ -14,16 +21,17 @@ live saved = storage.slot("drill", Saved { edition }, from_text: read_save)
 // A later edition's save counts as unreadable, so the slot keeps a copy of it.
 fn read_save(text: Str) -> Saved? {
   found = try json.try_decode<Saved>(text)
-  if found.edition > edition { none } else { found }
+  if found.edition > edition_for(found.log) { none } else { found }
 }
 
 // Whether the saved drill is from an earlier edition, and has to be started again.
-pub live is_outdated = @saved.value.edition < edition and @saved.value.log is not none
+pub live is_outdated = @saved.value.edition < edition_for(@saved.value.log) and @saved.value.log is not none
 
 pub live current: Drill? = if @is_outdated { none } else { @saved.value.log?.replay() }
 
 pub fn start() {
-  @saved.set(Saved { log: Log { seed: u32(Random.below(1 << 32)) }, edition })
+  log = Log { seed: u32(Random.below(1 << 32)), lab: @tree_in_use }
+  @saved.set(Saved { log, edition: edition_for(log) })
 }
 
 // A tab can miss what another one saves. Its step was meant for the drill that it shows, so it then
@@ -34,3 +42,13 @@ pub fn take_step(step: Step) {
     if it == shown and edit it.log is some(log) { log.steps.push(step) }
   })
 }
+
+data SavedTree { lab: LabTree? = none }
+SavedTree is Json
+
+live saved_tree = storage.slot("tree", SavedTree {})
+
+// What supplies new drills and the playground. It's none for invented lemurs.
+pub live tree_in_use: LabTree? = @saved_tree.value.lab
+
+pub fn use_tree(lab: LabTree?) { @saved_tree.set(SavedTree { lab }) }

@@ -183,12 +183,15 @@ pub fn Drill.ambush(self, method: Method) -> Ambush? {
   ambush.plan(edit rng, method, (try @book.attempts.last()).question.drawing())
 }
 
-// A drill is saved as what the student did. The questions follow from that and the seed.
-pub data Log { seed: u32, steps: List<Step> = [] }
+// A drill is saved as what the student did. The questions follow from that, the seed and the
+// drill's own copy of the lab's tree.
+pub data Log { seed: u32, steps: List<Step> = [], lab: LabTree? = none }
 pub Log is Json
 
 pub fn Log.replay(self) -> Drill {
-  var drill = Drill(@seed)
+  claim result.lab == @lab
+
+  var drill = Drill(@seed, lab: @lab)
   for step in @steps { drill.take_step(step) }
   drill
 }

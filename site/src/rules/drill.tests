@@ -49,7 +49,9 @@ test "a question can't be skipped, answered twice or given another kind of answe
   expect Log { seed: 1, steps: [:answer(:closer(:tie)), :answer(:closer(:first))] }.replay() == once
 }
 
-test "any log can be replayed" (log: Log) {
+// A log's tree can only come from Newick that was accepted.
+test "any log can be replayed" (seed: u32, steps: List<Step>, is_on_lab_tree: Bool) {
+  log = Log { seed, steps, lab: if is_on_lab_tree { LabTree(example) } else { none } }
   expect log.replay().book.attempts.size <= log.steps.count(step => step is :answer(_))
 }
 
@@ -145,4 +147,31 @@ test "each method is named and shaken off on the ticket's trees" {
     book = sit(u32(seed), method, learns: true, lab: given).book
     expect book.has_broken(method) and book.score() == book.attempts.size - 4
   }
+}
+
+// If this fails, session.stet needs a new `lab_edition`.
+test "every question of a saved drill on a lab's tree comes back as it was asked" {
+  set_time_limit(120s)
+  var sum = u32(0)
+  for given in [LabTree(example), LabTree(bush)] {
+    for seed in 0..10 {
+      for method in Method.all {
+        for attempt in sit(u32(seed), method, guesses: 0.3, lab: given).book.attempts {
+          sum = crc.crc32(sum, worded(attempt.question))
+        }
+      }
+    }
+  }
+
+  expect sum == 4071454046
+}
+
+test "a log on a lab's tree reads back from its save" {
+  log = Log {
+    seed: 1,
+    steps: [:answer(:branch(Set.of([Species.real("Coquerel's sifaka"), :real("Avahi")])))],
+    lab: LabTree(each(Text(samples.untidy_example), samples.ladder(200))),
+  }
+
+  expect json.decode<Log>(json.encode(log)) == log
 }

@@ -18,6 +18,15 @@ pub fn LabTree.new(text: Str) -> LabTree fails Refusal {
   LabTree { tree: root }
 }
 
+// It's saved as Newick, and so meets the same checks when it's opened.
+pub LabTree is StandIn {
+  As = Text
+  fn stand_in(self) -> Text { newick.write(@tree) }
+  fn from_stand_in(take value: Text) -> LabTree? {
+    LabTree(value) catch _ { return none }
+  }
+}
+
 // Without one, the only complete branches to ask about would be pairs and the whole.
 fn has_branch_of_three(root: Tree) -> Bool {
   root is :fork(fork) and fork.branches.any(branch => branch.tip_count() >= 3)

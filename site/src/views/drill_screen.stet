@@ -83,6 +83,8 @@ fn heading(index: Int, question: Question) -> Text {
     "a second drawing"
   } else if is_redrawn(index) {
     "the same tree, redrawn"
+  } else if question.drawing().tree.is_real() {
+    "the lab's tree, drawn afresh"
   } else {
     "a new tree"
   }

@@ -7,7 +7,7 @@ import ../rules/tree
 import ./clicks { is_deliberate }
 import ./tree_picture { TreePicture, prefers_stillness }
 
-pub view Welcome(has_outdated_drill: Bool, on.start) {
+pub view Welcome(has_own_tree: Bool, has_outdated_drill: Bool, on.start) {
   var rng = random.new(11)
   var shown = Drawing { tree: sample_tree(), shape: :curved, facing: :up }
   var is_playing = not prefers_stillness()
@@ -31,7 +31,7 @@ pub view Welcome(has_outdated_drill: Bool, on.start) {
         "This tree keeps changing its look, yet it never says anything new about who is related to whom. Can you read what it does say?"
       </p>
       <p>
-        "Answer a dozen questions about invented lemurs. If you're taking a shortcut, the page will work out which, and then redraw the tree until that shortcut lets you down."
+        "Answer a dozen questions about {if has_own_tree { "the species on your tree" } else { "invented lemurs" }}. If you're taking a shortcut, the page will work out which, and then redraw the tree until that shortcut lets you down."
       </p>
       if has_outdated_drill {
         <p class="outdated">

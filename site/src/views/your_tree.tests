@@ -1,0 +1,152 @@
+import test_tabs { BrowserTab, css, open_tab }
+import ../playing { answer, give_tree, open_drill, play, settle, text_of }
+import ../reading { read_tree }
+import ../rules/samples { ladder, untidy_example }
+
+with test_tabs
+
+const invented = "New drills and the playground use invented lemurs."
+
+fn in_use(counts: Str) -> Text {
+  "New drills and the playground use your tree, which has {counts}."
+}
+
+fn open_with_example() -> BrowserTab {
+  tab = open_tab("/")
+  tab.set_frame_rate(4)
+  tab.click("Your tree")
+  tab.click("Fill in the example")
+  expect text_of(tab, "#in-use") == invented
+  tab.click("Use this tree")
+  tab
+}
+
+test "the example is read, and is in use after a reload until it's replaced or given up" {
+  tab = open_with_example()
+  expect tab.value("Newick text") == samples.example
+  expect tab.is_visible("The outermost brackets are taken as the root.")
+  tab.reload()
+  expect text_of(tab, ".pitch").contains("questions about the species on your tree.")
+  tab.click("Your tree")
+  expect text_of(tab, "#in-use") == in_use("15 species and 1 unresolved fork")
+
+  give_tree(tab, untidy_example)
+  expect text_of(tab, "#in-use") == in_use("6 species and 2 unresolved forks")
+  give_tree(tab, ladder(200))
+  expect text_of(tab, "#in-use") == in_use("200 species and 0 unresolved forks")
+
+  tab.click("Go back to invented lemurs")
+  tab.reload()
+  expect text_of(tab, ".pitch").contains("questions about invented lemurs.")
+  tab.click("Your tree")
+  expect text_of(tab, "#in-use") == invented
+}
+
+test "a refusal says what's wrong and where, and leaves the text and the tree in use alone" {
+  tab = open_with_example()
+  for (text, complaint) in [
+    (Text("((P,Q,R),S,T"), "Line 1, column 1: This bracket isn't closed."),
+    (
+      "((P,Q,R),S,T);(P,Q)",
+      "Line 1, column 15, after “((P,Q,R),S,T);”: There's text after the tree.",
+    ),
+    ("((P,Q,R),S,,T)", "Line 1, column 12, after “((P,Q,R),S,”: A tip has no name."),
+    (
+      "((P_p,Q,R),S,'P p')",
+      "Line 1, column 14, after “((P_p,Q,R),S,”: The name “P p” is used twice.",
+    ),
+    ("((P,Q,R),S)", "The tree has only 4 species, and a drill needs at least 5."),
+    (
+      "((P,Q),(R,S),T)",
+      "The tree has no complete branch of three or more species besides the whole, and a drill needs one to ask about.",
+    ),
+    ("", "There's no tree in the box. Paste one, or fill in the example."),
+    (
+      "((P,Q,R),\né,Abcdefghij_abcdefghij_abcdefghi)",
+      "Line 2, column 3, after “é,”: The name “Abcdefghij abcdefghij abcdefghi” has more than 30 characters.",
+    ),
+    (
+      ladder(201),
+      "Line 1, column 6401, after “…_MM0198,(Microcebus_mittermeieri_MM0199,”: This is species 201, and a tree can have at most 200.",
+    ),
+  ] {
+    give_tree(tab, text)
+    expect text_of(tab, "[role=alert].danger") == complaint
+    expect tab.value("Newick text") == text
+    expect text_of(tab, "#in-use") == in_use("15 species and 1 unresolved fork")
+  }
+
+  give_tree(tab, "((P,Q,R),S,T)")
+  expect tab.count(css("[role=alert].danger")) == 0
+  expect text_of(tab, "#in-use") == in_use("5 species and 2 unresolved forks")
+}
+
+test "a drill keeps the tree that it began with, whatever is pasted or removed" {
+  tab = open_with_example()
+  tab.click("Drill")
+  tab.click("Start the drill")
+  play(tab, :by_ancestors, 5)
+  settle()
+  (before, names) = (text_of(tab, "main"), read_tree(tab, "#drawing").names())
+  expect names.size == 6 and names.all(name => samples.example.contains(name))
+  expect tab.count(css(".bead.marked.tone-right")) == 5
+
+  give_tree(tab, untidy_example)
+  expect tab.is_visible(css(".kept"))
+  tab.reload()
+  expect text_of(tab, "main") == before
+
+  tab.click("Your tree")
+  tab.click("Go back to invented lemurs")
+  tab.reload()
+  expect text_of(tab, "main") == before
+
+  // Its later trees come from the example too.
+  play(tab, :by_ancestors, 3)
+  expect read_tree(tab, "#drawing").names().all(name => samples.example.contains(name))
+  tab.click("Start over")
+  tab.click("Yes, start over")
+  expect tab.count(css("#drawing .lemur")) == 5 and tab.count(css("[data-species^=real]")) == 0
+}
+
+test "a tree that's pasted in one tab reaches the other's next drill, and not the one it's on" {
+  tab = open_drill(2)
+  other = open_tab("/")
+  give_tree(other, "((P,Q,R),S,T)")
+  tab.click("Rano and Sira")
+  expect text_of(tab, ".bead.marked") == "1: wrong"
+
+  tab.click("Start over")
+  tab.click("Yes, start over")
+  other.click("Drill")
+  expect read_tree(other, "#drawing").names() == ["P", "Q", "R", "S", "T"]
+  answer(other, :by_ancestors)
+  expect text_of(tab, ".bead.marked") == "1: right"
+}
+
+test "a drill that was saved before there were lab trees opens at the same question" {
+  tab = open_with_example()
+  tab.store(
+    :local,
+    "drill",
+    `{"log":{"seed":2,"steps":[{"answer":{"closer":"tie"}},"advance",{"answer":{"closer":"second"}},"advance",{"answer":{"branch":["rano","jiro","sira"]}},"advance",{"answer":{"agree":true}},"advance",{"answer":{"closer":"tie"}},"advance"]},"edition":3}`,
+  )
+  tab.reload()
+  expect text_of(tab, ".bead.marked") == "1: right | 2: right | 3: wrong | 4: right | 5: right"
+  expect tab.attribute(css(".tree"), "aria-label")
+    == "A tree that branches as ((Dova, (Rano, Jiro)), (Kely, (Mena, Vato)))"
+  expect text_of(tab, ".choice") == "Mena and Jiro | Mena and Dova | They're equally close"
+}
+
+test "a drill on a lab's tree is saved as an edition that the earlier page won't replay" {
+  tab = open_with_example()
+  tab.click("Drill")
+  tab.click("Start the drill")
+  expect (tab.stored(:local, "drill") else "").contains(`"edition":4`)
+
+  // Nor is it replayed on invented lemurs if its tree is damaged, or is from a later edition.
+  (text, edition) = each(("((P,Q,R),S", 4), ("((P,Q,R),S,T)", 5))
+  tab.store(:local, "drill", "\{\"log\":\{\"seed\":2,\"lab\":\"{text}\"},\"edition\":{edition}}")
+  tab.reload()
+  expect tab.is_visible("Start the drill")
+}
