@@ -35,6 +35,8 @@ button.large { min-height: 3rem; padding-inline: 1.4rem; font-size: 1.05rem; }
 
 /* A picture with its heading and its controls beside it, or on a phone, above and below it. */
 .sheet { --tree-height: max(22rem, 100dvh - 13.5rem); display: grid; grid-template: "plate heading" auto "plate side" 1fr / minmax(0, 1fr) 23rem; gap: .9rem 2rem; align-items: start; }
+/* A real name can be one word of 30 letters. */
+.sheet { overflow-wrap: anywhere; }
 .sheet > header { grid-area: heading; display: grid; gap: .25rem; }
 .sheet > header h2 { font-size: 1.6rem; line-height: 1.15; outline: none; scroll-margin-top: 8rem; }
 .sheet > .plate { grid-area: plate; }

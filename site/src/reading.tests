@@ -139,3 +139,28 @@ fn Reading.reach(self, to: Spot) -> F64 {
     else => (to.y - @root.y).abs()
   }
 }
+
+// The color of a portrait's fur, which no two faces share.
+pub fn coat(tab: BrowserTab, within: Str) -> Text {
+  attribute(tab, "{within} .face > g:first-child > path.outlined:nth-last-child(6)", "fill")
+}
+
+// The page fits the window, and each name is on the plate, large enough, and clear of the others and
+// of every portrait. It takes a real browser.
+pub fn expect_legible(tab: BrowserTab, within: Str) {
+  expect not tab.overflows_horizontally(css("html"))
+  plate = tab.bounding_box(css(".plate:not([hidden] *)"))
+  names = tab.bounding_boxes(css("{within} .lemur > text"))
+  rings = tab.bounding_boxes(css("{within} .ring"))
+  expect names.size >= 3 and rings.size == names.size
+  for i, name in names {
+    expect plate.x <= name.x and name.x + name.width <= plate.x + plate.width
+    expect plate.y <= name.y and name.y + name.height <= plate.y + plate.height
+    expect not names[..i].any(other => other.overlaps(name))
+    expect not rings.any(ring => ring.overlaps(name))
+  }
+
+  for line in tab.bounding_boxes(css("{within} .lemur tspan:not(.break)")) {
+    expect min(line.width, line.height) >= 13.0
+  }
+}

@@ -4,7 +4,11 @@ import ../rules/drawing { Facing }
 import ./point { Point, mix }
 
 pub const width = 600.0
-pub const height = 460.0
+pub const usual_height = 460.0
+
+// The margins always have room for names this long, written across the page or up it.
+const room_across = 62.0
+const room_upward = 30.0
 
 const fan_center = Point { x: 300.0, y: 418.0 }
 const fan_radius = 320.0
@@ -12,14 +16,32 @@ const fan_radius = 320.0
 // A fan that went further round would have to be smaller, to fit between the sides.
 const fan_radians = 1.8
 
+// Long names take their room from the tree's width, since a phone has no more, but add to the height.
+// That's the same whichever way the tree faces, so nothing below it moves when it's turned.
+pub data Canvas { inset: F64 = 0.0, extra_height: F64 = 0.0 }
+
+pub fn Canvas.for_names(name_width: F64) -> Canvas {
+  Canvas {
+    inset: max(0.0, name_width - room_across),
+    extra_height: max(0.0, name_width - room_upward),
+  }
+}
+
+pub fn Canvas.height(self) -> F64 { usual_height + @extra_height }
+
 // The margins leave room for a portrait and a name beyond each tip, and a word behind the root.
-pub fn project(facing: Facing, along: F64, across: F64) -> Point {
+pub fn Canvas.project(self, facing: Facing, along: F64, across: F64) -> Point {
+  row = mix(42.0, 422.0 + @extra_height, across)
+  column = mix(52.0, 548.0, across)
   match facing {
-    :right => Point { x: mix(56.0, 476.0, along), y: mix(42.0, 422.0, across) }
-    :left => Point { x: mix(544.0, 124.0, along), y: mix(42.0, 422.0, across) }
-    :up => Point { x: mix(52.0, 548.0, across), y: mix(426.0, 92.0, along) }
-    :down => Point { x: mix(52.0, 548.0, across), y: mix(34.0, 368.0, along) }
-    :fan => fan_center.moved(outward(:fan, across), fan_radius * along)
+    :right => Point { x: mix(56.0, 476.0 - @inset, along), y: row }
+    :left => Point { x: mix(544.0, 124.0 + @inset, along), y: row }
+    :up => Point { x: column, y: mix(426.0, 92.0, along) + @extra_height }
+    :down => Point { x: column, y: mix(34.0, 368.0, along) }
+    :fan => Point { ..fan_center, y: fan_center.y + @extra_height }.moved(
+      outward(:fan, across),
+      fan_radius * along,
+    )
   }
 }
 

@@ -24,7 +24,13 @@ pub fn Node.id(self) -> Text {
 
 pub data Line { node: Node, points: List<Point> }
 pub data Joint { key ancestor: Ancestor, at: Point }
-pub data Tip { key species: Species, face: FaceNumber, portrait: Point, label: Point }
+pub data Tip { key species: Species, face: FaceNumber, portrait: Point, label: Label }
+
+// Which part of a name's lines is at its label's point.
+pub type Anchor = start | middle | end
+
+// A name's lines are centered on `at`, and turned clockwise about it.
+pub data Label { lines: List<Text>, at: Point, anchor: Anchor = :middle, degrees: F64 = 0.0 }
 
 // An extinct side branch. One that isn't shown has no growth, so that it can sprout smoothly.
 pub data Twig { species: Species, from: Point, to: Point, growth: F64 }
@@ -42,6 +48,7 @@ pub data Figure {
   twigs: List<Twig>,
   rulers: List<Ruler>,
   root_label: Point,
+  height: F64,
 }
 
 pub fn Figure.matches(self, other: Figure) -> Bool {
@@ -63,7 +70,11 @@ pub fn Figure.toward(self, goal: Figure, share: F64) -> Figure {
     tips: pairwise(@tips, goal.tips, (from, to) => Tip {
       ..to,
       portrait: from.portrait.toward(to.portrait, share),
-      label: from.label.toward(to.label, share),
+      label: Label {
+        ..to.label,
+        at: from.label.at.toward(to.label.at, share),
+        degrees: mix(from.label.degrees, to.label.degrees, share),
+      },
     }),
     twigs: pairwise(@twigs, goal.twigs, (from, to) => Twig {
       ..to,
@@ -77,6 +88,7 @@ pub fn Figure.toward(self, goal: Figure, share: F64) -> Figure {
       bar: between(from.bar, to.bar, share),
     }),
     root_label: @root_label.toward(goal.root_label, share),
+    height: goal.height,
   }
 }
 

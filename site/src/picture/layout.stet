@@ -3,9 +3,10 @@ import ../rules/drawing { Drawing, Shape, height, max_fossils }
 import ../rules/kinship
 import ../rules/species { Species }
 import ../rules/tree { Fork, Tree }
-import ./canvas
+import ./canvas { Canvas }
 import ./faces { face_of }
-import ./figure { Figure, Joint, Line, Ruler, Tip, Twig, node_of }
+import ./figure { Figure, Joint, Label, Line, Ruler, Tip, Twig, node_of }
+import ./lettering
 import ./marks { Span }
 import ./point { Point, mix }
 
@@ -19,6 +20,7 @@ const fan_root_share = 0.45
 
 const word_half_width = 27.0
 const word_half_height = 15.0
+const long_name_gap = 8.0
 const twig_length = 21.0
 const twig_radians = 1.0
 const half_turn = 3.141592653589793
@@ -31,13 +33,31 @@ const points_in_a_bend = 16
 // tips have an age of 0, forks are older, and a stem runs on into negative ages.
 data Spot { age: F64, lane: F64 }
 
-data Layout { drawing: Drawing, oldest: F64, youngest: F64, last_lane: F64 }
+// `has_long_names` is whether any is too long to be centered beyond its portrait.
+data Layout {
+  drawing: Drawing,
+  canvas: Canvas,
+  has_long_names: Bool,
+  oldest: F64,
+  youngest: F64,
+  last_lane: F64,
+}
 
 pub fn figure_of(shown: Drawing, spans: [Span] = []) -> Figure {
   members = shown.tree.members()
   depth = F64(height(shown.tree))
+  name_width = members
+      .flat_map(it => lettering.lines_of(it.label()))
+      .map(it => lettering.width_of(it))
+      .max()
+    else 0.0
+
+  // The margins were made for the invented names.
+  has_long_names = shown.tree.is_real() and name_width > 2.0 * word_half_width
   layout = Layout {
     drawing: shown,
+    canvas: if has_long_names { Canvas.for_names(name_width) } else { Canvas {} },
+    has_long_names,
     oldest: depth + if shown.facing == :fan { depth * fan_root_share } else { root_stub },
     youngest: -F64(members.map(species => stem(shown, species)).max() else 0),
     last_lane: F64(members.size - 1),
@@ -57,6 +77,7 @@ pub fn figure_of(shown: Drawing, spans: [Span] = []) -> Figure {
       canvas.outward(shown.facing, 0.5).turned(half_turn),
       0.0,
     ),
+    height: layout.canvas.height(),
   }
 }
 
@@ -85,7 +106,7 @@ fn Layout.end_of(self, branch: Tree) -> Spot {
 
 fn Layout.point(self, spot: Spot) -> Point {
   along = (@oldest - spot.age) / (@oldest - @youngest)
-  canvas.project(@drawing.facing, along, spot.lane / @last_lane)
+  @canvas.project(@drawing.facing, along, spot.lane / @last_lane)
 }
 
 fn Layout.outward(self, spot: Spot) -> Point {
@@ -137,11 +158,25 @@ fn bend(shape: Shape, from: Spot, to: Spot, share: F64) -> Spot {
 fn Layout.tip(self, species: Species) -> Tip {
   end = @end_of(:tip(species))
   portrait = @point(end).moved(@outward(end), portrait_radius)
+  Tip { species, face: face_of(species, @drawing.tree), portrait, label: @label(species, portrait) }
+}
 
-  // A fan's names all go above their portraits, which leaves its branches the whole width.
+// A long name runs on from its portrait, and so keeps to its own lane. A fan's names all go above
+// their portraits, which leaves its branches the whole width.
+fn Layout.label(self, species: Species, portrait: Point) -> Label {
+  lines = lettering.lines_of(species.label())
   onward = canvas.outward(@drawing.facing, 0.5)
-  label = beside(portrait, onward, portrait_radius + 4.0)
-  Tip { species, face: face_of(species, @drawing.tree), portrait, label }
+  if not @has_long_names {
+    return Label { lines, at: beside(portrait, onward, portrait_radius + 4.0) }
+  }
+
+  at = portrait.moved(onward, portrait_radius + long_name_gap)
+  match @drawing.facing {
+    :right => Label { lines, at, anchor: :start }
+    :left => Label { lines, at, anchor: :end }
+    :up | :fan => Label { lines, at, anchor: :start, degrees: -90.0 }
+    :down => Label { lines, at, anchor: :start, degrees: 90.0 }
+  }
 }
 
 // The middle of a short word whose nearest edge is `gap` away from `anchor`.

@@ -1,6 +1,7 @@
 import random
 import ../rules/drawing { Facing, Stretch }
 import ../rules/invent { TreeSize }
+import ../rules/newick
 import ../rules/samples { every_shape, parse }
 
 type Extra = nothing | stretches | fossils
@@ -24,14 +25,16 @@ fn Recipe.drawing(self) -> Drawing {
     invent.new_tree(edit rng, @size)
   }
 
+  Drawing { tree: grown, shape: @shape, facing: @facing, detail: @extra.detail(edit rng, grown) }
+}
+
+fn Extra.detail(self, edit rng: random.Rng, grown: Tree) -> drawing.Detail {
   pair = rng.sample(grown.members(), 2)
-  detail: drawing.Detail = match @extra {
+  match self {
     :nothing => :plain
     :stretches => invent.stretches(edit rng, grown, pair[0], pair[1])
     :fossils => invent.fossils(edit rng, grown, pair[0], pair[1])
   }
-
-  Drawing { tree: grown, shape: @shape, facing: @facing, detail }
 }
 
 fn line_to(drawn: Figure, branch: Tree) -> List<Point> {
@@ -108,7 +111,7 @@ test "portraits and names fit the canvas, and portraits don't overlap" (recipe: 
   tips = figure_of(recipe.drawing()).tips
   for i, tip in tips {
     expect 25.0 <= tip.portrait.x <= 575.0 and 25.0 <= tip.portrait.y <= 435.0
-    expect 26.0 <= tip.label.x <= 574.0 and 10.0 <= tip.label.y <= 450.0
+    expect 26.0 <= tip.label.at.x <= 574.0 and 10.0 <= tip.label.at.y <= 450.0
     expect tips[..i].all(other => other.portrait.distance_to(tip.portrait) > 50.0)
   }
 }
@@ -117,10 +120,10 @@ test "no name on a fan touches another lemur's portrait or name" (recipe: Recipe
   tips = figure_of(Recipe { ..recipe, facing: :fan, extra: :nothing }.drawing()).tips
   for tip in tips {
     for other in tips.filter(it => it != tip) {
-      gap_x = max((tip.label.x - other.portrait.x).abs() - word_half_width, 0.0)
-      gap_y = max((tip.label.y - other.portrait.y).abs() - word_half_height, 0.0)
+      gap_x = max((tip.label.at.x - other.portrait.x).abs() - word_half_width, 0.0)
+      gap_y = max((tip.label.at.y - other.portrait.y).abs() - word_half_height, 0.0)
       expect gap_x.hypot(gap_y) > portrait_radius + 2.0
-      expect tip.label.distance_to(other.label) > 2.0 * word_half_width
+      expect tip.label.at.distance_to(other.label.at) > 2.0 * word_half_width
     }
   }
 }
@@ -129,7 +132,7 @@ test "a fan fills the canvas, and has room at its root and between its forks" (r
   drawn = figure_of(Recipe { ..recipe, facing: :fan, extra: :nothing }.drawing())
   expect drawn.tips.any(tip => tip.portrait.x < 40.0)
     and drawn.tips.any(tip => tip.portrait.x > 560.0)
-  expect drawn.tips.any(tip => tip.label.y < 40.0) and 420.0 < drawn.root_label.y < 450.0
+  expect drawn.tips.any(tip => tip.label.at.y < 40.0) and 420.0 < drawn.root_label.y < 450.0
 
   // A fork's handle has a radius of 17.
   for i, joint in drawn.joints {
@@ -182,5 +185,73 @@ test "any two drawings of a tree melt into each other" (recipe: Recipe, moves: L
   for i, tip in from.toward(to, 0.5).tips {
     expect tip.species == from.tips[i].species
     expect (tip.portrait.x - (from.tips[i].portrait.x + to.tips[i].portrait.x) / 2.0).abs() < 0.01
+  }
+}
+
+data Area { left: F64, top: F64, right: F64, bottom: F64 }
+
+fn Area.gap_to(self, point: Point) -> F64 {
+  max(max(@left - point.x, point.x - @right), 0.0)
+    .hypot(max(max(@top - point.y, point.y - @bottom), 0.0))
+}
+
+fn Area.overlaps(self, other: Area) -> Bool {
+  @left < other.right and other.left < @right and @top < other.bottom and other.top < @bottom
+}
+
+// The room that a name takes in the widest font. A line's letters reach a little beyond its height.
+fn area_of(label: Label) -> Area {
+  length = label.lines.map(line => lettering.width_of(line)).max() else 0.0
+  half = (F64(label.lines.size) * lettering.font_size + 4.0) / 2.0
+  back = match label.anchor {
+    :start => 0.0
+    :middle => length / 2.0
+    :end => length
+  }
+
+  [a, b] = [Point { x: -back, y: -half }, Point { x: length - back, y: half }].map(corner => {
+    label.at.moved(corner.turned(label.degrees * half_turn / 180.0), 1.0)
+  }) else panic("two corners")
+
+  Area { left: min(a.x, b.x), top: min(a.y, b.y), right: max(a.x, b.x), bottom: max(a.y, b.y) }
+}
+
+type Count = Int where 3 <= it <= 7
+type NameLength = Int where 1 <= it <= 30
+
+test "real names of any length fit the canvas, and touch no name, portrait, line or twig" (
+  recipe: Recipe,
+  count: Count,
+  length: NameLength,
+  is_wide: Bool,
+) {
+  var rng = random.new(recipe.seed)
+  letters = if is_wide { ["W", "W", "W", "猴", "W", "_"] } else { ["n", "a", "i", "r", "m", "_"] }
+  var text = newick.write(parse(invent.pick(edit rng, shapes[count]).upper_ascii()))
+  for initial in "BDHJKMN".chars {
+    rest = List.filled_by(length - 1, _ => invent.pick(edit rng, letters)).join("")
+    text = text.replace("{initial}", "{initial}{rest}")
+  }
+
+  grown = newick.read(text)
+  shown = Drawing { tree: grown, shape: recipe.shape }.after_all([
+    :show(recipe.extra.detail(edit rng, grown)),
+    :face(recipe.facing),
+  ])
+
+  drawn = figure_of(shown)
+  for i, tip in drawn.tips {
+    area = area_of(tip.label)
+
+    // The plate has a margin, into which a fan's outermost names may reach a little.
+    expect -6.0 <= area.left
+      and area.right <= 606.0
+      and 0.0 <= area.top
+      and area.bottom <= drawn.height
+    expect drawn.tips[..i].all(other => not area.overlaps(area_of(other.label)))
+    expect drawn.tips.all(other => area.gap_to(other.portrait) > portrait_radius + 2.0)
+    expect drawn.lines.all(line => line.points.all(point => area.gap_to(point) > 5.0))
+    expect drawn.twigs.all(twig => area.gap_to(twig.to) > 15.0)
+    expect figure_of(shown.after(:face(:up))).height == drawn.height
   }
 }

@@ -17,7 +17,7 @@ pub view Gauge(method: Method, shown: Drawing, trio: Trio) {
     ),
   )
 
-  <div class="gauge">
+  <div class="gauge" class.real={shown.tree.is_real()}>
     for (relative, tone) in [(trio.first, Tone.first), (trio.second, Tone.second)] key tone {
       amount = method.measure(shown, trio.subject, relative)
       <p class="measure tone-{tone.name}">

@@ -1,4 +1,5 @@
 .tree { display: block; width: 100%; height: auto; max-height: var(--tree-height, none); overflow: visible; user-select: none; animation: appear .5s; }
+.tree.real { max-height: max(var(--tree-height), var(--least-height)); }
 path { fill: none; stroke-linecap: round; stroke-linejoin: round; }
 text { text-anchor: middle; dominant-baseline: central; fill: var(--foreground); }
 
@@ -23,6 +24,11 @@ text { text-anchor: middle; dominant-baseline: central; fill: var(--foreground);
 .flag text { font-size: 16px; font-weight: 700; fill: var(--card); }
 
 .lemur text { font: 19px var(--font-heading); }
+.from-start { text-anchor: start; }
+.from-end { text-anchor: end; }
+tspan { dominant-baseline: central; }
+/* The space at the end of a line is there to be copied, and takes no room. */
+.break { font-size: 0; }
 .ring { fill: color-mix(in srgb, var(--tone) 20%, var(--card)); stroke: var(--tone); stroke-width: 3; transition: fill .2s, stroke .2s; }
 .lemur:not(.tone-none) text { font-weight: 700; fill: var(--tone); }
 .tone-none .ring { fill: var(--card); stroke: var(--border); stroke-width: 1.5; }
@@ -39,6 +45,10 @@ text { text-anchor: middle; dominant-baseline: central; fill: var(--foreground);
   .root { font-size: 19px; }
   .flag { scale: 1.2; }
   .handle { r: 20px; }
+}
+
+@media (max-width: 1000px) {
+  .real .lemur text { font-size: 22px; }
 }
 
 @keyframes appear { from { opacity: 0; } }

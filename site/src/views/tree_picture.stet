@@ -1,6 +1,6 @@
 // Draws a tree, and glides to each new drawing of it so that the eye can follow the change.
 import ../picture/canvas
-import ../picture/figure { Figure, Joint, Tip, Twig }
+import ../picture/figure { Figure, Joint, Label, Tip, Twig }
 import ../picture/layout { portrait_radius }
 import ../picture/marks { Flag, Marks, Tone }
 import ../picture/point { path }
@@ -11,6 +11,9 @@ import ../words
 import ./portrait { Face }
 
 const glide_ms = 900.0
+
+// A short window shrinks a picture of real names no further than this, so that they can be read.
+const least_scale = 0.68
 
 pub fn prefers_stillness() -> Bool { Window.matches_media("(prefers-reduced-motion: reduce)") }
 
@@ -44,7 +47,9 @@ pub view TreePicture(
 
   <svg
     class="tree"
-    viewBox="0 0 {canvas.width} {canvas.height}"
+    viewBox="0 0 {canvas.width} {@figure.height}"
+    class.real={shown.tree.is_real()}
+    style.--least-height="{@figure.height * least_scale}px"
     role={if can_spin or not pickable.is_empty() { "group" } else { "img" }}
     aria-label="A tree that branches as {words.bracketed(shown.tree)}"
     data-shape={shown.shape.name}
@@ -157,6 +162,15 @@ view Lemur(tip: Tip, ring: Tone?, can_pick: Bool, on.press) {
       <circle class="ring" r={portrait_radius + 2.0}/>
       <Face number={tip.face}/>
     </g>
-    <text x={tip.label.x} y={tip.label.y}>{tip.species.label()}</text>
+    <Name label={tip.label}/>
   </g>
+}
+
+view Name(label: Label) {
+  <text class="from-{label.anchor.name}" transform="translate({label.at.written()}) rotate({label.degrees})">
+    for i, line in label.lines key i {
+      <tspan x="0" y="{F64(i) - F64(label.lines.size - 1) / 2.0}em">{line.trim()}</tspan>
+      if line.ends_with(" ") { <tspan class="break">" "</tspan> }
+    }
+  </text>
 }

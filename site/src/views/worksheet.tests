@@ -1,6 +1,6 @@
 import test_tabs { BrowserTab, css, wait }
 import ../playing { Way, answer, glowing, open_drill, play, settle, text_of, watch_ambush }
-import ../reading { read_tree }
+import ../reading { coat, read_tree }
 
 with test_tabs
 
@@ -178,11 +178,6 @@ test "lengths and fossils are explained whenever a question shows them" {
   }
 
   expect explained_in_comparisons > 0
-}
-
-fn coat(tab: BrowserTab, within: Str) -> Text {
-  tab.attribute(css("{within} .face > g:first-child > path.outlined:nth-last-child(6)"), "fill")
-    else panic("no face")
 }
 
 test "each choice shows the faces that its lemurs have on the tree" {

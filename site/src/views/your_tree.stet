@@ -69,7 +69,9 @@ pub view YourTree() {
         <li>"A fork with three or more branches is unresolved, and is drawn as one fork."</li>
         <li>"Branch lengths, labels on forks and [comments] are ignored."</li>
         <li>
-          "An underscore stands for a space. Put a name that has punctuation in single quotes, with '' for a quote."
+          "An underscore stands for a space. Put a name that has punctuation in single quotes, with "
+          <code>"''"</code>
+          " for a quote."
         </li>
         <li>
           "A tree can have {min_species} to {max_species} species, with names of up to {max_name_length} characters."
