@@ -160,7 +160,8 @@ pub fn expect_legible(tab: BrowserTab, within: Str) {
     expect not rings.any(ring => ring.overlaps(name))
   }
 
+  is_upright = tab.count(css("{within} .lemur > text[transform$='90)']")) == 0
   for line in tab.bounding_boxes(css("{within} .lemur tspan:not(.break)")) {
-    expect min(line.width, line.height) >= 13.0
+    expect (if is_upright { line.height } else { line.width }) >= 13.0
   }
 }

@@ -7,26 +7,76 @@ import ../picture/marks { Marks, Tone }
 import ../rules/bench { Bench }
 import ../rules/drawing { Drawing, Move }
 import ../rules/invent
+import ../rules/lab { LabTree }
 import ../rules/method { Method }
+import ../rules/species { Species }
+import ../session
 import ../words
 import ./gauge { Gauge }
+import ./species_field { SpeciesField }
 import ./style_controls { StyleControls }
 import ./tree_picture { TreePicture }
 
+// How many species the playground can show.
+const fewest = 3
+const most = 7
+
 var rng = random.new(Random.below(1 << 32))
-var current = new_bench(Random.below(1 << 32))
+
+// Where the species come from, which is none for invented lemurs.
+var source: LabTree? = session.tree_in_use
+var current = new_bench(Random.below(1 << 32), @source)
+
+// The species that are asked for. They're only drawn while there are neither too few nor too many.
+var chosen = @current.shown.tree.members()
 
 // Counts the new trees, each of which appears afresh and doesn't glide out of the last.
 var trees_grown = 0
 
-fn new_bench(seed: Int) -> Bench {
+task follow_the_tree_in_use {
+  restart on session.tree_in_use
+
+  if @source != session.tree_in_use {
+    @source = session.tree_in_use
+    grow_another()
+  }
+}
+
+fn new_bench(seed: Int, lab: LabTree?) -> Bench {
   var seeded = random.new(seed)
-  Bench(Drawing { tree: invent.new_tree(edit seeded, 7), shape: :curved })
+  grown = if lab is some(given) {
+    given.sample(edit seeded, most, true)
+  } else {
+    invent.new_tree(edit seeded, most)
+  }
+
+  Bench(Drawing { tree: grown, shape: :curved })
 }
 
 fn grow_another() {
-  @current = new_bench(Random.below(1 << 32))
+  @current = new_bench(Random.below(1 << 32), @source)
+  @chosen = @current.shown.tree.members()
   @trees_grown += 1
+}
+
+fn choose(given: LabTree, group: [Species]) {
+  @chosen = group.list()
+  if not (fewest <= group.size <= most) { return }
+  part = given.excerpt(group) else panic("only the tree's own species are offered")
+  @current = Bench(Drawing { ..@current.shown, tree: part, detail: :plain })
+  @trees_grown += 1
+}
+
+fn advice(count: Int) -> Text {
+  if count < fewest {
+    return "Choose {fewest - count} more, and the tree will be redrawn."
+  }
+
+  if count > most {
+    return "Take {count - most} away, and the tree will be redrawn."
+  }
+
+  "Choose any {fewest} to {most}."
 }
 
 fn shuffle() {
@@ -71,8 +121,19 @@ pub view Playground(named: [Method]) {
         <button class="primary" on.click={shuffle()}>
           <Icon name={icons.shuffle}/>"Shuffle the picture"
         </button>
-        <button on.click={grow_another()}><Icon name={icons.sprout}/>"New tree"</button>
+        <button on.click={grow_another()}>
+          <Icon name={icons.sprout}/>
+          if @source is none { "New tree" } else { "Pick for me" }
+        </button>
       </div>
+      if @source is some(given) {
+        <SpeciesField
+          offered={given.tree.members()}
+          chosen={@chosen}
+          advice={advice(@chosen.size)}
+          on.change={choose(given, value)}
+        />
+      }
       <Ledger/>
     </div>
   </div>
@@ -103,5 +164,11 @@ view Ledger() {
     <p>
       "You've seen {@current.orders_seen.size} of the {@current.possible_orders()} orders that the tips can be printed in. This list is the same for all of them."
     </p>
+    unresolved = @current.shown.tree.unresolved_count()
+    if unresolved > 0 {
+      <p class="unresolved">
+        "This drawing has {unresolved.with_noun("unresolved fork", "unresolved forks")}. Keep spinning one to go through every order of its branches."
+      </p>
+    }
   </section>
 }

@@ -1,6 +1,9 @@
 import test_tabs { BrowserTab, css, open_tab }
-import ../playing { Way, compare, open_drill, play, play_to_naming, settle, text_of, watch_ambush }
-import ../reading { Reading, read_tree }
+import ../playing {
+  Way, compare, give_tree, open_drill, play, play_to_naming, settle, text_of, watch_ambush,
+}
+import ../reading { Reading, expect_legible, read_tree }
+import ../rules/samples { example, untidy_example }
 
 with test_tabs
 
@@ -198,5 +201,159 @@ test "each named method has its own gauge, which follows the picture" {
       tree.forks(a, b).with_noun("fork", "forks"),
       tree.forks(a, c).with_noun("fork", "forks"),
     ]
+  }
+}
+
+fn open_lab_playground(newick: Str) -> BrowserTab {
+  tab = open_playground()
+  give_tree(tab, newick)
+  tab.click("Playground")
+  tab
+}
+
+fn remove(tab: BrowserTab, name: Str) { tab.click("Remove: {name}") }
+
+fn add(tab: BrowserTab, name: Str) {
+  tab.type("Species to show", name.lower_ascii())
+  tab.click(css("[role=option]", text: name))
+}
+
+fn choose_only(tab: BrowserTab, names: [Str]) {
+  for name in read_tree(tab, ".playground").names() { remove(tab, name) }
+  for name in names { add(tab, name) }
+  tab.press("escape")
+  settle()
+}
+
+fn branching(tab: BrowserTab) -> Text {
+  (tab.attribute(css(".playground .tree"), "aria-label") else "")["A tree that branches as ".size..]
+}
+
+const six = ["Mirza", "Daubentonia", "Varecia", "Lemur", "Indri", "Avahi"]
+
+test "six of the example's species are drawn with their unresolved fork, and five without it" {
+  tab = open_lab_playground(example)
+  expect read_tree(tab, ".playground").names().size == 7
+  choose_only(tab, six)
+  expect branching(tab) == "(Daubentonia, ((Varecia, Lemur), (Indri, Avahi), Mirza))"
+  ledger = tab.texts(css(".ledger li"))
+  expect ledger == [
+    "Avahi, Daubentonia, Indri, Lemur, Mirza and Varecia",
+    "Avahi, Indri, Lemur, Mirza and Varecia",
+    "Lemur and Varecia",
+    "Avahi and Indri",
+  ]
+  expect drawn_branches(read_tree(tab, ".playground")) == Set.of(ledger)
+  expect tab.count(css(".knot")) == 4 and text_of(tab, ".unresolved").contains("1 unresolved fork.")
+
+  // The root and the two pairs go through their eight ways, for each order of the unresolved fork.
+  for _ in 0..6 {
+    for fork in [2, 3, 2, 0, 2, 3, 2, 0, 1] { tab.click("Spin the branch of {ledger[fork]}") }
+  }
+
+  expect text_of(tab, ".ledger p").starts_with("You've seen 48 of the 48 orders")
+  expect tab.texts(css(".ledger li")) == ledger
+
+  remove(tab, "Mirza")
+  expect branching(tab) == "(Daubentonia, ((Varecia, Lemur), (Indri, Avahi)))"
+  expect text_of(tab, ".ledger p").starts_with("You've seen 1 of the 16 orders")
+  expect tab.count(css(".unresolved")) == 0
+}
+
+test "only a tie at an unresolved fork is said not to show who split off first" {
+  tab = open_drill(2)
+  play_to_naming(tab, :by_forks)
+  tab.click("Show me my shortcut")
+  give_tree(tab, example)
+  tab.click("Playground")
+  choose_only(tab, six)
+  for (names, reason) in [
+    (
+      "Lemur Indri Mirza",
+      "Lemur meets both Indri and Mirza at the same ancestor, X. So it's a tie. The three are on different branches of one fork, so the tree doesn't show which split off first.",
+    ),
+    (
+      "Lemur Indri Avahi",
+      "Lemur meets both Indri and Avahi at the same ancestor, X. So it's a tie.",
+    ),
+    (
+      "Indri Avahi Mirza",
+      "Indri meets Avahi at ancestor X, and only meets Mirza further back, at Y. So Indri and Avahi are closer.",
+    ),
+    (
+      "Lemur Indri",
+      "Lemur and Indri meet at ancestor X. Everything that descends from X makes the branch: Avahi, Indri, Lemur, Mirza and Varecia. Add a third lemur to see which is closer to Lemur.",
+    ),
+  ] {
+    pressed = names.words().list().map(name => Text(name))
+    press_all(tab, pressed)
+    expect text_of(tab, ".playground .reason") == reason
+    press_all(tab, pressed)
+  }
+
+  press_all(tab, ["Lemur", "Indri", "Mirza"])
+  expect text_of(tab, ".playground .measure b") == "3 forks | 2 forks"
+}
+
+test "the playground draws three to seven species, and waits while there are more or fewer" {
+  tab = open_lab_playground(example)
+  choose_only(tab, ["Lemur", "Indri", "Mirza"])
+  expect branching(tab) == "(Lemur, Indri, Mirza)"
+  for label in ["Shuffle the picture", "Lengths", "Fossils"] { tab.click(label) }
+  remove(tab, "Indri")
+  expect text_of(tab, "#species-advice") == "Choose 1 more, and the tree will be redrawn."
+  expect tab.count(css(".lemur")) == 3
+
+  for name in ["Avahi", "Phaner", "Varecia", "Eulemur", "Prolemur", "Allocebus"] { add(tab, name) }
+  expect text_of(tab, "#species-advice") == "Take 1 away, and the tree will be redrawn."
+  expect branching(tab) == "((Varecia, (Eulemur, (Lemur, Prolemur))), Avahi, (Phaner, Mirza))"
+  remove(tab, "Avahi")
+  expect branching(tab) == "((Varecia, (Eulemur, (Lemur, Prolemur))), (Phaner, (Allocebus, Mirza)))"
+  expect text_of(tab, "#species-advice") == "Choose any 3 to 7."
+}
+
+test "the playground follows the tree in use, over a reload and from another tab" {
+  tab = open_lab_playground(untidy_example)
+  tab.reload()
+  tab.click("Playground")
+  expect branching(tab)
+    == "((Lemur catta, “Eulemur (red), Ranomafana”), Indri indri, (Avahi, Mirza, Coquerel's sifaka))"
+  expect text_of(tab, ".ledger p").starts_with("You've seen 1 of the 72 orders")
+
+  other = open_tab("/")
+  give_tree(other, "((P,Q,R),S,T)")
+  expect branching(tab) == "((P, Q, R), S, T)"
+  other.click("Go back to invented lemurs")
+  expect tab.count(css("[data-species^=real], #species")) == 0 and tab.count(css(".lemur")) == 7
+}
+
+test "long names are whole and legible in every style, on a phone and on a laptop" {
+  set_time_limit(180s)
+  names = [
+    "Daubentonia madagascariensis",
+    "Microcebus mittermeieri MM0199",
+    "W".repeat(30),
+    "abcdefghijklmnopqrstuvwxyzabcd",
+    "Eulemur (red), Ranomafana",
+    "MMMMMMMMM MMMMMMMMM MMMMMMMMMM",
+    "P",
+  ].map(name => Text(name))
+  [a, b, c, d, e, f, g] = names.map(name => "'{name}'") else panic("seven names")
+  tab = open_lab_playground("(({a},{b},{c}),({d},({e},{f})),{g})")
+  tab.set_reduced_motion(true)
+  tab.resize(each(390, 1280), 700)
+  expect tab.texts(css(".lemur > text")) == names.sorted()
+
+  // A name is at its widest when it's pressed, and so in bold.
+  for name in [names[2], names[3], names[5]] {
+    tab.press_in(css(".lemur[aria-label='{name}']"), "enter")
+  }
+
+  for facing in ["Point right", "Point up", "Point left", "Point down", "Fan out"] {
+    for detail in ["Plain", "Lengths", "Fossils"] {
+      tab.click(detail)
+      tab.click(facing)
+      expect_legible(tab, ".playground")
+    }
   }
 }
