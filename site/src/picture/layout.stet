@@ -33,6 +33,9 @@ const points_in_a_bend = 16
 // tips have an age of 0, forks are older, and a stem runs on into negative ages.
 data Spot { age: F64, lane: F64 }
 
+// Where a branch sits on its fork, which has two branches or is unresolved.
+type Seat = of_two | outer | inner
+
 // `has_long_names` is whether any is too long to be centered beyond its portrait.
 data Layout {
   drawing: Drawing,
@@ -65,7 +68,7 @@ pub fn figure_of(shown: Drawing, spans: [Span] = []) -> Figure {
 
   root = Spot { ..layout.spot_of(shown.tree), age: layout.oldest }
   Figure {
-    lines: layout.lines(root, shown.tree).sorted_by(line => line.node.id()),
+    lines: layout.lines(root, shown.tree, :of_two).sorted_by(line => line.node.id()),
     joints: shown.tree.forks()
       .map(fork => Joint { ancestor: fork.ancestor, at: layout.point(layout.spot_of(:fork(fork))) })
       .sorted_by(joint => joint.ancestor),
@@ -114,14 +117,22 @@ fn Layout.outward(self, spot: Spot) -> Point {
 }
 
 // The line from `parent` to `branch`, and all the lines beyond it.
-fn Layout.lines(self, parent: Spot, branch: Tree) -> List<Line> {
+fn Layout.lines(self, parent: Spot, branch: Tree, seat: Seat) -> List<Line> {
   spot = @spot_of(branch)
-  var points = @points_along(@drawing.shape, parent, spot)
+  var points = @points_along(@drawing.shape, parent, spot, seat)
   points.push(@point(@end_of(branch)))
 
   own = Line { node: node_of(branch), points }
   :fork(fork) = branch else return [own]
-  [own] + fork.branches.flat_map(it => @lines(spot, it))
+  [own]
+    + List
+      .filled_by(fork.branches.size, i => @lines(spot, fork.branches[i], seat_of(fork, i)))
+      .flat_map(it => it)
+}
+
+fn seat_of(fork: Fork, index: Int) -> Seat {
+  if not fork.is_unresolved() { return :of_two }
+  if 0 < index < fork.branches.size - 1 { :inner } else { :outer }
 }
 
 // It keeps to the species' own lane, whatever shape the lines have.
@@ -131,26 +142,31 @@ fn Layout.ruler(self, span: Span, species: Species) -> Ruler {
   Ruler {
     span,
     species,
-    level: @points_along(:square, ancestor, end),
+    level: @points_along(:square, ancestor, end, :of_two),
     bar: [@point(Spot { ..end, age: ancestor.age }), @point(end)],
   }
 }
 
-fn Layout.points_along(self, shape: Shape, from: Spot, to: Spot) -> List<Point> {
+fn Layout.points_along(self, shape: Shape, from: Spot, to: Spot, seat: Seat) -> List<Point> {
   List.filled_by(points_in_a_bend + 1, i => {
-    @point(bend(shape, from, to, F64(i) / F64(points_in_a_bend)))
+    @point(bend(shape, from, to, seat, F64(i) / F64(points_in_a_bend)))
   })
 }
 
 // A place part of the way from a fork over to the lane of one of its branches.
-fn bend(shape: Shape, from: Spot, to: Spot, share: F64) -> Spot {
+fn bend(shape: Shape, from: Spot, to: Spot, seat: Seat, share: F64) -> Spot {
   match shape {
     :square => Spot { age: from.age, lane: mix(from.lane, to.lane, share) }
     :slanted => Spot { age: mix(from.age, to.age, share), lane: mix(from.lane, to.lane, share) }
     // The curve is over before the next fork, which is what keeps it clear of the other branch.
-    :curved => Spot {
-      age: from.age - min(1.0, from.age - to.age) * (1.0 - (share * quarter_turn).cos()),
-      lane: mix(from.lane, to.lane, (share * quarter_turn).sin()),
+    // An inner branch sets off at an angle, or it would seem to split from an outer one later on.
+    :curved => {
+      depth = min(if seat == :of_two { 1.0 } else { 2.0 }, from.age - to.age)
+      onward = if seat == :inner { share } else { 1.0 - (share * quarter_turn).cos() }
+      Spot {
+        age: from.age - depth * onward,
+        lane: mix(from.lane, to.lane, (share * quarter_turn).sin()),
+      }
     }
   }
 }

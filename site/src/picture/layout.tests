@@ -255,3 +255,14 @@ test "real names of any length fit the canvas, and touch no name, portrait, line
     expect figure_of(shown.after(:face(:up))).height == drawn.height
   }
 }
+
+test "an unresolved fork's curves all part at the fork itself" {
+  shown = Drawing { tree: parse(each("((bdh)jkmn)", "((bd)(hj)k)", "(bdhjkmn)")), shape: :curved }
+  drawn = figure_of(shown)
+  headings = shown.tree.forks()[0].branches.map(branch => {
+    points = line_to(drawn, branch)
+    (points[1].y - points[0].y).atan2(points[1].x - points[0].x) * 180.0 / half_turn
+  })
+
+  for i in 1..headings.size { expect headings[i] - headings[i - 1] > 15.0 }
+}
