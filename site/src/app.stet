@@ -35,7 +35,11 @@ view Page() {
         if session.current is some(run) {
           <div hidden={@section != :drill}><DrillScreen run={run}/></div>
         } else if @section == :drill {
-          <Welcome has_own_tree={session.tree_in_use is not none} has_outdated_drill={session.is_outdated} on.start={drill_screen.start()}/>
+          <Welcome
+            has_own_tree={session.tree_in_use is not none}
+            has_outdated_drill={session.is_outdated}
+            on.start={drill_screen.start()}
+          />
         }
         if @section == :playground { <Playground named={session.current?.revealed else []}/> }
         if @section == :your_tree { <YourTree/> }

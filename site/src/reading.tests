@@ -145,8 +145,8 @@ pub fn coat(tab: BrowserTab, within: Str) -> Text {
   attribute(tab, "{within} .face > g:first-child > path.outlined:nth-last-child(6)", "fill")
 }
 
-// The page fits the window, and each name is on the plate, large enough, and clear of the others and
-// of every portrait. It takes a real browser.
+// The page fits the window, and each name is on the plate, large enough, and clear of the others
+// and of every portrait. It takes a real browser.
 pub fn expect_legible(tab: BrowserTab, within: Str) {
   expect not tab.overflows_horizontally(css("html"))
   plate = tab.bounding_box(css(".plate:not([hidden] *)"))

@@ -12,8 +12,7 @@ pub fn explain(refusal: Refusal, text: Str) -> Text {
     :misread(Misreading { mistake, offset }) => "{place(text, offset)}: {described(mistake)}"
     :too_few_species(count) =>
       "The tree has only {count} species, and a drill needs at least {min_species}."
-    :no_branch_of_three =>
-      "The tree has no complete branch of three or more species besides the whole, and a drill needs one to ask about."
+    :no_branch_of_three => "The tree has no complete branch of three or more species besides the whole, and a drill needs one to ask about."
   }
 }
 
@@ -53,6 +52,7 @@ fn described(mistake: Mistake) -> Text {
     :nameless_tip => "A tip has no name."
     :repeated_name(name) => "The name “{name}” is used twice."
     :long_name(name) => "The name “{beginning(name)}” has more than {max_name_length} characters."
-    :too_many_species => "This is species {max_species + 1}, and a tree can have at most {max_species}."
+    :too_many_species =>
+      "This is species {max_species + 1}, and a tree can have at most {max_species}."
   }
 }

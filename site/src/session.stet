@@ -11,7 +11,9 @@ pub const edition = 3
 // answers against invented lemurs.
 pub const lab_edition = 4
 
-fn edition_for(log: Log?) -> Int { if log?.lab is none { edition } else { lab_edition } }
+fn edition_for(log: Log?) -> Int {
+  if log?.lab is none { edition } else { lab_edition }
+}
 
 data Saved { log: Log? = none, edition: Int = 1 }
 Saved is Json
@@ -25,7 +27,8 @@ fn read_save(text: Str) -> Saved? {
 }
 
 // Whether the saved drill is from an earlier edition, and has to be started again.
-pub live is_outdated = @saved.value.edition < edition_for(@saved.value.log) and @saved.value.log is not none
+pub live is_outdated =
+  @saved.value.edition < edition_for(@saved.value.log) and @saved.value.log is not none
 
 pub live current: Drill? = if @is_outdated { none } else { @saved.value.log?.replay() }
 

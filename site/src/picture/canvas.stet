@@ -16,8 +16,8 @@ const fan_radius = 320.0
 // A fan that went further round would have to be smaller, to fit between the sides.
 const fan_radians = 1.8
 
-// Long names take their room from the tree's width, since a phone has no more, but add to the height.
-// That's the same whichever way the tree faces, so nothing below it moves when it's turned.
+// Long names take their room from the tree's width, since a phone has no more, but add to the
+// height. That's the same whichever way the tree faces, so nothing below it moves when it's turned.
 pub data Canvas { inset: F64 = 0.0, extra_height: F64 = 0.0 }
 
 pub fn Canvas.for_names(name_width: F64) -> Canvas {

@@ -50,5 +50,7 @@ pub fn Bench.trio(self) -> Trio? {
 // The species that share each ancestor, read afresh from the tree as it hangs now.
 pub fn Bench.branches(self) -> List<List<Species>> {
   order = @original.forks().map(fork => fork.ancestor)
-  @shown.tree.forks().sorted_by(fork => order.find(fork.ancestor) else panic("spins keep every fork")).map(fork => fork.members())
+  @shown.tree.forks()
+    .sorted_by(fork => order.find(fork.ancestor) else panic("spins keep every fork"))
+    .map(fork => fork.members())
 }

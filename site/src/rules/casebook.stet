@@ -16,6 +16,7 @@ pub type Attempt {
   pub readonly exposes: List<Method>,
   pub readonly supports: Method?,
 }
+  claim @question.right_answer() returns _
   claim @is_right == (@answer == @question.right_answer())
   // A right answer never counts against anyone.
   claim @supports is none or not @is_right
@@ -256,6 +257,10 @@ proof fn a_named_method_was_seldom_dodged(attempts: [Attempt], named: [Method], 
 // Someone who has made fewer than four mistakes is never told that they have a false method.
 pub proof fn careful_students_are_not_accused(book: Casebook) {
   claim if book.attempts.count(attempt => not attempt.is_right) < 4 { book.named.is_empty() }
+
+  if book.named.first() is some(method) {
+    prove clues(book.attempts, method) <= book.attempts.count(attempt => not attempt.is_right)
+  }
 }
 
 // The student's streak of right answers to questions that would catch the method out.

@@ -5,7 +5,7 @@ import ./ambush { Ambush }
 import ./casebook { Attempt, Casebook, has_open_trail }
 import ./examiner {
   asks_an_unresolved_tie, compares_a_new_trio, follows_the_lab, is_clear_cut, keeps_the_history,
-  meets_the_deadline,
+  meets_the_deadline, tie_deadline,
 }
 import ./kinship { grouped_alike }
 import ./lab { LabTree }
@@ -154,10 +154,16 @@ pub proof fn drawings_follow_the_lab(run: Drill, given: LabTree, attempt: Attemp
 pub proof fn an_unresolved_fork_is_asked_about(run: Drill, given: LabTree) {
   require run.lab == some(given), has_unresolved_fork(given.tree), run.stage is :finished
   claim any attempt in run.book.attempts { asks_an_unresolved_tie(attempt.question) }
+
+  spec attempts = run.book.attempts
+  prove meets_the_deadline(run.lab, attempts[..tie_deadline], attempts[tie_deadline].question)
 }
 
 fn next_stage(seed: u32, lab: LabTree?, book: Casebook) -> Stage {
-  proved require every attempt in book.attempts { follows_the_lab(lab, attempt.question) }
+  proved require every attempt in book.attempts {
+    is_well_posed(attempt.question) and follows_the_lab(lab, attempt.question)
+  }
+
   claim if may_end(book) { result is :finished } else { result is :asking(_) }
   claim if result is :asking(question) { is_fair(lab, book.attempts, question) }
 

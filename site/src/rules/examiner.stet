@@ -3,7 +3,7 @@ import random { Rng }
 import ./casebook { Attempt, Casebook, chances }
 import ./drawing { Detail, Drawing, Move }
 import ./invent { TreeSize, pick }
-import ./kinship { Closer, Trio, are_at_odds, is_trio_of, splits_three_ways }
+import ./kinship { Closer, Trio, are_at_odds, grouped_alike, is_trio_of, splits_three_ways }
 import ./lab { LabTree }
 import ./method { Method }
 import ./question { Kind, Question, is_well_posed }
@@ -62,7 +62,9 @@ pub spec fn follows_the_lab(lab: LabTree?, question: Question) -> Bool {
 // Rule 9.
 pub spec fn is_clear_cut(question: Question) -> Bool {
   :agree(one, other) = question else return true
-  kinship.agree(one.tree, other.tree) or are_at_odds(one.tree, other.tree)
+  are_at_odds(one.tree, other.tree) or every a: Species {
+    every b: Species { grouped_alike(one.tree, other.tree, a, b) }
+  }
 }
 
 pub spec fn asks_an_unresolved_tie(question: Question) -> Bool {
@@ -89,14 +91,16 @@ pub fn next_question(
   lab: LabTree?,
   drafts: Int = max_drafts,
 ) -> Question {
+  proved require every attempt in book.attempts {
+    is_well_posed(attempt.question) and follows_the_lab(lab, attempt.question)
+  }
+
   claim is_well_posed(result)
   claim keeps_the_history(book.attempts, result)
   claim compares_a_new_trio(book.attempts, result)
   claim is_clear_cut(result)
   claim meets_the_deadline(lab, book.attempts, result)
-  claim if every attempt in book.attempts { follows_the_lab(lab, attempt.question) } {
-    follows_the_lab(lab, result)
-  }
+  claim follows_the_lab(lab, result)
 
   owes_tie = lab is some(given)
     and given.tree.unresolved_count() > 0
@@ -131,6 +135,8 @@ fn may_ask(question: Question, book: Casebook, is_tie_due: Bool) -> Bool {
 }
 
 pub fn is_unresolved_tie(question: Question) -> Bool {
+  claim if is_well_posed(question) { result == asks_an_unresolved_tie(question) }
+
   question is :closer(shown, trio) and kinship.is_unresolved(shown.tree, trio)
 }
 

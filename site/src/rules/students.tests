@@ -24,7 +24,13 @@ fn guess(edit rng: Rng, question: Question) -> Answer {
 
 // Takes the drill to its end. A student who learns gives up the method once it's named, and
 // `guesses` is the share of questions that are answered at random.
-pub fn sit(seed: u32, method: Method?, learns: Bool = false, guesses: F64 = 0.0, lab: LabTree? = none) -> Drill {
+pub fn sit(
+  seed: u32,
+  method: Method?,
+  learns: Bool = false,
+  guesses: F64 = 0.0,
+  lab: LabTree? = none,
+) -> Drill {
   var run = Drill(seed, lab: lab), rng = random.stream(seed, 1000)
   while run.stage is not :finished {
     if run.stage is :asking(question) {

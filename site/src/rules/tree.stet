@@ -115,10 +115,23 @@ pub fn Tree.has(self, species: Species) -> Bool {
 // The species in the order that they're printed.
 pub fn Tree.tips(self) -> List<Species> {
   claim every species: Species { result.has(species) == holds(self, species) }
+  claim result.all_distinct(species => species)
 
   match self {
     :tip(species) => [species]
-    :fork(fork) => fork.branches.flat_map(branch => branch.tips())
+    :fork(fork) => {
+      var found = List<Species>()
+      for index, branch in fork.branches {
+        invariant found.all_distinct(species => species)
+        invariant every species: Species {
+          found.has(species) == any earlier in 0..index { holds(fork.branches[earlier], species) }
+        }
+
+        found.append(branch.tips())
+      }
+
+      found
+    }
   }
 }
 
@@ -167,9 +180,38 @@ pub fn Tree.without(self, gone: [Species]) -> Tree? {
   match self {
     :tip(species) => if gone.has(species) { none } else { self }
     :fork(fork) => {
-      var branches = fork.branches.filter_map(branch => branch.without(gone))
+      var branches = List<Tree>()
+      for index, branch in fork.branches {
+        invariant are_apart(branches)
+        invariant every species: Species {
+          (any kept in branches { holds(kept, species) })
+            == (not gone.has(species)
+              and any earlier in 0..index { holds(fork.branches[earlier], species) })
+        }
+
+        invariant relate_alike(branches, fork.branches, index, gone)
+
+        if branch.without(gone) is some(rest) { branches.push(rest) }
+      }
+
       if branches.size < 2 { return branches.pop() }
       Tree.fork(Fork { ancestor: fork.ancestor, branches })
+    }
+  }
+}
+
+// Of the species that aren't gone, the kept branches set apart just those that the first `count` of
+// the `original` ones do.
+spec fn relate_alike(kept: [Tree], original: [Tree], count: Int, gone: [Species]) -> Bool {
+  every a: Species {
+    every b: Species {
+      every c: Species {
+        gone.has(a)
+          or gone.has(b)
+          or gone.has(c)
+          or (any branch in kept { sets_apart(branch, a, b, c) })
+            == any index in 0..count { sets_apart(original[index], a, b, c) }
+      }
     }
   }
 }
@@ -198,6 +240,11 @@ fn Tree.mirrored(self) -> Tree {
 // The first branch goes round to the back. Each time that this brings the alphabetically first one
 // to the front, those behind it go round too. Like an odometer, that passes through every order.
 fn next_order(branches: [Tree]) -> List<Tree> {
+  claim result.size == branches.size
+  claim every branch in result { branches.has(branch) }
+  claim every branch in branches { result.has(branch) }
+  claim if are_apart(branches) { are_apart(result) }
+
   if branches.size < 2 { return branches.list() }
   turned = branches[1..].list() + [branches[0]]
   if turned.find_min_by(branch => Text(branch.members()[0].label())) != some(0) { return turned }

@@ -3,9 +3,15 @@ import unicode
 import widgets/combobox { Option }
 import ../rules/species { Species }
 
-pub view SpeciesField(offered: [Species], chosen: [Species], advice: Str, on.change: List<Species>) {
+pub view SpeciesField(
+  offered: [Species],
+  chosen: [Species],
+  advice: Str,
+  on.change: List<Species>,
+) {
   var query = ""
-  live matches = offered.filter(it => unicode.lower(it.label()).contains(unicode.lower(@query.trim())))
+  live matches =
+    offered.filter(it => unicode.lower(it.label()).contains(unicode.lower(@query.trim())))
 
   <div class="field">
     <label for="species">"Species to show"</label>

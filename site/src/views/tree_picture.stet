@@ -167,7 +167,10 @@ view Lemur(tip: Tip, ring: Tone?, can_pick: Bool, on.press) {
 }
 
 view Name(label: Label) {
-  <text class="from-{label.anchor.name}" transform="translate({label.at.written()}) rotate({label.degrees})">
+  <text
+    class="from-{label.anchor.name}"
+    transform="translate({label.at.written()}) rotate({label.degrees})"
+  >
     for i, line in label.lines key i {
       <tspan x="0" y="{F64(i) - F64(label.lines.size - 1) / 2.0}em">{line.trim()}</tspan>
       if line.ends_with(" ") { <tspan class="break">" "</tspan> }
