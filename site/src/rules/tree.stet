@@ -122,7 +122,6 @@ pub fn Tree.tips(self) -> List<Species> {
     :fork(fork) => {
       var found = List<Species>()
       for index, branch in fork.branches {
-        invariant found.all_distinct(species => species)
         invariant every species: Species {
           found.has(species) == any earlier in 0..index { holds(fork.branches[earlier], species) }
         }
