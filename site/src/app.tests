@@ -1,5 +1,6 @@
 import test_tabs { BrowserTab, css, open_tab, wait }
-import ./playing { answer, open_drill, play, text_of, watch_ambush }
+import ./playing { answer, give_tree, open_drill, open_lab_drill, play, text_of, watch_ambush }
+import ./rules/samples { ladder, untidy_example }
 
 with test_tabs
 
@@ -41,6 +42,31 @@ test "nothing panics, whatever is pressed" {
   set_time_limit(120s)
   tab = open_drill(each(1, 2))
   tab.run_random_steps(80)
+}
+
+test "the screens for a lab's tree fit a small phone" {
+  set_time_limit(120s)
+  wide = ladder(200).replace("Microcebus_mittermeieri_MM", "W".repeat(26))
+  tab = open_lab_drill(2, wide)
+  tab.resize(340, 700)
+  always(
+    () => not tab.overflows_horizontally(css("html")),
+    () => {
+      play(tab, :by_tips, 4)
+      watch_ambush(tab)
+      give_tree(tab, "(P,{"W".repeat(99)})")
+      give_tree(tab, wide)
+      tab.click("Playground")
+    },
+  )
+}
+
+test "nothing panics on a lab's tree, whatever is pressed" {
+  set_time_limit(120s)
+  tab = open_lab_drill(1, untidy_example)
+  give_tree(tab, untidy_example)
+  tab.click(each("Drill", "Playground"))
+  tab.run_random_steps(60)
 }
 
 // Where the student has got to, leaving out whatever depends on a new drill's random trees.

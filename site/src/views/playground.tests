@@ -357,3 +357,13 @@ test "long names are whole and legible in every style, on a phone and on a lapto
     }
   }
 }
+
+test "any name can be chosen, and the whole list is back after a pick" {
+  tab = open_lab_playground("((' P ','Q,\"q\"',<b>),1,2,'R;r')")
+  for _ in 0..3 { tab.click(css(".chip:first-of-type .chip-remove")) }
+  expect branching(tab) == "((“Q,\"q\"”, <b>), R;r)"
+  add(tab, "P")
+  expect branching(tab) == "(( P , “Q,\"q\"”, <b>), R;r)"
+  tab.press("down")
+  expect tab.texts(css("[role=option]")) == ["1", "2"]
+}
