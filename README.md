@@ -1,9 +1,9 @@
 # Reading Family Trees of Species
 
 A drill on evolutionary trees, for students who take species that are printed side by side to be
-closest relatives. It draws invented lemurs and asks which pair is closer, which tips make a
-complete branch, and whether two drawings agree. Between questions it spins and restyles the same
-tree.
+closest relatives. It draws invented lemurs, or species from the lab's own tree, and asks which pair
+is closer, which tips make a complete branch, and whether two drawings agree. Between questions it
+spins and restyles the same tree.
 
 The page compares each answer with three false methods: reading along the tips, counting forks and
 measuring the branches. When the answers point to one, it names it, has the student redraw a tree
@@ -78,12 +78,36 @@ the playground until it's replaced, or the user goes back to invented lemurs.
   The playground starts with up to seven, and any three to seven can be chosen.
 - Portraits, lengths and extinct branches are made up, and the captions say so.
 
+The ticket left these open, and they were decided this way:
+
+- Two names are the same if they'd look the same: if they differ only in their spacing, or in how an
+  accent is encoded. Capitals count.
+- In a bare name, a run of white space or underscores is one space, and none is kept at the ends. A
+  bare name can't have a quote in it. A length has to be a number, and comments can be nested.
+- Only the branching and the names are kept, so after a reload the box shows the tree without its
+  lengths or comments.
+- Each press on an unresolved fork sends its first branch round to the back, and pressing on goes
+  through every order. A fork of two turns its whole branch over, as on an invented tree.
+- A drill's first tie is at an unresolved fork, if the tree has one, and it comes by question 10.
+  Until then, the species are chosen so as to show such a fork. They always include a complete
+  branch of three or more besides the whole.
+- While fewer than three or more than seven species are chosen, the playground keeps its last
+  drawing, and says how many to add or take away.
+- A name that has a comma is put in quotes when it's listed with others.
+
 ## Limits
 
 A pasted tree has 5 to 200 species, with names of up to 30 characters. It needs a complete branch of
 three or more besides the whole.
 
-The figures are from simulated students.
+- A long name takes up to three lines, and runs up or down the page when the tree does. A word of
+  more than about 18 letters is broken across lines. Room for a name is estimated for a wide serif
+  font, and not measured, so a few very wide symbols could overrun it.
+- A species usually keeps its portrait from one tree to the next, but there are only ten of them.
+- The playground's choice of species isn't saved.
+
+The figures below are from simulated students, on invented lemurs. On three lab trees that were
+tried, those for guessers and for missed habits were within five of these.
 
 - Four answers are evidence and not certainty. Of 400 students who guess every answer, 38 have a
   method named, and so do 51 of 400 who always press the first button.
@@ -133,6 +157,25 @@ The figures are from simulated students.
 - A drill ends after 18 questions, or from the twelfth on as soon as every named habit is broken and
   no trail is open. What the results then say is only tested.
 
+**Rule 6**
+
+- Leaving species out of the lab's tree keeps just the others, and relates any three of them as
+  before. With rule 1, that covers the playground and the demonstrations. Reading the pasted text
+  into that tree is only tested.
+- Every question of a drill on it draws only its species, related as they are there. So does drawing
+  B, whenever the right answer is that the two agree.
+
+**Rule 7**
+
+- No step changes a drill's tree, and a replayed drill has the tree in its save. That pasting leaves
+  the save alone is only tested.
+
+**Rule 8**
+
+- Rules 1 and 2 hold for forks with any number of branches.
+- If the lab's tree has an unresolved fork, every finished drill on it has asked about three species
+  on three branches of one fork. That spins reach every order is only tested.
+
 **The drill**
 
 - An answer is recorded once, and only while its question is open.
@@ -144,8 +187,9 @@ The figures are from simulated students.
 The proofs are about calls that return, so they don't say that a next question is always found.
 They stop at the values in rules/, and say nothing of what a view draws. These are checked on every
 call: that no species is on a tree twice, that a tree has three species to ask about, that a lemur
-pressed in the playground is on its tree, and that a demonstration's method is right until the last
-move and then wrong.
+pressed in the playground is on its tree, that a demonstration's method is right until the last move
+and then wrong, and rule 9. A comparison that broke it would be drafted again, and it's proved that
+no drill asks one.
 
 ## What's only tested
 
@@ -156,26 +200,34 @@ move and then wrong.
   for room. The marks for a length are measured against the gauge in all 15 styles.
 - **What each false method answers,** and that the page shows a name only once it's been earned.
   That includes the playground, and a student with two habits.
-- **That the traps are found.** Each method gets a demonstration on all 188 shapes of tree that the
-  page can draw, and simulated students who keep to a method have that one named and no other. When
-  a question about relatives catches out measuring, the two lengths differ by at least two units.
+- **That the traps are found.** Each method gets a demonstration on all 1,103 shapes of tree that a
+  drill can draw, and simulated students who keep to a method have that one named and no other, on
+  generated lab trees too. When a question about relatives catches out measuring, the two lengths
+  differ by at least two units.
+- **Reading Newick,** with each refusal and its place, and that a tree reads back from its save.
+- **How many species are drawn,** that they differ from tree to tree, and that their portraits do.
+- **That names are whole and overlap nothing.** That's checked on generated layouts, and in Chromium
+  at 390 and 1280 wide, in every direction.
 - **The words, figures and highlights on the screen,** including the explanations and the gauge's
   ties, a second tab, fitting a phone, and that a double click on a drill's button counts as one.
 - **Rule 5.** A save is a seed and the answers, so a test pins every question of 240 drills. If it
   fails, old saves would be replayed against other questions, and session.stet needs a new edition.
-  Page tests open saves from other editions, and press buttons in a tab that has fallen behind.
+  Another pins 60 drills on lab trees, which have an edition of their own so that a page from before
+  them won't replay one. Page tests open saves from other editions, and press buttons in a tab that
+  has fallen behind.
 
 ## The code
 
 | In site/src | What it has |
 |-|-|
-| rules/ | Trees, kinship, the false methods, the evidence and the choice of questions, with the claims |
-| picture/ | Where each line and portrait goes, and how one drawing melts into another |
-| explanation.stet, habits.stet, words.stet | What the page says |
-| session.stet | The saved drill, which is a seed and the student's steps, and its edition |
+| rules/ | Trees, Newick, kinship, the false methods, the evidence and the choice of questions, with the claims |
+| picture/ | Where each line, portrait and name goes, and how one drawing melts into another |
+| explanation.stet, habits.stet, refusals.stet, words.stet | What the page says |
+| session.stet | The saved drill, which is a seed, any lab tree and the student's steps, and the tree in use |
 | views/ | The screens |
 
-It uses Stet's look, icons, tabs and dialog. It leaves extra/tree_view, which draws an indented
-outline and not branches that spin, and extra/data_table, since nothing here is a table. It also
-leaves tooltips and shortcuts: every hint is written out so that it shows on a phone, and a question
-has only a few controls to Tab through.
+It uses Stet's look, icons, tabs, dialog and MultiSelect. It leaves extra/tree_view, which draws an
+indented outline and not branches that spin, and extra/data_table, since nothing here is a table. It
+also leaves tooltips and shortcuts: every hint is written out so that it shows on a phone, and a
+question has only a few controls to Tab through. The box for Newick is a plain text area and not
+extra/code_view's CodeField, which doesn't wrap, since a tree is usually one very long line.
