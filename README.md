@@ -20,6 +20,15 @@ they meet.
 
 It's written in Stet, whose pages are experimental. It has only been tried in Chromium.
 
+## An open question
+
+**Is "A to Z" still wanted on trees whose tips can't be put in that order?** Its ticket asks for
+alphabetical tips on any tree. But if Bika and Hazo share a branch that Dova isn't on, Dova can only
+be printed between them by changing the history, which rule 1 forbids, or by crossing lines, which
+no drawing here does. That's the usual case: only 64 of the 5,040 orders of seven invented lemurs
+can be drawn, so about one such tree in 79 can go from A to Z. On the others, the button sorts each
+fork's branches, and its message says why the row isn't alphabetical.
+
 ## The rules
 
 1. **Spinning or restyling a tree never changes which species share each ancestor.**
@@ -48,6 +57,9 @@ It's written in Stet, whose pages are experimental. It has only been tried in Ch
    tree has such a fork, every drill on it asks about at least one such tie.
 9. **Two drawings in a question have the same complete branches, or contradict each other.** One is
    never just a more resolved version of the other.
+10. **The order that "A to Z" gives doesn't depend on how the tree was spun or styled,** so a second
+    press moves nothing. It's alphabetical whenever any spins could make it so, and the page never
+    says that it is when it isn't.
 
 No spin can change a count of forks or a length. Those two methods are upset by changes of style:
 drawing in extinct side branches, or drawing the branches to scale. Extinct branches are never asked
@@ -94,6 +106,20 @@ The ticket left these open, and they were decided this way:
 - While fewer than three or more than seven species are chosen, the playground keeps its last
   drawing, and says how many to add or take away.
 - A name that has a comma is put in quotes when it's listed with others.
+
+## A to Z
+
+The playground's **A to Z** puts each fork's branches in the order of their alphabetically first
+names. The row runs from top to bottom when the tree points left or right, and otherwise from left
+to right. The style and the pressed lemurs stay, and the order counts as one that's been seen.
+
+- Names are compared a character at a time, in Unicode's order, without their capitals, accents or
+  extra spaces. So a name comes before any longer one that begins with it, a space or a hyphen comes
+  before a digit, a digit before a letter, and 10 before 2. Names that are then alike are compared
+  as they're written, which puts Lemur before lemur, and lemur before lémur.
+- A message says whether anything moved. If the tips can't go from A to Z, it names a species that
+  would split a branch. It goes when the drawing changes, and so stays when a lemur is pressed, or a
+  style that's on already.
 
 ## Limits
 
