@@ -1,15 +1,21 @@
 // A tree to play with outside the drill.
+import ./a_to_z
 import ./drawing { Drawing, Move }
 import ./kinship { Trio, is_trio_of }
 import ./species { Species }
 import ./tree { Tree, holds, same_history }
 
+// What a press on "A to Z" did, and what kept the tips out of order, if anything did.
+pub data Sorting { has_moved: Bool, obstacle: Trio? }
+
 // `picked` is in the order of picking, and `orders_seen` has each row of tips that's been drawn.
+// `sorting` lasts until the drawing changes.
 pub type Bench {
   original: Tree,
   pub readonly shown: Drawing,
   pub readonly picked: List<Species>,
   pub readonly orders_seen: Set<List<Species>>,
+  pub readonly sorting: Sorting? = none,
 }
   claim same_history(@shown.tree, @original)
   claim every species in @picked { holds(@original, species) }
@@ -22,7 +28,23 @@ pub fn Bench.new(shown: Drawing) -> Bench {
 pub fn Bench.redraw(edit self, moves: [Move]) {
   claim same_history(@shown.tree, old @shown.tree)
 
-  @shown = @shown.after_all(moves)
+  @show(@shown.after_all(moves))
+}
+
+pub fn Bench.sort(edit self) {
+  claim same_history(@shown.tree, old @shown.tree)
+
+  sorted = Drawing { ..@shown, tree: a_to_z.arranged(@shown.tree) }
+  sorting = Sorting { has_moved: sorted != @shown, obstacle: a_to_z.obstacle(sorted.tree) }
+  @show(sorted)
+  @sorting = sorting
+}
+
+fn Bench.show(edit self, take next: Drawing) {
+  proved require same_history(next.tree, @shown.tree)
+
+  if next != @shown { @sorting = none }
+  @shown = next
   @orders_seen.add(@shown.tree.tips())
 }
 

@@ -7,6 +7,10 @@ h3 { font-size: 1.05rem; }
   .reason { min-height: 4lh; }
 }
 
+/* It takes no room while it's empty, but isn't hidden, or a screen reader could miss its message. */
+.sorting { font-size: .92rem; }
+.sorting:empty { position: absolute; }
+
 .ledger { display: grid; gap: .5rem; padding: .8rem .9rem; background: var(--card); border: 1px solid var(--border); border-radius: var(--radius); }
 .ledger ul { margin: 0; padding-inline-start: 1.1rem; font-size: .92rem; }
 .ledger li { margin: .15rem 0; }

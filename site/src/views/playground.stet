@@ -4,7 +4,7 @@ import random
 import ../explanation { Explanation }
 import ../habits
 import ../picture/marks { Marks, Tone }
-import ../rules/bench { Bench }
+import ../rules/bench { Bench, Sorting }
 import ../rules/drawing { Drawing, Move }
 import ../rules/invent
 import ../rules/lab { LabTree }
@@ -79,6 +79,25 @@ fn advice(count: Int) -> Text {
   "Choose any {fewest} to {most}."
 }
 
+fn report(sorting: Sorting) -> Text {
+  trio = sorting.obstacle else {
+    if sorting.has_moved {
+      return "The tips now run from A to Z. The history hasn't changed."
+    }
+
+    return "The tips were in order already."
+  }
+
+  outcome = if sorting.has_moved {
+    "Each fork is now sorted"
+  } else {
+    "Nothing moved. Each fork is sorted"
+  }
+
+  (intruder, pair) = (words.listed([trio.second]), words.listed([trio.subject, trio.first]))
+  "{outcome}, but the tips can't run from A to Z: {intruder} would split the branch that has {pair}."
+}
+
 fn shuffle() {
   moves =
     invent.spins(edit @rng, @current.shown.tree, 3) + [invent.restyle(edit @rng, @current.shown)]
@@ -121,11 +140,15 @@ pub view Playground(named: [Method]) {
         <button class="primary" on.click={shuffle()}>
           <Icon name={icons.shuffle}/>"Shuffle the picture"
         </button>
+        <button on.click={@current.sort()}><Icon name={icons.arrow_down_a_z}/>"A to Z"</button>
         <button on.click={grow_another()}>
           <Icon name={icons.sprout}/>
           if @source is none { "New tree" } else { "Pick for me" }
         </button>
       </div>
+      <p class="sorting" role="status">
+        if @current.sorting is some(sorting) { {report(sorting)} }
+      </p>
       if @source is some(given) {
         <SpeciesField
           offered={given.tree.members()}
