@@ -1,5 +1,5 @@
 // A tree to play with outside the drill.
-import ./a_to_z
+import ./a_to_z { is_arranged, is_obstacle, runs_a_to_z }
 import ./drawing { Drawing, Move }
 import ./kinship { Trio, is_trio_of }
 import ./species { Species }
@@ -20,6 +20,14 @@ pub type Bench {
   claim same_history(@shown.tree, @original)
   claim every species in @picked { holds(@original, species) }
   claim @picked.all_distinct(species => species)
+  // What's said about the last sorting is true of the drawing that's shown now.
+  claim if @sorting is some(sorting) {
+    if sorting.obstacle is some(trio) {
+      is_obstacle(@shown.tree, trio)
+    } else {
+      runs_a_to_z(@shown.tree)
+    }
+  }
 
 pub fn Bench.new(shown: Drawing) -> Bench {
   Bench { original: shown.tree, shown, picked: [], orders_seen: Set.of([shown.tree.tips()]) }
@@ -32,7 +40,9 @@ pub fn Bench.redraw(edit self, moves: [Move]) {
 }
 
 pub fn Bench.sort(edit self) {
-  claim same_history(@shown.tree, old @shown.tree)
+  claim same_history(@shown.tree, old @shown.tree) and is_arranged(@shown.tree)
+  claim identical(@shown, Drawing { ..old @shown, tree: @shown.tree }) and @picked == old @picked
+  claim @sorting is some(done) and done.has_moved == (@shown.tree != old @shown.tree)
 
   sorted = Drawing { ..@shown, tree: a_to_z.arranged(@shown.tree) }
   sorting = Sorting { has_moved: sorted != @shown, obstacle: a_to_z.obstacle(sorted.tree) }

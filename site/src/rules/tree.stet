@@ -44,6 +44,17 @@ pub spec fn sets_apart(tree: Tree, a: Species, b: Species, outsider: Species) ->
   any branch in fork.branches { sets_apart(branch, a, b, outsider) }
 }
 
+// Whether `a` is printed somewhere before `b`.
+pub spec fn precedes(tree: Tree, a: Species, b: Species) -> Bool {
+  claim if result { holds(tree, a) and holds(tree, b) }
+
+  :fork(fork) = tree else return false
+  any later, branch in fork.branches {
+    precedes(branch, a, b)
+      or (holds(branch, b) and any earlier in 0..later { holds(fork.branches[earlier], a) })
+  }
+}
+
 pub spec fn same_species(one: Tree, other: Tree) -> Bool {
   every species: Species { holds(one, species) == holds(other, species) }
 }
@@ -116,6 +127,9 @@ pub fn Tree.has(self, species: Species) -> Bool {
 pub fn Tree.tips(self) -> List<Species> {
   claim every species: Species { result.has(species) == holds(self, species) }
   claim result.all_distinct(species => species)
+  claim every later in 0..result.size {
+    every earlier in 0..later { precedes(self, result[earlier], result[later]) }
+  }
 
   match self {
     :tip(species) => [species]
@@ -124,6 +138,10 @@ pub fn Tree.tips(self) -> List<Species> {
       for index, branch in fork.branches {
         invariant every species: Species {
           found.has(species) == any earlier in 0..index { holds(fork.branches[earlier], species) }
+        }
+
+        invariant every later in 0..found.size {
+          every earlier in 0..later { precedes(self, found[earlier], found[later]) }
         }
 
         found.append(branch.tips())
@@ -152,6 +170,22 @@ pub fn Tree.forks(self) -> List<Fork> {
 }
 
 pub fn Fork.members(self) -> List<Species> { Tree.fork(self).members() }
+
+// The same fork, with its branches hung another way.
+pub fn Fork.rehung(self, take branches: List<Tree>) -> Fork {
+  proved require branches.size == @branches.size and are_apart(branches)
+  proved require every branch in branches {
+    any own in @branches { same_history(branch, own) }
+  }
+
+  proved require every own in @branches {
+    any branch in branches { same_history(branch, own) }
+  }
+
+  claim same_history(:fork(result), :fork(self))
+
+  Fork { ..self, branches }
+}
 
 pub fn Fork.is_unresolved(self) -> Bool { @branches.size >= 3 }
 
