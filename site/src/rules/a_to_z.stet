@@ -151,12 +151,7 @@ proof fn nothing_else_is_in_the_way(root: Tree) {
   prove every a: Species {
     every b: Species { not precedes(root, a, b) or sorts_before(a, b) }
   } by {
-    no_ties(a, b)
-    one_comes_first(root, a, b)
     leaders_come_first(root, a, b)
-    prove every kin: Species {
-      not is_obstacle(root, Trio { subject: kin, first: a, second: b })
-    }
   }
 }
 

@@ -140,10 +140,6 @@ pub fn Tree.tips(self) -> List<Species> {
           found.has(species) == any earlier in 0..index { holds(fork.branches[earlier], species) }
         }
 
-        invariant every later in 0..found.size {
-          every earlier in 0..later { precedes(self, found[earlier], found[later]) }
-        }
-
         found.append(branch.tips())
       }
 
@@ -182,7 +178,7 @@ pub fn Fork.rehung(self, take branches: List<Tree>) -> Fork {
     any branch in branches { same_history(branch, own) }
   }
 
-  claim same_history(:fork(result), :fork(self))
+  claim same_history(:fork(result), :fork(self)) and identical(result.branches, branches)
 
   Fork { ..self, branches }
 }
