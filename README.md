@@ -26,8 +26,9 @@ It's written in Stet, whose pages are experimental. It has only been tried in Ch
 alphabetical tips on any tree. But if Bika and Hazo share a branch that Dova isn't on, Dova can only
 be printed between them by changing the history, which rule 1 forbids, or by crossing lines, which
 no drawing here does. That's the usual case: only 64 of the 5,040 orders of seven invented lemurs
-can be drawn, so about one such tree in 79 can go from A to Z. On the others, the button sorts each
-fork's branches, and its message says why the row isn't alphabetical.
+can be drawn, so about one such tree in 79 can go from A to Z. So could 42 of 4,000 picks of seven
+from the example. On the others, the button sorts each fork's branches, and its message says why the
+row isn't alphabetical.
 
 ## The rules
 
@@ -202,6 +203,15 @@ tried, those for guessers and for missed habits were within five of these.
 - If the lab's tree has an unresolved fork, every finished drill on it has asked about three species
   on three branches of one fork. That spins reach every order is only tested.
 
+**Rule 10**
+
+- "A to Z" keeps the history, the style and the pressed lemurs. It prints any two species in the
+  same order, however the tree was spun or styled before.
+- The playground holds that the tips run from A to Z only while they do. Otherwise the species that
+  it blames really does come between two that share a branch without it, and then no spins could put
+  the tips in order. Dropping a name's capitals, accents and spaces is only tested, and so are the
+  message's words.
+
 **The drill**
 
 - An answer is recorded once, and only while its question is open.
@@ -231,6 +241,9 @@ no drill asks one.
   generated lab trees too. When a question about relatives catches out measuring, the two lengths
   differ by at least two units.
 - **Reading Newick,** with each refusal and its place, and that a tree reads back from its save.
+- **That "A to Z" reads the right way in each direction,** glides, counts as an order seen and
+  leaves the drill alone, and when its message goes. The message is a status region, but no screen
+  reader was tried. The order is also compared with every spin of every shape of five species.
 - **How many species are drawn,** that they differ from tree to tree, and that their portraits do.
 - **That names are whole and overlap nothing.** That's checked on generated layouts, and in Chromium
   at 390 and 1280 wide, in every direction.
@@ -246,7 +259,7 @@ no drill asks one.
 
 | In site/src | What it has |
 |-|-|
-| rules/ | Trees, Newick, kinship, the false methods, the evidence and the choice of questions, with the claims |
+| rules/ | Trees, Newick, kinship, A to Z, the false methods, the evidence and the choice of questions, with the claims |
 | picture/ | Where each line, portrait and name goes, and how one drawing melts into another |
 | explanation.stet, habits.stet, refusals.stet, words.stet | What the page says |
 | session.stet | The saved drill, which is a seed, any lab tree and the student's steps, and the tree in use |
@@ -256,4 +269,6 @@ It uses Stet's look, icons, tabs, dialog and MultiSelect. It leaves extra/tree_v
 indented outline and not branches that spin, and extra/data_table, since nothing here is a table. It
 also leaves tooltips and shortcuts: every hint is written out so that it shows on a phone, and a
 question has only a few controls to Tab through. The box for Newick is a plain text area and not
-extra/code_view's CodeField, which doesn't wrap, since a tree is usually one very long line.
+extra/code_view's CodeField, which doesn't wrap, since a tree is usually one very long line. The
+message about "A to Z" isn't a toast, since it belongs by the buttons and lasts as long as the
+drawing does.
