@@ -149,20 +149,24 @@ tried, those for guessers and for missed habits were within five of these.
 
 ## What's proved
 
+The proofs cover the rules, and not the screens. It's only tested that a press reaches the right
+rule, that the page draws and says what the rule gave, and that a drill is saved and comes back with
+the same tree and answers. Nor is it proved that a next question or a demonstration is always found.
+
 **Rule 1**
 
 - After any spins and changes of style, a tree has the same species and the same ones descend from
   each ancestor. The closer relative and the smallest complete branch are the same as before, and
   the two drawings are judged to agree. That covers the playground and the demonstrations too.
-- In every drill, a question on a redrawn tree has the history of the question before it. In a
-  comparison that's drawing A, and drawing B has the same species.
+- A question on a redrawn tree has the same history as the question before it. Where there are two
+  drawings, that's true of A, and B has the same species.
 
 **Rule 2**
 
 - A relative is judged closer exactly when it shares an ancestor with the subject that the other
   relative doesn't. Otherwise it's a tie, and the order of the choices makes no difference.
-- The right branch has exactly the species that no common ancestor of the pair leaves out. Two
-  trees are judged to agree exactly when they have the same species and group every three alike.
+- The right branch has exactly the descendants of the pair's most recent common ancestor. Two trees
+  are judged to agree exactly when they have the same species and group every three alike.
 - The species that are asked about are different, and are on the tree, in every question of a drill,
   in a demonstration and in the playground. So every answer in a drill is marked right exactly when
   it's the answer above, and the relative that a demonstration calls closer really is.
@@ -175,9 +179,9 @@ tried, those for guessers and for missed habits were within five of these.
 - A right answer never supports a method, so nobody with fewer than four mistakes has one named.
   Nor is one named while the student has dodged it more than once for every three times that they've
   followed it.
-- A name joins the list that the page may show when the drill reaches the screen about it, and no
-  sooner, and then it stays. That screen comes before the next question or the results. That the
-  screens keep to the list is only tested.
+- A named method gets its own screen before the next question or the results. The drill holds its
+  name back until that screen, and never withdraws it. That no other screen gives the name away is
+  only tested.
 
 **Rule 4**
 
@@ -189,13 +193,13 @@ tried, those for guessers and for missed habits were within five of these.
 - Leaving species out of the lab's tree keeps just the others, and relates any three of them as
   before. With rule 1, that covers the playground and the demonstrations. Reading the pasted text
   into that tree is only tested.
-- Every question of a drill on it draws only its species, related as they are there. So does drawing
-  B, whenever the right answer is that the two agree.
+- Every question on the lab's tree has only the lab's species, related as they are in that tree. The
+  one exception is a drawing B that disagrees with A.
 
 **Rule 7**
 
-- No step changes a drill's tree, and a replayed drill has the tree in its save. That pasting leaves
-  the save alone is only tested.
+- Answering or moving on never changes a drill's tree. That it also outlasts a reload, or the
+  pasting of another tree, is only tested.
 
 **Rule 8**
 
@@ -203,29 +207,34 @@ tried, those for guessers and for missed habits were within five of these.
 - If the lab's tree has an unresolved fork, every finished drill on it has asked about three species
   on three branches of one fork. That spins reach every order is only tested.
 
+**Rule 9**
+
+- No drill asks about two drawings unless they agree or contradict each other. That's because each
+  pair is checked as it's made, and made again if it fails.
+
 **Rule 10**
 
 - "A to Z" keeps the history, the style and the pressed lemurs. It prints any two species in the
   same order, however the tree was spun or styled before.
-- The playground holds that the tips run from A to Z only while they do. Otherwise the species that
-  it blames really does come between two that share a branch without it, and then no spins could put
-  the tips in order. Dropping a name's capitals, accents and spaces is only tested, and so are the
-  message's words.
+- It puts the tips in alphabetical order whenever any spins could, and reports them as in order only
+  while they are. Otherwise, the species that it blames really would split a branch.
+- How names are compared, without their capitals, accents or extra spaces, is only tested. So are
+  the message's words.
 
 **The drill**
 
 - An answer is recorded once, and only while its question is open.
-- No three species are compared twice on one tree.
+- A drill draws a tree for each set of four questions, and no three species are compared twice
+  within a set. On a small lab tree, a later set can have the same species and compare them again.
 - A habit is broken by three right answers in a row to questions that would catch it out, and by
   nothing less. It then stays broken until an answer supports it. Which questions those are depends
   on what each method would answer, which is only tested.
 
-The proofs are about calls that return, so they don't say that a next question is always found.
-They stop at the values in rules/, and say nothing of what a view draws. These are checked on every
-call: that no species is on a tree twice, that a tree has three species to ask about, that a lemur
-pressed in the playground is on its tree, that a demonstration's method is right until the last move
-and then wrong, and rule 9. A comparison that broke it would be drafted again, and it's proved that
-no drill asks one.
+**Checked on every call**
+
+- No species is on a tree twice, and a tree has three species to ask about.
+- A lemur that's pressed in the playground is on its tree.
+- A demonstration's method is right until the last move, and then wrong.
 
 ## What's only tested
 
