@@ -55,3 +55,49 @@ These follow README.md, but could hurt a user.
   Pressing the first button throughout got me "Reading along the tips" in one drill of five.
 - **"A to Z" can't sort most trees,** which is README.md's open question. Its message was true
   wherever I tried it.
+
+## 2027-01-09, a second look, at 7743b82
+
+No wrong mark, changed history, lost drill or panic was found. There's one very small bug. The code
+is the same as above, so those three are still open.
+
+**Tried** on the released site in Chromium, where the first review hadn't looked: whole drills
+answered from the branching that a screen reader is given; ladders and stars of 200 species, on
+which no step took 0.1 s; a 400 KB tree full of comments, and one of 100,000 tips; 28 more odd
+texts; 40 drills at ten window sizes from 320 to 1920 wide, checked for panels that overlap and
+names that run off the screen; dark mode, high contrast and the keyboard; double clicks whose second
+half lands on the next screen; blocked and cleared storage, and saves from other editions; and two
+tabs pressed at the same instant. In 1,440 simulated drills on twelve small or bushy lab trees, a
+student who gave up a method once it was named always had just that one named, and shook it off.
+
+### Bug
+
+1. **A press on an unresolved fork doesn't always send its first branch to the back.**
+   - Input: paste `((P,Q,R),S,T);`, and in the playground press the fork of P, Q and R three times.
+   - Right: README.md says that "each press on an unresolved fork sends its first branch round to
+     the back", so the third press should turn R, P, Q into P, Q, R.
+   - Seen: P, R, Q, with R in the middle. The same sentence promises every order, which the page
+     does reach. Both halves can't be true, so it's probably the sentence that should change.
+
+### For the owner to decide
+
+- **With square lines, two branches of an unresolved fork can meet before they reach its dot.** The
+  results teach "follow two species back toward the root until their lines meet", and a student who
+  does just that is marked wrong. It's the usual way to print such a fork, but nothing on the page
+  says that the whole crossbar is one ancestor.
+  - To see it, set `drill` in localStorage to
+    `{"log":{"seed":2,"steps":[],"lab":"…"},"edition":4}`, with the example tree for the dots. In
+    question 1, Eulemur's line joins that of Propithecus below the dot, and Phaner's comes from
+    above. "Propithecus and Eulemur" gets "Not quite", and is noted as a clue to a shortcut.
+  - In 60 drills on the example, 19 of the 92 ties at an unresolved fork were drawn so that the
+    subject's line met one relative's first. They were in 15 of the drills.
+- **A student who keeps counting forks is never shown two drawings that disagree.** In 200 such
+  drills on invented lemurs, all 800 comparisons agreed, so "They agree" is always a dodge. Of 200
+  students who gave the habit up once it was named, 82 never met a disagreement, against 18 of 200
+  who made no mistakes.
+- **Two presses on "Your tree" lose the lab's tree.** "Fill in the example" overwrites the box, and
+  Undo doesn't bring it back. "Use this tree" then replaces the saved tree without asking. A student
+  who's given a browser with the tree already in it may have no other copy.
+- **Invisible characters, as in text copied from a web page, aren't ignored.** A zero-width space
+  (U+200B) inside a bare `Propithecus` has it drawn as "Propi thecus". `Indri`, and `Indri` with a
+  soft hyphen or a left-to-right mark (U+200E), are accepted as two species that look the same.
