@@ -36,6 +36,56 @@ pub fn painted_length(tab: BrowserTab, tone: Str) -> F64 {
   total
 }
 
+fn paths_in(tab: BrowserTab, group: Str) -> List<List<Spot>> {
+  List.filled_by(tab.count(css("{group} path")), i => {
+    points_of(tab, "{group} path:nth-child({i + 1})")
+  })
+}
+
+fn is_on(point: Spot, path: [Spot]) -> Bool {
+  for i in 1..path.size {
+    (a, b) = (path[i - 1], path[i])
+    along = ((point.x - a.x) * (b.x - a.x) + (point.y - a.y) * (b.y - a.y)) / max(gap(a, b), 0.01)
+    share = (along / max(gap(a, b), 0.01)).clamp(0.0, 1.0)
+    if gap(point, Spot { x: a.x + (b.x - a.x) * share, y: a.y + (b.y - a.y) * share }) < 0.5 {
+      return true
+    }
+  }
+
+  false
+}
+
+const dot_radius = 6.0
+
+// A student follows two lines back until they touch. So wherever two branches of a fork touch,
+// that has to be drawn as the fork: as its dot, or as a crossbar that's as thick and runs on to the
+// dot. No crossbar may take in a second fork.
+pub fn expect_lines_to_meet_at_ancestors(tab: BrowserTab, within: Str) {
+  lines = paths_in(tab, "{within} .lines")
+  crossbars = List.filled_by(tab.count(css("{within} .crossbar")), i => {
+    crossbar = "{within} .crossbar:nth-child({i + 1} of .crossbar)"
+    expect attribute(tab, crossbar, "stroke-width").to_float() == some(2.0 * dot_radius)
+    paths_in(tab, crossbar)
+  })
+
+  for i, line in lines {
+    fork = line[0]
+    own = crossbars.filter(bar => bar.any(path => is_on(fork, path))).flat_map(bar => bar)
+    expect own.all(path => gap(path[0], fork) < 0.2)
+    for other in lines[..i].filter(it => gap(it[0], fork) < 0.2) {
+      shared = line.filter(it => is_on(it, other)) + other.filter(it => is_on(it, line))
+      expect shared.all(it => gap(it, fork) <= dot_radius or own.any(path => is_on(it, path)))
+    }
+  }
+}
+
+// How many forks have three or more lines leaving them.
+pub fn wide_fork_count(tab: BrowserTab, within: Str) -> Int {
+  starts = paths_in(tab, "{within} .lines").map(line => line[0])
+  wide = starts.filter(start => starts.count(it => gap(it, start) < 0.2) >= 3)
+  Set.of(wide.map(start => "{start.x} {start.y}")).size
+}
+
 // What the markup calls a species, ready for a selector.
 pub fn quoted_id(tab: BrowserTab, name: Str) -> Text {
   real = "\"real {name}\""
@@ -43,10 +93,7 @@ pub fn quoted_id(tab: BrowserTab, name: Str) -> Text {
 }
 
 pub fn read_tree(tab: BrowserTab, within: Str) -> Reading {
-  lines = List.filled_by(tab.count(css("{within} .lines path")), i => {
-    points = points_of(tab, "{within} .lines path:nth-child({i + 1})")
-    (points[0], points[points.size - 1])
-  })
+  lines = paths_in(tab, "{within} .lines").map(points => (points[0], points[points.size - 1]))
 
   var lineages = List<Lineage>(), root = Spot { x: 0.0, y: 0.0 }
   for name in tab.texts(css("{within} .lemur > text")) {

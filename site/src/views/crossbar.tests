@@ -1,7 +1,9 @@
 // With square lines, the branches of an unresolved fork leave from different places on one bar.
+import random
 import test_tabs { BrowserTab, css, open_tab }
-import ../playing { give_tree, open_drill, open_lab_drill, play, settle, text_of }
-import ../rules/samples { example }
+import ../playing { answer, give_tree, open_drill, open_lab_drill, play, settle, text_of }
+import ../reading { expect_lines_to_meet_at_ancestors, wide_fork_count }
+import ../rules/samples { bush, example, random_newick }
 
 with test_tabs
 
@@ -14,6 +16,7 @@ test "a tie on a crossbar is drawn, captioned and explained as one ancestor" {
   expect text_of(tab, ".choice")
     == "Propithecus and Phaner | Propithecus and Eulemur | They're equally close"
   expect tab.attribute(css(".tree"), "data-shape") == "square"
+  expect_lines_to_meet_at_ancestors(tab, "#drawing")
   expect tab.count(css(".crossbar")) == 1 and is_captioned(tab)
 
   tab.click("Propithecus and Eulemur")
@@ -73,4 +76,73 @@ test "the results' advice speaks of crossbars if the drill's own tree has an unr
   play(tab, :by_ancestors, 12)
   expect text_of(tab, ".notes").contains("until their lines meet")
   expect text_of(tab, ".notes").contains(sentence) == is_unresolved
+}
+
+// Checks each drawing on the screen, and returns how many crossbars each one has.
+fn expect_honest_drawings(tab: BrowserTab) -> List<Int> {
+  settle()
+  drawings: List<Text> = if tab.is_visible(css("#drawing-a")) {
+    ["#drawing-a", "#drawing"]
+  } else {
+    [".plate"]
+  }
+
+  counts = drawings.map(within => {
+    expect_lines_to_meet_at_ancestors(tab, within)
+    is_square = tab.attribute(css("{within} .tree"), "data-shape") == "square"
+    count = tab.count(css("{within} .crossbar"))
+    expect count == if is_square { wide_fork_count(tab, within) } else { 0 }
+    count
+  })
+
+  expect is_captioned(tab) == (counts.sum() > 0)
+  counts
+}
+
+test "on any tree, in any style, lines only meet at what's drawn as their ancestor" {
+  set_time_limit(120s)
+  var rng = random.new(each(0..8))
+  tab = open_tab("/")
+  tab.set_frame_rate(4)
+  give_tree(tab, "({random_newick(edit rng, 5)},{each("(P,Q)", "P,Q")})")
+  tab.click("Playground")
+  for facing in ["Point right", "Point up", "Point left", "Point down", "Fan out"] {
+    tab.click("Shuffle the picture")
+    tab.click(["Plain", "Lengths", "Fossils"][rng.below(3)])
+    tab.click(facing)
+    for shape in ["Square", "Slanted", "Curved"] {
+      tab.click(shape)
+      _ = expect_honest_drawings(tab)
+    }
+  }
+}
+
+test "so they do on every screen of a drill, whose caption speaks of any crossbar" {
+  set_time_limit(120s)
+  var seen = Set<Text>()
+  for (seed, newick) in [(1, bush), (2, bush), (3, bush), (2, example)] {
+    tab = open_lab_drill(seed, newick)
+    while not tab.is_visible(css("#results")) {
+      counts = expect_honest_drawings(tab)
+      if counts is [(1..), 0] { seen.add("only in A") }
+      if tab.is_visible(css(".story")) {
+        if counts != [0] { seen.add("demonstration") }
+        tab.click(if tab.is_visible("Carry on") { "Carry on" } else { css(".story + button") })
+        continue
+      }
+
+      answer(tab, if tab.count(css(".bead.marked")) < 6 { :by_tips } else { :by_ancestors })
+      expect expect_honest_drawings(tab) == counts
+      is_tie_on_crossbar = text_of(tab, ".reason").contains("So it's a tie.")
+        and tab.count(css(".crossbar.tone-subject")) == 1
+      expect text_of(tab, ".reason").contains(sentence) == is_tie_on_crossbar
+      if is_tie_on_crossbar { seen.add("tie") }
+      tab.click(css(".side > .primary"))
+    }
+
+    _ = expect_honest_drawings(tab)
+    tab.close()
+  }
+
+  expect seen.keys().sorted() == ["demonstration", "only in A", "tie"]
 }
