@@ -72,6 +72,12 @@ from each lemur back to the level of the ancestor. The playground paints the way
 and not what a gauge measures. When two drawings agree and B has extinct branches or is drawn to
 scale, the explanation says why that changes nothing.
 
+With square lines, an unresolved fork's crossbar is drawn as thick as a fork's dot from end to end,
+and all of it takes the color of the fork's letter. The caption then says "A whole crossbar is one
+ancestor", even if only one of two drawings has one. So does the explanation of any tie whose
+species meet on such a crossbar, and the results' advice if the drill's own tree has an unresolved
+fork.
+
 The results give the score on ties, if the drill asked any. Those count among the closer pairs too.
 
 ## Your tree
@@ -243,6 +249,9 @@ the same tree and answers. Nor is it proved that a next question or a demonstrat
   that "the same tree, redrawn" has the same branches in a new order, and that an open question
   can't be spun. Generated layouts are checked for crossed lines and overlapping portraits, and fans
   for room. The marks for a length are measured against the gauge in all 15 styles.
+- **That lines only meet at what's drawn as their ancestor,** a dot or a crossbar, and that a
+  caption speaks of crossbars just when there is one. That's read from random trees in every style,
+  and from every screen of five drills.
 - **What each false method answers,** and that the page shows a name only once it's been earned.
   That includes the playground, and a student with two habits.
 - **That the traps are found.** Each method gets a demonstration on all 1,103 shapes of tree that a

@@ -1,7 +1,7 @@
 // Says why the right answer is right, in words and in marks on the picture.
 import ./picture/marks { Glow, Marks, Tone, flag_on, lines_within, route }
 import ./rules/casebook { Attempt }
-import ./rules/drawing { Detail }
+import ./rules/drawing { Detail, Drawing }
 import ./rules/kinship { Trio, common_branch }
 import ./rules/question { Question }
 import ./rules/species { Species, alphabetical }
@@ -13,7 +13,7 @@ pub data Explanation { text: Text, marks: Marks, other_marks: Marks = Marks {} }
 
 pub fn explain(attempt: Attempt) -> Explanation {
   match attempt.question {
-    :closer(shown, trio) => of_trio(shown.tree, trio)
+    :closer(shown, trio) => of_trio(shown, trio)
     :branch(shown, a, b) => {
       picked = if attempt.answer is :branch(group) { group } else { Set<Species>() }
       of_branch(common_branch(shown.tree, a, b), [a, b], picked)
@@ -44,7 +44,8 @@ pub fn trio_rings(trio: Trio) -> Map<Species, Tone> {
 
 fn ringed(group: [Species], tone: Tone) -> Map<Species, Tone> { Map.of(group, it => (it, tone)) }
 
-pub fn of_trio(tree: Tree, trio: Trio) -> Explanation {
+pub fn of_trio(shown: Drawing, trio: Trio) -> Explanation {
+  tree = shown.tree
   closer = kinship.closer(tree, trio)
   first = (trio.first, Tone.first)
   second = (trio.second, Tone.second)
@@ -65,12 +66,14 @@ pub fn of_trio(tree: Tree, trio: Trio) -> Explanation {
   }
 
   if closer == :tie {
-    marks.flags = flag_on(common_branch(tree, subject, near), "X", :subject)
+    meeting = common_branch(tree, subject, near)
+    marks.flags = flag_on(meeting, "X", :subject)
     var text = "{subject.label()} meets both {near.label()} and {far.label()} at the same ancestor, X. So it's a tie."
     if kinship.is_unresolved(tree, trio) {
       text += " The three are on different branches of one fork, so the tree doesn't show which split off first."
     }
 
+    if meeting is :fork(fork) and shown.has_crossbar_at(fork) { text += " {words.crossbar_rule}" }
     return Explanation { text, marks }
   }
 

@@ -1,4 +1,4 @@
-import ./rules/drawing { Drawing, FossilCount, Stretch }
+import ./rules/drawing { FossilCount, Shape, Stretch }
 import ./rules/samples { initials, parse, trio }
 
 // Its ancestors are 1 at the root, 2 for bdk, 3 for bd and 4 for hj.
@@ -80,11 +80,25 @@ test "an open question's relatives are ringed in the order of the choices" {
 }
 
 test "a tie at an unresolved fork says that the tree doesn't show who split off first" {
-  branch = parse("(b((dh)(jk)m))")
+  branch = Drawing { tree: parse("(b((dh)(jk)m))"), shape: each(Shape.slanted, Shape.curved) }
   expect of_trio(branch, trio("hjm")).text
     == "Hazo meets both Jiro and Mena at the same ancestor, X. So it's a tie. The three are on different branches of one fork, so the tree doesn't show which split off first."
   expect of_trio(branch, trio("hjk")).text
     == "Hazo meets both Jiro and Kely at the same ancestor, X. So it's a tie."
+}
+
+test "a tie says that a crossbar is one ancestor just when that's where its species meet" {
+  shown = Drawing { tree: parse("(b((dh)(jk)m))"), shape: :square }
+  for (initials_asked, is_on_crossbar) in [
+    ("hjm", true),
+    ("hjk", true),
+    ("bjm", false),
+    ("hdm", false),
+    ("hmb", false),
+  ] {
+    text = of_trio(shown, trio(initials_asked)).text
+    expect text.ends_with(" A whole crossbar is one ancestor.") == is_on_crossbar
+  }
 }
 
 test "a drawing that disagrees with the lab's tree is said to be made up" {

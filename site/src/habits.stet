@@ -33,7 +33,7 @@ pub fn measurement(method: Method, amount: Int) -> Text {
 
 // Marks what the method looks at, and the ancestors that it should be looking at.
 pub fn lens(method: Method, shown: Drawing, trio: Trio) -> Marks {
-  var marks = Marks { ..explanation.of_trio(shown.tree, trio).marks, glows: [] }
+  var marks = Marks { ..explanation.of_trio(shown, trio).marks, glows: [] }
   for (relative, tone) in [(trio.second, Tone.second), (trio.first, Tone.first)] {
     is_wide = tone == :second
     match method {

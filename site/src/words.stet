@@ -29,9 +29,18 @@ expect listed([:bika]) == "Bika"
 expect listed([:bika, :dova, :hazo]) == "Bika, Dova and Hazo"
 expect listed([:real("Eulemur, red"), :real("Indri")]) == "“Eulemur, red” and Indri"
 
-// The pasted tree gives only the branching, so a caption owns up to the rest.
-pub fn legend(shown: Drawing) -> Text {
-  "{meaning(shown.detail)}{if shown.tree.is_real() { admission(shown.detail) } else { "" }}"
+pub const crossbar_rule = "A whole crossbar is one ancestor."
+
+// The pasted tree gives only the branching, so a caption owns up to the rest. `beside` is a plain
+// drawing that shares the caption.
+pub fn legend(shown: Drawing, beside: Drawing? = none) -> Text {
+  var text = Text(meaning(shown.detail))
+  if shown.tree.is_real() { text += admission(shown.detail) }
+  if shown.has_crossbar() or (beside is some(other) and other.has_crossbar()) {
+    text += " {crossbar_rule}"
+  }
+
+  text
 }
 
 table meaning(detail: Detail) -> Str {

@@ -23,7 +23,11 @@ pub fn Node.id(self) -> Text {
 }
 
 pub data Line { node: Node, points: List<Point> }
-pub data Joint { key ancestor: Ancestor, at: Point }
+
+// `arms` are the lines that leave a fork. `boldness` is 1 if they make a crossbar and 0 if they
+// don't, and is in between while one swells or fades.
+pub data Joint { key ancestor: Ancestor, at: Point, arms: List<Node>, boldness: F64 }
+
 pub data Tip { key species: Species, face: FaceNumber, portrait: Point, label: Label }
 
 // Which part of a name's lines is at its label's point.
@@ -56,6 +60,14 @@ pub fn Figure.matches(self, other: Figure) -> Bool {
     and @rulers.size == other.rulers.size
 }
 
+// The part of each arm that runs over to its branch's lane, which is all but its last point. A
+// crossbar is made of these, so that it stays on its lines through a glide.
+pub fn Figure.bends_of(self, joint: Joint) -> List<List<Point>> {
+  @lines
+    .filter(line => joint.arms.has(line.node))
+    .map(line => line.points[..line.points.size - 1].list())
+}
+
 // The figure part of the way to another that it matches. A spin mirrors a branch, so moving each
 // point in a straight line looks just like the branch turning round in space.
 pub fn Figure.toward(self, goal: Figure, share: F64) -> Figure {
@@ -66,6 +78,7 @@ pub fn Figure.toward(self, goal: Figure, share: F64) -> Figure {
     joints: pairwise(@joints, goal.joints, (from, to) => Joint {
       ..to,
       at: from.at.toward(to.at, share),
+      boldness: mix(from.boldness, to.boldness, share),
     }),
     tips: pairwise(@tips, goal.tips, (from, to) => Tip {
       ..to,

@@ -69,9 +69,7 @@ pub fn figure_of(shown: Drawing, spans: [Span] = []) -> Figure {
   root = Spot { ..layout.spot_of(shown.tree), age: layout.oldest }
   Figure {
     lines: layout.lines(root, shown.tree, :of_two).sorted_by(line => line.node.id()),
-    joints: shown.tree.forks()
-      .map(fork => Joint { ancestor: fork.ancestor, at: layout.point(layout.spot_of(:fork(fork))) })
-      .sorted_by(joint => joint.ancestor),
+    joints: shown.tree.forks().map(fork => layout.joint(fork)).sorted_by(joint => joint.ancestor),
     tips: members.map(species => layout.tip(species)),
     twigs: members.flat_map(species => layout.twigs(species)),
     rulers: spans.flat_map(span => [layout.ruler(span, span.a), layout.ruler(span, span.b)]),
@@ -128,6 +126,15 @@ fn Layout.lines(self, parent: Spot, branch: Tree, seat: Seat) -> List<Line> {
     + List
       .filled_by(fork.branches.size, i => @lines(spot, fork.branches[i], seat_of(fork, i)))
       .flat_map(it => it)
+}
+
+fn Layout.joint(self, fork: Fork) -> Joint {
+  Joint {
+    ancestor: fork.ancestor,
+    at: @point(@spot_of(:fork(fork))),
+    arms: fork.branches.map(node_of),
+    boldness: if @drawing.has_crossbar_at(fork) { 1.0 } else { 0.0 },
+  }
 }
 
 fn seat_of(fork: Fork, index: Int) -> Seat {

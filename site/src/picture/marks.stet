@@ -25,6 +25,10 @@ pub data Marks {
   spans: List<Span> = [],
 }
 
+pub fn Marks.flag_at(self, ancestor: Ancestor) -> Flag? {
+  @flags.first_where(flag => flag.ancestor == ancestor)
+}
+
 // The lines from one species back to their common ancestor, and out to the other.
 pub fn route(tree: Tree, a: Species, b: Species) -> List<Node> {
   offshoots(kinship.common_branch(tree, a, b)).filter(it => it.has(a) or it.has(b)).map(node_of)

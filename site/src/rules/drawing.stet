@@ -1,7 +1,7 @@
 // One picture of a tree, and the ways to redraw it.
 import ./kinship
 import ./species { Species }
-import ./tree { Ancestor, Tree, same_history }
+import ./tree { Ancestor, Fork, Tree, same_history }
 
 pub const max_stretch = 12
 pub const max_fossils = 3
@@ -47,6 +47,14 @@ pub fn Drawing.after_all(self, moves: [Move]) -> Drawing {
   for move in moves { drawing = drawing.after(move) }
   drawing
 }
+
+// With square lines, the branches of an unresolved fork leave from different places along one bar.
+// Two of them can seem to meet before they reach the others, so the bar is drawn as the ancestor.
+pub fn Drawing.has_crossbar_at(self, fork: Fork) -> Bool {
+  @shape == :square and fork.is_unresolved()
+}
+
+pub fn Drawing.has_crossbar(self) -> Bool { @tree.forks().any(fork => @has_crossbar_at(fork)) }
 
 // How far back a branch's first fork is drawn. A branch is as deep as it's wide, which keeps
 // slanted lines straight and stops them from crossing.

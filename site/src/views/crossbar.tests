@@ -118,9 +118,9 @@ test "on any tree, in any style, lines only meet at what's drawn as their ancest
 }
 
 test "so they do on every screen of a drill, whose caption speaks of any crossbar" {
-  set_time_limit(120s)
+  set_time_limit(180s)
   var seen = Set<Text>()
-  for (seed, newick) in [(1, bush), (2, bush), (3, bush), (2, example)] {
+  for (seed, newick) in [(1, bush), (2, bush), (3, bush), (9, bush), (2, example)] {
     tab = open_lab_drill(seed, newick)
     while not tab.is_visible(css("#results")) {
       counts = expect_honest_drawings(tab)

@@ -164,7 +164,7 @@ pub view Playground(named: [Method]) {
 
 // Only the lemurs that were pressed get rings, so that it's plain which ones to let go.
 fn explain(bench: Bench) -> Explanation {
-  if bench.trio() is some(trio) { return explanation.of_trio(bench.shown.tree, trio) }
+  if bench.trio() is some(trio) { return explanation.of_trio(bench.shown, trio) }
   rings = Map.of(bench.picked, species => (species, Tone.subject))
   [a, b] = bench.picked else return Explanation {
     text: "Press two lemurs to find their most recent common ancestor.",

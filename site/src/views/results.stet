@@ -5,6 +5,7 @@ import ../rules/casebook { Attempt, Casebook, chances, clues }
 import ../rules/drill { Drill }
 import ../rules/method { Method }
 import ../rules/question { Kind }
+import ../words
 import ./ambush_sheet { AmbushSheet }
 import ./clicks { is_deliberate }
 import ./notebook { Bead, Remark }
@@ -40,7 +41,7 @@ pub view Results(run: Drill, on.restart) {
       for method in run.revealed key method {
         <Habit book={run.book} method={method} on.watch={open(:ambush(method))}/>
       }
-      <TheRule/>
+      <TheRule has_unresolved_fork={run.lab is some(given) and given.tree.unresolved_count() > 0}/>
     </section>
   </div>
   <section id="review">
@@ -111,12 +112,13 @@ view Habit(book: Casebook, method: Method, on.watch) {
   </article>
 }
 
-view TheRule() {
+view TheRule(has_unresolved_fork: Bool) {
   <article class="note tone-subject">
     <p class="eyebrow">"What always works"</p>
     <h3>"Find the most recent common ancestor"</h3>
     <p>
       "Follow two species back toward the root until their lines meet. Of two relatives, the one that's met sooner is the closer. If both are met at the same fork, it's a tie."
+      if has_unresolved_fork { " {words.crossbar_rule}" }
     </p>
   </article>
 }

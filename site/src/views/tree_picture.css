@@ -4,6 +4,8 @@ path { fill: none; stroke-linecap: round; stroke-linejoin: round; }
 text { text-anchor: middle; dominant-baseline: central; fill: var(--foreground); }
 
 .lines { stroke: var(--bark); stroke-width: 3.5; }
+.crossbar { stroke: var(--tone); }
+.crossbar.tone-none { stroke: var(--bark); }
 .root { font: italic 16px var(--font-heading); fill: var(--muted-foreground); }
 
 .glow { stroke: color-mix(in srgb, var(--tone) 72%, var(--card)); stroke-width: 11; animation: appear .5s; }

@@ -11,6 +11,7 @@ import ../words
 import ./portrait { Face }
 
 const glide_ms = 900.0
+const dot_radius = 6.0
 
 // A short window shrinks a picture of real names no further than this, so that they can be read.
 const least_scale = 0.68
@@ -59,6 +60,9 @@ pub view TreePicture(
     <g class="lines">
       for line in @figure.lines key line.node.id() { <path d={path(line.points)}/> }
     </g>
+    for joint in @figure.joints if joint.boldness > 0.0 {
+      <Crossbar figure={@figure} joint={joint} flag={marks.flag_at(joint.ancestor)}/>
+    }
     for i, twig in @figure.twigs key i {
       if twig.growth > 0.0 { <Fossil twig={twig}/> }
     }
@@ -66,7 +70,7 @@ pub view TreePicture(
     for joint in @figure.joints {
       <Knot
         joint={joint}
-        flag={marks.flags.first_where(flag => flag.ancestor == joint.ancestor)}
+        flag={marks.flag_at(joint.ancestor)}
         spin_label={if can_spin { spin_label(shown, joint.ancestor) } else { none }}
         on.press={on.spin(joint.ancestor)}
       />
@@ -110,6 +114,16 @@ view Highlights(figure: Figure, marks: Marks) {
   }
 }
 
+// A fork's dot, drawn out to reach all of its branches. It takes the color of the fork's flag.
+view Crossbar(figure: Figure, joint: Joint, flag: Flag?) {
+  <g
+    class="crossbar tone-{flag?.tone.name else "none"}"
+    stroke-width={2.0 * dot_radius * joint.boldness}
+  >
+    for i, bend in figure.bends_of(joint) key i { <path d={path(bend)}/> }
+  </g>
+}
+
 view Fossil(twig: Twig) {
   cross = twig.from.toward(twig.to, 1.35)
 
@@ -141,7 +155,7 @@ view Knot(joint: Joint, flag: Flag?, spin_label: Text?, on.press) {
         <text>{label}</text>
       </g>
     } else {
-      <circle class="dot" r="6"/>
+      <circle class="dot" r={dot_radius}/>
     }
   </g>
 }
