@@ -30,6 +30,9 @@ pub fn give_tree(tab: BrowserTab, newick: Str) {
   tab.click("Use this tree")
 }
 
+// The species that the tab Your tree lists.
+pub fn listed_species(tab: BrowserTab) -> List<Text> { tab.texts(css(".roll li")) }
+
 pub fn text_of(tab: BrowserTab, selector: Str) -> Text { tab.texts(css(selector)).join(" | ") }
 
 // Lets a tree finish gliding.

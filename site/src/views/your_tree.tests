@@ -1,5 +1,5 @@
 import test_tabs { BrowserTab, css, open_tab }
-import ../playing { answer, give_tree, open_drill, play, settle, text_of }
+import ../playing { answer, give_tree, listed_species, open_drill, play, settle, text_of }
 import ../reading { read_tree }
 import ../rules/samples { ladder, untidy_example }
 
@@ -149,4 +149,68 @@ test "a drill on a lab's tree is saved as an edition that the earlier page won't
   tab.store(:local, "drill", "\{\"log\":\{\"seed\":2,\"lab\":\"{text}\"},\"edition\":{edition}}")
   tab.reload()
   expect tab.is_visible("Start the drill")
+}
+
+fn notice(tab: BrowserTab) -> Text { text_of(tab, ".labels[role=status]") }
+
+test "a species that a missing comma has made a label is named, and the rest are listed" {
+  tab = open_tab("/")
+  give_tree(tab, "((Indri,Avahi,Lemur) Mirza,Phaner,Varecia);")
+  five: List<Text> = ["Avahi", "Indri", "Lemur", "Phaner", "Varecia"]
+  expect listed_species(tab) == five
+  expect notice(tab)
+    == "“Mirza” was read as a fork's label, and ignored. If it's a species, put a comma before it."
+
+  tab.reload()
+  tab.click("Your tree")
+  expect listed_species(tab) == five
+}
+
+test "labels are named for the text that was accepted last, unless they're numbers" {
+  tab = open_tab("/")
+  give_tree(tab, "((Indri,Avahi,Lemur) 98,Phaner,Varecia);")
+  expect listed_species(tab).size == 5 and notice(tab) == ""
+
+  give_tree(tab, "(((Indri)Émile,(Avahi)' b, c',(Lemur)0.9)Émile,(Phaner)'#1',Varecia)the_root;")
+  three = "“Émile”, “b, c” and “the root” were read as forks' labels, and ignored. If one is a species, put a comma before it."
+  expect notice(tab) == three
+  give_tree(tab, "((P,Q)R")
+  expect notice(tab) == three
+  give_tree(tab, "((Indri,Avahi,Lemur),Phaner,Varecia);")
+  expect notice(tab) == ""
+}
+
+test "the labels of a tree that's no longer in use aren't named" {
+  tab = open_tab("/")
+  give_tree(tab, "((Indri,Avahi,Lemur) Mirza,Phaner,Varecia);")
+  expect notice(tab).contains("Mirza")
+  (saved, count) = each((`{"lab":"((P,Q,R),S,T);"}`, 5), ("\{}", 0))
+  tab.store(:local, "tree", saved)
+  expect notice(tab) == "" and listed_species(tab).size == count
+}
+
+test "the list shows what decimal commas and double quotes did, from A to Z" {
+  (text, listed) = each(
+    ("((A:0,5,B:0,3,C:0,2):0,1,D:1,E:1);", "1 | 2 | 3 | 5 | A | B | C | D | E"),
+    ("((Varecia,aye-aye,Indri),Mirza,Avahi);", "Avahi | aye-aye | Indri | Mirza | Varecia"),
+    (`((A,"B, b",C),D,'E, e');`, `"B | A | b" | C | D | E, e`),
+    ("((lémur,Zebu,lemur),Éulemur,Lemur);", "Éulemur | Lemur | lemur | lémur | Zebu"),
+  )
+  tab = open_tab("/")
+  give_tree(tab, text)
+  expect listed_species(tab).join(" | ") == listed
+}
+
+test "200 names of 30 characters are listed apart on a phone, beside a long label" {
+  set_time_limit(120s)
+  tab = open_tab("/")
+  tab.resize(390, 800)
+  stem = each("Microcebus_mittermeieri_MM", "W".repeat(26))
+  give_tree(tab, ladder(200).replace("Microcebus_mittermeieri_MM", stem) + "W".repeat(200))
+  expect listed_species(tab).size == 200 and notice(tab).contains("W".repeat(200))
+  expect not tab.overflows_horizontally(css("html"))
+  boxes = tab.bounding_boxes(css(".roll li"))
+  for i, box in boxes {
+    expect box.x + box.width <= 390.0 and not boxes[..i].any(other => other.overlaps(box))
+  }
 }
