@@ -1,7 +1,9 @@
+import random
 import test_tabs { BrowserTab, css, open_tab }
+import unicode
 import ../playing { answer, give_tree, listed_species, open_drill, play, settle, text_of }
 import ../reading { read_tree }
-import ../rules/samples { ladder, untidy_example }
+import ../rules/samples { ladder, random_newick, untidy_example }
 
 with test_tabs
 
@@ -213,4 +215,44 @@ test "200 names of 30 characters are listed apart on a phone, beside a long labe
   for i, box in boxes {
     expect box.x + box.width <= 390.0 and not boxes[..i].any(other => other.overlaps(box))
   }
+}
+
+// The words of a text, without Newick's punctuation or a notice's.
+fn words_in(text: Str) -> List<Text> {
+  unicode.split_where(text, c => not unicode.is_word_char(c)).map(word => Text(word))
+}
+
+test "whichever comma is lost, the text is refused or every name in it is on the screen" {
+  set_time_limit(120s)
+  var rng = random.new(each(0..8))
+  whole = "({random_newick(edit rng, 6)},{random_newick(edit rng, 3, first: 6)})"
+  text = whole.chars.list().map(c => if c.is_digit() { "s{c}" } else { "{c}" }).join("")
+  tab = open_tab("/")
+  var accepted = 0
+  for at in 0..text.size {
+    if text[at] != ',' { continue }
+    give_tree(tab, "{text[..at]} {text[at + 1..]}")
+    if tab.is_visible(css("[role=alert].danger")) { continue }
+    accepted += 1
+    shown = words_in("{listed_species(tab).join(" ")} {notice(tab)}")
+    for number in 0..9 { expect shown.count(word => word == "s{number}") == 1 }
+  }
+
+  expect accepted > 0
+}
+
+test "new drills draw on every species that's listed, and on no other" {
+  set_time_limit(120s)
+  tab = open_drill(2)
+  give_tree(tab, each("((A:0,5,B:0,3,C:0,2):0,1,D:1,E:1);", "((P,Q,R) S,(T U,V),'W, w',X)"))
+  listed = Set.of(listed_species(tab))
+  tab.click("Drill")
+  var drawn = Set<Text>()
+  for _ in 0..20 {
+    tab.click("Start over")
+    tab.click("Yes, start over")
+    for name in tab.texts(css("#drawing .lemur > text")) { drawn.add(name) }
+  }
+
+  expect drawn == listed
 }
