@@ -93,6 +93,9 @@ the playground until it's replaced, or the user goes back to invented lemurs.
 - Malformed text, text after the tree, a nameless tip and a repeated name are refused, and so is a
   tree that's outside the limits below. A refusal says what's wrong and where, and changes neither
   the pasted text nor the tree in use.
+- While a tree is in use, the tab lists all its species, in the order that "A to Z" gives names.
+  When a text is accepted, it also names any ignored labels on forks that begin with a letter. That
+  notice goes with a reload, with the next accepted text, or with the tree.
 - Each of a drill's trees shows 5, 6 or 7 of the species, or all if there are fewer, chosen afresh.
   The playground starts with up to seven, and any three to seven can be chosen.
 - Portraits, lengths and extinct branches are made up, and the captions say so.
@@ -133,6 +136,11 @@ to right. The style and the pressed lemurs stay, and the order counts as one tha
 A pasted tree has 5 to 200 species, with names of up to 30 characters. It needs a complete branch of
 three or more besides the whole.
 
+- **A slip that leaves good Newick isn't refused,** since the text can't settle what was meant, so
+  check the list of species. With a comma missing, `(A,B) C` has C as a fork's label, and `A B` is
+  one name. Decimal commas, as in `A:0,5`, add a species called 5. Double quotes don't quote, so
+  `"B, b"` is two species. A lost name that doesn't begin with a letter is only missing from the
+  list, and a bracket in the wrong place doesn't show there at all.
 - A long name takes up to three lines, and runs up or down the page when the tree does. A word of
   more than about 18 letters is broken across lines. Room for a name is estimated for a wide serif
   font, and not measured, so a few very wide symbols could overrun it.

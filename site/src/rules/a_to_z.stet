@@ -25,6 +25,14 @@ spec fn place(species: Species) -> (Str, Str, Bool) {
 
 pub spec fn sorts_before(a: Species, b: Species) -> Bool { place(a) < place(b) }
 
+// All of a tree's species from A to Z, whether or not its tips could be printed in that order.
+pub fn roll_of(root: Tree) -> List<Species> {
+  claim every species: Species { result.has(species) == holds(root, species) }
+  claim every i in 1..result.size { sorts_before(result[i - 1], result[i]) }
+
+  root.tips().sorted_by(rank)
+}
+
 // Every tip's name sorts before those that are printed after it.
 pub spec fn runs_a_to_z(root: Tree) -> Bool {
   every a: Species {

@@ -29,10 +29,20 @@ data Bracket { offset: Size, branches: List<Tree> = [] }
 
 const punctuation = ascii_set("()[]':;,")
 
-// It doesn't recurse, since there's no limit on the brackets round a single branch. Those take no
-// ancestor's number, so a tree is the same value however it was written.
-pub fn read(text: Str) -> Tree {
+pub fn read(text: Str) -> Tree { parse(text).0 }
+
+// The labels on forks that `read` passes over, if they begin with a letter. Such a one may be a
+// species that has lost its comma, where others are usually figures of support.
+pub fn read_worded_labels(text: Str) -> List<Text> {
+  parse(text).1.keys().filter(label => label.chars.list().first().map(unicode.is_letter) == true)
+}
+
+// Returns the tree and its forks' labels. It doesn't recurse, since there's no limit on the
+// brackets round a single branch. Those take no ancestor's number, so a tree is the same value
+// however it was written.
+fn parse(text: Str) -> (Tree, Set<Text>) {
   var input = scan.new(text), open = List<Bracket>(), names = Set<Text>(), forks = 0
+  var labels = Set<Text>()
   skip_blanks(edit input)
   if input.is_at_end() { fail here(input, :no_text) }
   if input.peek() != some('(') { fail here(input, :no_opening_bracket) }
@@ -49,7 +59,7 @@ pub fn read(text: Str) -> Tree {
       skip_length(edit input)
       if open.is_empty() {
         expect_end(edit input)
-        return branch
+        return (branch, labels)
       }
 
       expect_more(input, open)
@@ -60,7 +70,7 @@ pub fn read(text: Str) -> Tree {
       Bracket { branches, .. } = take open.remove(open.size - 1)
       if branches.size > 1 { forks += 1 }
       branch = tree.join(forks, branches)
-      _ = read_name(edit input)
+      labels.add(single_spaced(read_name(edit input)))
     }
 
     skip_blanks(edit input)

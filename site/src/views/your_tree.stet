@@ -1,8 +1,10 @@
 // Takes the lab's own tree, in place of invented lemurs.
 import ../refusals
+import ../rules/a_to_z
 import ../rules/lab { LabTree, min_species }
 import ../rules/newick { max_name_length, max_species }
 import ../session
+import ../words
 
 const example = "(Daubentonia,((Varecia,(Eulemur,(Lemur,(Hapalemur,Prolemur)))),(Indri,(Avahi,Propithecus)),(Lepilemur,(Phaner,(Cheirogaleus,(Allocebus,(Mirza,Microcebus)))))));"
 
@@ -11,6 +13,11 @@ var pasted = session.tree_in_use.map(given => newick.write(given.tree)) else ""
 
 // Why the text was refused, until it's changed.
 var complaint: Text? = none
+
+// The tree from the text that was accepted last, and the labels to name while it's in use.
+data Accepted { lab: LabTree, labels: List<Text> }
+
+var latest: Accepted? = none
 
 fn fill(text: Str) { (@pasted, @complaint) = (text, none) }
 
@@ -21,7 +28,9 @@ fn submit() {
   }
 
   @complaint = none
+  labels = newick.read_worded_labels(@pasted) catch _ { panic("the text has just been read") }
   session.use_tree(given)
+  @latest = Accepted { lab: given, labels }
 }
 
 fn go_back() {
@@ -55,13 +64,23 @@ pub view YourTree() {
     <div class="side">
       <section class="in-use">
         <p id="in-use" role="status" tabindex="-1">{report(session.tree_in_use)}</p>
+        <div class="labels" role="status">
+          if @latest is some(Accepted { lab, labels })
+              and session.tree_in_use == some(lab)
+              and not labels.is_empty() {
+            <p class="alert warning">{name_labels(labels)}</p>
+          }
+        </div>
         if session.current is some(run) and run.lab != session.tree_in_use {
           <p class="kept">
             "The drill that you've begun keeps its own tree. Start a new one to change over."
           </p>
         }
-        if session.tree_in_use is not none {
+        if session.tree_in_use is some(given) {
           <button on.click={go_back()}>"Go back to invented lemurs"</button>
+          <ul class="roll" aria-label="The species on your tree">
+            for species in a_to_z.roll_of(given.tree) key species { <li>{species.label()}</li> }
+          </ul>
         }
       </section>
       <ul class="muted">
@@ -85,4 +104,13 @@ fn report(lab: LabTree?) -> Text {
   given = lab else return "New drills and the playground use invented lemurs."
   forks = given.tree.unresolved_count().with_noun("unresolved fork", "unresolved forks")
   "New drills and the playground use your tree, which has {given.tree.tip_count()} species and {forks}."
+}
+
+fn name_labels(labels: [Text]) -> Text {
+  named = words.in_a_row(labels.map(label => "“{label}”"))
+  if labels.size == 1 {
+    return "{named} was read as a fork's label, and ignored. If it's a species, put a comma before it."
+  }
+
+  "{named} were read as forks' labels, and ignored. If one is a species, put a comma before it."
 }
