@@ -256,3 +256,47 @@ test "new drills draw on every species that's listed, and on no other" {
 
   expect drawn == listed
 }
+
+fn question(tab: BrowserTab) -> Text { text_of(tab, "dialog") }
+
+test "the page asks before the tree in use is removed or replaced, and only then" {
+  tab = open_tab("/")
+  give_tree(tab, "((P,Q,R),S,T);")
+  tab.click("Go back to invented lemurs")
+  expect question(tab).contains("The tree in use, which has 5 species, will be forgotten.")
+  tab.click("Cancel")
+  tab.reload()
+  tab.click("Your tree")
+  expect listed_species(tab) == ["P", "Q", "R", "S", "T"]
+
+  tab.click("Fill in the example")
+  tab.click("Use this tree")
+  expect question(tab).contains("The tree in use, which has 5 species, will be forgotten.")
+  tab.click("Yes, forget it")
+  expect listed_species(tab).size == 15
+
+  tab.click("Use this tree")
+  expect question(tab) == ""
+  tab.type("Newick text", "((P,Q")
+  tab.click("Use this tree")
+  expect question(tab) == ""
+  expect text_of(tab, "[role=alert].danger")
+    == "Line 1, column 2, after “(”: This bracket isn't closed."
+
+  tab.click("Go back to invented lemurs")
+  expect question(tab).contains("15 species")
+  tab.click("Yes, forget it")
+  expect text_of(tab, "#in-use") == invented and tab.is_focused(css("#in-use"))
+}
+
+test "a yes is only for the tree that was asked about" {
+  tab = open_with_example()
+  tab.type("Newick text", "((A,B,C),D,E)")
+  tab.click(each("Use this tree", "Go back to invented lemurs"))
+  expect question(tab).contains("15 species")
+  give_tree(open_tab("/"), "((P,Q,R),S,T)")
+  tab.click("Yes, forget it")
+  tab.reload()
+  tab.click("Your tree")
+  expect listed_species(tab) == ["P", "Q", "R", "S", "T"]
+}
