@@ -13,6 +13,11 @@ table Section | label: Str {
   your_tree   | "Your tree"
 }
 
+// No press removes or replaces the tree in use, unless a question has been answered with a yes.
+claim before session.use_tree(lab) {
+  session.tree_in_use is none or session.tree_in_use == lab or dialog.confirm returned true
+}
+
 var section = Section.drill
 
 view Page() {

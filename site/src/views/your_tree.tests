@@ -300,3 +300,33 @@ test "a yes is only for the tree that was asked about" {
   tab.click("Your tree")
   expect listed_species(tab) == ["P", "Q", "R", "S", "T"]
 }
+
+test "whatever is in the box, no button loses the tree unasked, and a no changes nothing" {
+  set_time_limit(120s)
+  (text, is_another_tree) = each(
+    ("((P,Q,R)Lost,S,T)", false),
+    (" [again] (((P:1,'Q',R)98),S,T);", false),
+    ("((P,Q,R),S,U)Lost", true),
+    ("((P,Q,S),R,T)", true),
+    ("(T,S,(P,Q,R))", true),
+    ("((P,Q,R),S)", false),
+    ("", false),
+  )
+  tab = open_tab("/")
+  give_tree(tab, "((P,Q,R)Lost,S,T)")
+  saved = tab.stored(:local, "tree")
+  for label in tab.texts(css("main button")) {
+    tab.type("Newick text", text)
+    before = text_of(tab, ".in-use")
+    tab.click(label)
+    would_lose_it = label.starts_with("Go back") or (label == "Use this tree" and is_another_tree)
+    expect question(tab).contains("5 species") == would_lose_it
+    if would_lose_it {
+      if each(true, false) { tab.click("Cancel") } else { tab.press("escape") }
+      expect question(tab) == "" and text_of(tab, ".in-use") == before
+      expect tab.value("Newick text") == text
+    }
+
+    expect tab.stored(:local, "tree") == saved
+  }
+}
