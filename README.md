@@ -93,6 +93,9 @@ the playground until it's replaced, or the user goes back to invented lemurs.
 - Malformed text, text after the tree, a nameless tip and a repeated name are refused, and so is a
   tree that's outside the limits below. A refusal says what's wrong and where, and changes neither
   the pasted text nor the tree in use.
+- The page asks before the tree in use is removed or replaced, and says how many species it has.
+  Cancel or Escape changes nothing, and nor does a yes if another tab has changed the tree
+  meanwhile. It doesn't ask if no tree is in use, if the text is refused, or if it gives that tree.
 - While a tree is in use, the tab lists all its species, in the order that "A to Z" gives names.
   When a text is accepted, it also names any ignored labels on forks that begin with a letter. That
   notice goes with a reload, with the next accepted text, or with the tree.
@@ -108,6 +111,8 @@ The ticket left these open, and they were decided this way:
   bare name can't have a quote in it. A length has to be a number, and comments can be nested.
 - Only the branching and the names are kept, so after a reload the box shows the tree without its
   lengths or comments.
+- A text gives the tree in use if it has the same names and branches in the same order, whatever its
+  lengths, labels or comments. The order is saved too, so the page asks about a spun copy.
 - Each press on an unresolved fork sends its first branch round to the back, and pressing on goes
   through every order. A fork of two turns its whole branch over, as on an invented tree.
 - A drill's first tie is at an unresolved fork, if the tree has one, and it comes by question 10.

@@ -28,6 +28,12 @@ pub fn give_tree(tab: BrowserTab, newick: Str) {
   tab.type("Newick text", "")
   tab.paste("Newick text", newick)
   tab.click("Use this tree")
+  if tab.is_visible("Yes, forget it") { tab.click("Yes, forget it") }
+}
+
+pub fn give_up_tree(tab: BrowserTab) {
+  tab.click("Go back to invented lemurs")
+  tab.click("Yes, forget it")
 }
 
 // The species that the tab Your tree lists.

@@ -1,7 +1,7 @@
 import test_tabs { BrowserTab, css, open_tab, wait }
 import ../playing {
-  Way, compare, give_tree, open_drill, open_lab_drill, play, play_to_naming, settle, text_of,
-  watch_ambush,
+  Way, compare, give_tree, give_up_tree, open_drill, open_lab_drill, play, play_to_naming, settle,
+  text_of, watch_ambush,
 }
 import ../reading { Reading, expect_legible, read_tree }
 import ../rules/samples { example, untidy_example }
@@ -324,7 +324,7 @@ test "the playground follows the tree in use, over a reload and from another tab
   other = open_tab("/")
   give_tree(other, "((P,Q,R),S,T)")
   expect branching(tab) == "((P, Q, R), S, T)"
-  other.click("Go back to invented lemurs")
+  give_up_tree(other)
   expect tab.count(css("[data-species^=real], #species")) == 0 and tab.count(css(".lemur")) == 7
 }
 

@@ -1,4 +1,5 @@
 // Takes the lab's own tree, in place of invented lemurs.
+import widgets/dialog
 import ../refusals
 import ../rules/a_to_z
 import ../rules/lab { LabTree, min_species }
@@ -29,13 +30,30 @@ fn submit() {
 
   @complaint = none
   labels = newick.read_worded_labels(@pasted) catch _ { panic("the text has just been read") }
-  session.use_tree(given)
-  @latest = Accepted { lab: given, labels }
+  if await change_tree(given) { @latest = Accepted { lab: given, labels } }
 }
 
 fn go_back() {
-  session.use_tree(none)
-  Window.focus("in-use")
+  if await change_tree(none) { Window.focus("in-use") }
+}
+
+// Asks first if that would lose a tree, and returns whether it was done.
+fn change_tree(lab: LabTree?) -> Bool {
+  seen = copy session.tree_in_use
+  if seen is some(given) and seen != lab {
+    is_sure = await dialog.confirm(
+      if lab is none { "Go back to invented lemurs?" } else { "Replace your tree?" },
+      detail: "The tree in use, which has {given.tree.tip_count()} species, will be forgotten.",
+      accept: "Yes, forget it",
+      is_destructive: true,
+    )
+
+    // Another tab may have put in a tree meanwhile, which the question wasn't about.
+    if not is_sure or session.tree_in_use != seen { return false }
+  }
+
+  session.use_tree(lab)
+  true
 }
 
 pub view YourTree() {
@@ -44,7 +62,7 @@ pub view YourTree() {
       <p class="eyebrow">"Your tree"</p>
       <h2>"Drill on the lab's own tree"</h2>
     </header>
-    <form class="plate" on.submit={submit()}>
+    <form class="plate" on.submit={await submit()}>
       <label>
         "Newick text"
         <textarea
@@ -77,7 +95,7 @@ pub view YourTree() {
           </p>
         }
         if session.tree_in_use is some(given) {
-          <button on.click={go_back()}>"Go back to invented lemurs"</button>
+          <button on.click={await go_back()}>"Go back to invented lemurs"</button>
           <ul class="roll" aria-label="The species on your tree">
             for species in a_to_z.roll_of(given.tree) key species { <li>{species.label()}</li> }
           </ul>

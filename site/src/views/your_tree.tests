@@ -1,7 +1,9 @@
 import random
 import test_tabs { BrowserTab, css, open_tab }
 import unicode
-import ../playing { answer, give_tree, listed_species, open_drill, play, settle, text_of }
+import ../playing {
+  answer, give_tree, give_up_tree, listed_species, open_drill, play, settle, text_of,
+}
 import ../reading { read_tree }
 import ../rules/samples { ladder, random_newick, untidy_example }
 
@@ -37,7 +39,7 @@ test "the example is read, and is in use after a reload until it's replaced or g
   give_tree(tab, ladder(200))
   expect text_of(tab, "#in-use") == in_use("200 species and 0 unresolved forks")
 
-  tab.click("Go back to invented lemurs")
+  give_up_tree(tab)
   tab.reload()
   expect text_of(tab, ".pitch").contains("questions about invented lemurs.")
   tab.click("Your tree")
@@ -99,7 +101,7 @@ test "a drill keeps the tree that it began with, whatever is pasted or removed" 
   expect text_of(tab, "main") == before
 
   tab.click("Your tree")
-  tab.click("Go back to invented lemurs")
+  give_up_tree(tab)
   tab.reload()
   expect text_of(tab, "main") == before
 
@@ -261,7 +263,10 @@ fn question(tab: BrowserTab) -> Text { text_of(tab, "dialog") }
 
 test "the page asks before the tree in use is removed or replaced, and only then" {
   tab = open_tab("/")
-  give_tree(tab, "((P,Q,R),S,T);")
+  tab.click("Your tree")
+  tab.type("Newick text", "((P,Q,R),S,T);")
+  tab.click("Use this tree")
+  expect question(tab) == ""
   tab.click("Go back to invented lemurs")
   expect question(tab).contains("The tree in use, which has 5 species, will be forgotten.")
   tab.click("Cancel")
