@@ -33,7 +33,7 @@ pub const crossbar_rule = "A whole crossbar is one ancestor."
 
 // The pasted tree gives only the branching, so a caption owns up to the rest. `beside` is a plain
 // drawing that shares the caption.
-pub fn legend(shown: Drawing, beside: Drawing? = none) -> Text {
+pub fn legend(shown: Drawing, beside: read Drawing? = none) -> Text {
   var text = Text(meaning(shown.detail))
   if shown.tree.is_real() { text += admission(shown.detail) }
   if shown.has_crossbar() or (beside is some(other) and other.has_crossbar()) {

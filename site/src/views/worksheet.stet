@@ -75,7 +75,7 @@ pub view Worksheet(
         </div>
       </div>
       <figcaption>
-        drawing_a: Drawing? = if question is :agree(one, _) { one } else { none }
+        drawing_a: read Drawing? = if question is :agree(one, _) { one } else { none }
         <span>{words.legend(spinnable(question, @scribbles), beside: drawing_a)}</span>
         if attempt is not none {
           <span>"Press a fork to spin it. The answer won't change."</span>
