@@ -1,6 +1,6 @@
 // Presses in a tab that has missed what another one saved.
 import test_tabs { BrowserTab, css, open_tab }
-import ./playing { give_tree, listed_species, open_drill, text_of }
+import ./playing { answer, give_tree, listed_species, open_drill, play, text_of }
 
 with test_tabs
 
@@ -56,4 +56,88 @@ test "a tab that has missed a tree doesn't start a drill on the one before" {
   expect tab.stored(:local, "drill") is none
   tab.click("Start the drill")
   expect tab.texts(css("#drawing .lemur > text")) == ["P", "Q", "R", "S", "T"]
+}
+
+type Screen = welcome | question | explanation | demonstration | results | your_tree
+
+fn saves(tab: BrowserTab) -> (Text?, Text?) {
+  (tab.stored(:local, "drill"), tab.stored(:local, "tree"))
+}
+
+// Goes as far toward the screen as a save can keep.
+fn open_at(screen: Screen) -> BrowserTab {
+  tab = if screen == :welcome { open_tab("/") } else { open_drill(2) }
+  tab.store(:local, "tree", `{"lab":"((A,B,C),D,E);"}`)
+  match screen {
+    :explanation => answer(tab, :by_tips)
+    :demonstration => play(tab, :by_tips, 4)
+    :results => play(tab, :by_ancestors, 12)
+    :welcome | :question | :your_tree => {}
+  }
+
+  tab
+}
+
+fn return_to(tab: BrowserTab, screen: Screen, saved: (Text?, Text?)) {
+  tab.store(:local, "drill", saved.0)
+  tab.store(:local, "tree", saved.1)
+  tab.reload()
+  if screen == :demonstration {
+    for _ in 0..3 { tab.click(css(".story + button")) }
+  } else if screen == :your_tree {
+    tab.click("Your tree")
+    tab.click("Fill in the example")
+  }
+}
+
+fn press_and_agree(tab: BrowserTab, label: Str) {
+  tab.click(css("main button", text: label))
+  for agreement in tab.texts(css("dialog button")).filter(it => it.starts_with("Yes")) {
+    tab.click(agreement)
+  }
+}
+
+// What the tab shows of the two saves.
+fn knowledge(tab: BrowserTab) -> Text {
+  tab.click("Drill")
+  drill = text_of(tab, ".eyebrow, .bead")
+  tab.click("Your tree")
+  "{drill} {listed_species(tab).join(" ")}"
+}
+
+test "on any screen, each press that would save is dropped if a change was missed, and catches up" {
+  set_time_limit(180s)
+  screen = each(Screen.all)
+  tab = open_at(screen)
+  seen = saves(tab)
+  return_to(tab, screen, seen)
+  saving = tab.texts(css("main button:enabled")).filter(label => {
+    return_to(tab, screen, seen)
+    press_and_agree(tab, label)
+    saves(tab) != seen
+  })
+
+  expect not saving.is_empty()
+
+  // The third is from a later edition, which this page can't read.
+  missed: List<(Text, Text?)> = [
+    ("drill", at_question_2),
+    ("drill", if screen == :welcome { `{"log":{"seed":2},"edition":2}` } else { none }),
+    ("drill", `{"log":{"seed":2},"edition":9}`),
+    ("tree", five_species),
+    ("tree", "\{}"),
+  ]
+  for label in saving {
+    for (key, text) in missed {
+      return_to(tab, screen, seen)
+      tab.store(:local, key, text, is_heard: false)
+      elsewhere = saves(tab)
+      press_and_agree(tab, label)
+      expect (label, saves(tab)) == (label, elsewhere)
+
+      caught_up = knowledge(tab)
+      tab.reload()
+      expect (label, caught_up) == (label, knowledge(tab))
+    }
+  }
 }
