@@ -48,7 +48,9 @@ row isn't alphabetical.
    may point to a shortcut, without naming it, and never that the student saw through it.
 5. **Saved answers are never marked against other questions than those that they were given to.** A
    drill from an earlier edition of the rules doesn't open, and the welcome screen says that it must
-   be started again. A tab that has missed another's changes catches up, and drops that one press.
+   be started again. A tab that has missed another's changes, to the drill or to the tree, catches
+   up and drops that one press. That goes for every press that would save either. A yes to "Start
+   over?" is dropped too, if another tab has changed the drill while the question was open.
 6. **However species are left out, spun or restyled, any three are related exactly as in the pasted
    tree.** The only exception is a drawing B that disagrees, and its explanation says that it was
    made up.
@@ -151,6 +153,8 @@ three or more besides the whole.
   font, and not measured, so a few very wide symbols could overrun it.
 - A species usually keeps its portrait from one tree to the next, but there are only ten of them.
 - The playground's choice of species isn't saved.
+- A tab whose last save failed, as when storage is full, goes on with what it couldn't save. It
+  doesn't overwrite what another tab saves meanwhile, but only catches up once it's reloaded.
 
 The figures below are from simulated students, on invented lemurs. On three lab trees that were
 tried, those for guessers and for missed habits were within five of these.

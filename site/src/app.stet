@@ -18,6 +18,13 @@ claim before session.use_tree(lab) {
   session.tree_in_use is none or session.tree_in_use == lab or dialog.confirm returned true
 }
 
+// No press saves anything until it has read both saves again, and found that the tab missed
+// nothing.
+claim before Storage.set(_, _, _) { session.catch_up returned false }
+
+// These check that at the last moment, with no wait in between.
+claim never uses Storage.set except [session.start, session.take_step, session.use_tree]
+
 var section = Section.drill
 
 view Page() {

@@ -30,16 +30,24 @@ fn read_save(text: Str) -> Saved? {
 pub live is_outdated =
   @saved.value.edition < edition_for(@saved.value.log) and @saved.value.log is not none
 
-pub live current: Drill? = if @is_outdated { none } else { @saved.value.log?.replay() }
+// The slot goes on holding the last drill when another tab saves one that it can't read.
+live is_superseded = @saved.is_unreadable and not @saved.has_failed
 
-pub fn start() {
-  log = Log { seed: u32(Random.below(1 << 32)), lab: @tree_in_use }
-  @saved.set(Saved { log, edition: edition_for(log) })
+pub live current: Drill? = if @is_outdated or @is_superseded {
+  none
+} else {
+  @saved.value.log?.replay()
 }
 
-// A tab can miss what another one saves. Its step was meant for the drill that it shows, so it then
-// just catches up.
+pub fn start() {
+  if catch_up() { return }
+  log = Log { seed: u32(Random.below(1 << 32)), lab: @tree_in_use }
+  fresh = Saved { log, edition: edition_for(log) }
+  @saved.change(it => it = copy fresh)
+}
+
 pub fn take_step(step: Step) {
+  if catch_up() { return }
   shown = @saved.value
   @saved.change(it => {
     if it == shown and edit it.log is some(log) { log.steps.push(step) }
@@ -54,4 +62,23 @@ live saved_tree = storage.slot("tree", SavedTree {})
 // What supplies new drills and the playground. It's none for invented lemurs.
 pub live tree_in_use: LabTree? = @saved_tree.value.lab
 
-pub fn use_tree(lab: LabTree?) { @saved_tree.set(SavedTree { lab }) }
+// Returns false if the press was dropped.
+pub fn use_tree(lab: LabTree?) -> Bool {
+  if catch_up() { return false }
+  @saved_tree.change(it => it.lab = copy lab)
+  true
+}
+
+// What this tab knows of the two saves. One that it can't read has the same value as none at all.
+live known = (@saved.value, @saved.is_unreadable, @saved_tree.value, @saved_tree.is_unreadable)
+
+// A tab can miss what another one saves. This reads both saves again, and returns whether it had.
+// A press is meant for what its tab showed, so it's then dropped. A slot whose last save failed
+// isn't read again, so saves go through `change`, which then won't erase another tab's, as `set`
+// would.
+pub fn catch_up() -> Bool {
+  shown = copy @known
+  @saved.read_again()
+  @saved_tree.read_again()
+  @known != shown
+}

@@ -141,3 +141,36 @@ test "on any screen, each press that would save is dropped if a change was misse
     }
   }
 }
+
+test "a tab that can't save isn't taken to have fallen behind" {
+  tab = open_tab("/")
+  tab.set_frame_rate(4)
+  tab.store(:local, "drill", each(at_question_2, `{"log":{"seed":2},"edition":9}`))
+  tab.store(:local, "tree", five_species)
+  tab.set_storage_full(true)
+  give_tree(tab, "((Avahi,Indri,Lemur),Mirza,Phaner)")
+  tab.click("Drill")
+  press_and_agree(
+    tab,
+    if tab.is_visible("Start the drill") { "Start the drill" } else { "Start over" },
+  )
+  play(tab, :by_ancestors, 2)
+  expect text_of(tab, ".bead.marked") == "1: right | 2: right"
+  expect text_of(tab, "#drawing .lemur > text") == "Avahi | Indri | Lemur | Mirza | Phaner"
+}
+
+test "a tab whose last saves failed doesn't erase what another has saved since" {
+  tab = open_drill(5)
+  tab.set_storage_full(true)
+  give_tree(tab, "((A,B,C),D,E)")
+  tab.click("Drill")
+  play(tab, :by_ancestors, 2)
+  tab.set_storage_full(false)
+  tab.store(:local, "drill", at_question_2, is_heard: false)
+  tab.store(:local, "tree", five_species, is_heard: false)
+  press_and_agree(tab, "Start over")
+  give_tree(tab, "((A,B,C),D,F)")
+  expect saves(tab) == (at_question_2, five_species)
+  tab.reload()
+  expect_question_2(tab)
+}

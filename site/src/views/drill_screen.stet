@@ -100,19 +100,26 @@ fn give(answer: Answer) {
 
 fn advance() {
   session.take_step(:advance)
+  focus_on_heading()
+}
+
+fn focus_on_heading() {
   Window.focus(if session.current?.stage == some(:finished) { "results" } else { "prompt" })
 }
 
 fn start_over() {
+  seen = copy session.current
   is_sure = await dialog.confirm(
     "Start over?",
     detail: "Your answers will be forgotten, and you'll get new trees.",
     accept: "Yes, start over",
   )
-  if is_sure { start() }
+
+  // Another tab may have changed the drill meanwhile, which the question wasn't about.
+  if is_sure and session.current == seen { start() }
 }
 
 pub fn start() {
   session.start()
-  Window.focus("prompt")
+  focus_on_heading()
 }

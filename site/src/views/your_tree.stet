@@ -39,6 +39,9 @@ fn go_back() {
 
 // Asks first if that would lose a tree, and returns whether it was done.
 fn change_tree(lab: LabTree?) -> Bool {
+  // The question mustn't be about a tree that's already gone.
+  if session.catch_up() { return false }
+
   seen = copy session.tree_in_use
   if seen is some(given) and seen != lab {
     is_sure = await dialog.confirm(
@@ -53,7 +56,6 @@ fn change_tree(lab: LabTree?) -> Bool {
   }
 
   session.use_tree(lab)
-  true
 }
 
 pub view YourTree() {
