@@ -1,5 +1,8 @@
+import random { Rng }
 import test_tabs { BrowserTab, css, open_tab }
+import unicode
 import ../playing { give_tree }
+import ../rules/invent { pick }
 import ../rules/samples { example }
 
 with test_tabs
@@ -53,4 +56,47 @@ test "a name is found however its spaces and accents were pasted" {
 
   expect offers(tab, "Lemurcatta") == []
   expect tab.is_visible("No other species has that in its name.")
+}
+
+// Each letter can be encoded in two ways. Those with the same `base` differ in capitals or accents.
+table Letter     | base: Str | joined: Str | split: Str {
+  small          | "e"       | "e"         | "e"
+  capital        | "e"       | "E"         | "E"
+  small_accent   | "e"       | "\u{e9}"    | "e\u{301}"
+  capital_accent | "e"       | "\u{c9}"    | "E\u{301}"
+  kana           | "g"       | "\u{304c}"  | "\u{304b}\u{3099}"
+}
+
+// A name is a row of words, each of one letter.
+fn spelled(edit rng: Rng, name: [Letter]) -> Text {
+  space = pick(edit rng, [" ", "  ", "\u{a0}"])
+  name.map(letter => if rng.chance(0.5) { letter.joined } else { letter.split }).join(space)
+}
+
+fn bases(name: [Letter]) -> Text { name.map(letter => letter.base).join("") }
+
+fn look_of(name: [Letter]) -> Text { name.map(letter => letter.joined).join(" ") }
+
+test "however names are spelled and typed, those that match are offered, the closest first" {
+  set_time_limit(120s)
+  var rng = random.new(each(0..6)), looks = Set<List<Letter>>()
+  while looks.size < 12 {
+    looks.add(List.filled_by(rng.between(1, 3), _ => pick(edit rng, Letter.all)))
+  }
+
+  // The last two are typed, but aren't on the tree.
+  names = looks.keys()[..10].map(name => (spelled(edit rng, name), name)).sorted_by(it => it.0)
+  quoted = names.map(it => "'{it.0}'")
+  tab = open_empty_field("(({quoted[..3].join(",")}),{quoted[3..].join(",")})")
+  for wanted in looks {
+    expected = names.filter(((_, name)) => name == wanted)
+      + names.filter(((_, name)) => name != wanted and bases(name) == bases(wanted))
+      + names.filter(
+        ((_, name)) => bases(name) != bases(wanted) and bases(name).contains(bases(wanted))
+      )
+    offered = offers(tab, " {spelled(edit rng, wanted)} ")
+    expect offered.map(it => unicode.nfc(unicode.words(it).join(" ")))
+      == expected.map(it => look_of(it.1))
+    if expected.first() is some((pasted, _)) { expect enter(tab) == pasted }
+  }
 }
