@@ -103,6 +103,9 @@ the playground until it's replaced, or the user goes back to invented lemurs.
   notice goes with a reload, with the next accepted text, or with the tree.
 - Each of a drill's trees shows 5, 6 or 7 of the species, or all if there are fewer, chosen afresh.
   The playground starts with up to seven, and any three to seven can be chosen.
+- "Species to show" ignores capitals, accents and spacing, as "A to Z" does. A name that's typed in
+  full comes first, so that Enter adds it, and if several are, one with the same capitals and
+  accents leads. A species that's already chosen isn't offered.
 - Portraits, lengths and extinct branches are made up, and the captions say so.
 
 The ticket left these open, and they were decided this way:

@@ -6,7 +6,7 @@ import ./species { Species }
 import ./tree { Tree, are_apart, holds, precedes, same_history, sets_apart }
 
 // A name without its capitals, accents or extra spaces.
-fn plain(name: Str) -> Text { text_search.fold(unicode.words(name).join(" ")) }
+pub fn plain(name: Str) -> Text { text_search.fold(unicode.words(name).join(" ")) }
 
 // Where a species comes in the alphabet, in which no two tie. Drills go by `Tree.members`, in which
 // capitals count, and saved ones need that order to stay as it is.

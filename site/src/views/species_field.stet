@@ -1,6 +1,6 @@
 // Chooses some of a tree's species, by typing or from a list.
-import unicode
 import widgets/combobox { Option }
+import ../rules/search
 import ../rules/species { Species }
 
 pub view SpeciesField(
@@ -10,8 +10,7 @@ pub view SpeciesField(
   on.change: List<Species>,
 ) {
   var query = ""
-  live matches =
-    offered.filter(it => unicode.lower(it.label()).contains(unicode.lower(@query.trim())))
+  live matches = search.matching(offered, @query)
 
   <div class="field">
     <label for="species">"Species to show"</label>
