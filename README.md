@@ -20,16 +20,6 @@ they meet.
 
 It's written in Stet, whose pages are experimental. It has only been tried in Chromium.
 
-## An open question
-
-**Is "A to Z" still wanted on trees whose tips can't be put in that order?** Its ticket asks for
-alphabetical tips on any tree. But if Bika and Hazo share a branch that Dova isn't on, Dova can only
-be printed between them by changing the history, which rule 1 forbids, or by crossing lines, which
-no drawing here does. That's the usual case: only 64 of the 5,040 orders of seven invented lemurs
-can be drawn, so about one such tree in 79 can go from A to Z. So could 42 of 4,000 picks of seven
-from the example. On the others, the button sorts each fork's branches, and its message says why the
-row isn't alphabetical.
-
 ## The rules
 
 1. **Spinning or restyling a tree never changes which species share each ancestor.**
@@ -118,8 +108,8 @@ The ticket left these open, and they were decided this way:
   lengths or comments.
 - A text gives the tree in use if it has the same names and branches in the same order, whatever its
   lengths, labels or comments. The order is saved too, so the page asks about a spun copy.
-- Each press on an unresolved fork sends its first branch round to the back, and pressing on goes
-  through every order. A fork of two turns its whole branch over, as on an invented tree.
+- Each press on an unresolved fork puts its branches in another order, and pressing on goes through
+  every order. A fork of two turns its whole branch over, as on an invented tree.
 - A drill's first tie is at an unresolved fork, if the tree has one, and it comes by question 10.
   Until then, the species are chosen so as to show such a fork. They always include a complete
   branch of three or more besides the whole.
@@ -131,15 +121,17 @@ The ticket left these open, and they were decided this way:
 
 The playground's **A to Z** puts each fork's branches in the order of their alphabetically first
 names. The row runs from top to bottom when the tree points left or right, and otherwise from left
-to right. The style and the pressed lemurs stay, and the order counts as one that's been seen.
+to right. The style and the pressed lemurs stay, and the order counts as one that's been seen. It
+never splits a branch, so on most trees the row can't be wholly alphabetical.
 
 - Names are compared a character at a time, in Unicode's order, without their capitals, accents or
   extra spaces. So a name comes before any longer one that begins with it, a space or a hyphen comes
   before a digit, a digit before a letter, and 10 before 2. Names that are then alike are compared
   as they're written, which puts Lemur before lemur, and lemur before lémur.
 - A message says whether anything moved. If the tips can't go from A to Z, it names a species that
-  would split a branch. It goes when the drawing changes, and so stays when a lemur is pressed, or a
-  style that's on already.
+  would split a branch. It goes when the drawing changes, and so stays when a lemur is pressed, or
+  lines, a direction or "Plain" that's on already. "Fossils" and "Lengths" make up new ones at each
+  press, so they clear it even when they're on.
 
 ## Limits
 
