@@ -167,9 +167,10 @@ tried, those for guessers and for missed habits were within five of these.
 
 ## What's proved
 
-The proofs cover the rules, and not the screens. It's only tested that a press reaches the right
-rule, that the page draws and says what the rule gave, and that a drill is saved and comes back with
-the same tree and answers. Nor is it proved that a next question or a demonstration is always found.
+The proofs cover the rules and when the page may save, and not what the screens show. It's only
+tested that a press reaches the right rule, that the page draws and says what the rule gave, and
+that a drill is saved and comes back with the same tree and answers. Nor is it proved that a next
+question or a demonstration is always found.
 
 **Rule 1**
 
@@ -239,6 +240,20 @@ the same tree and answers. Nor is it proved that a next question or a demonstrat
 - How names are compared, without their capitals, accents or extra spaces, is only tested. So are
   the message's words.
 
+**Saving**
+
+These two rest on Stet's model of a page, which is experimental.
+
+- No press saves a drill or a tree unless it has first checked for changes that its tab has missed,
+  and found none. That the check notices them, and that the tab then catches up, is only tested.
+- No press removes or replaces the tree in use unless it has asked a question and been told yes.
+  What the question says, and that a yes is only for the tree that it was about, is only tested.
+
+**The list of species**
+
+- It has every species on the tree, once, and no other, in the order that "A to Z" gives names.
+  That the tab shows this list, and that new drills can draw on all of it, is only tested.
+
 **The drill**
 
 - An answer is recorded once, and only while its question is open.
@@ -271,6 +286,9 @@ the same tree and answers. Nor is it proved that a next question or a demonstrat
   generated lab trees too. When a question about relatives catches out measuring, the two lengths
   differ by at least two units.
 - **Reading Newick,** with each refusal and its place, and that a tree reads back from its save.
+- **That ignored labels are named.** Each comma of random trees is dropped in turn, and the text has
+  to be refused, or have every name on the screen.
+- **What "Species to show" offers,** and in what order, for generated names in any spelling.
 - **That "A to Z" reads the right way in each direction,** glides, counts as an order seen and
   leaves the drill alone, and when its message goes. The message is a status region, but no screen
   reader was tried. The order is also compared with every spin of every shape of five species.
@@ -282,14 +300,14 @@ the same tree and answers. Nor is it proved that a next question or a demonstrat
 - **Rule 5.** A save is a seed and the answers, so a test pins every question of 240 drills. If it
   fails, old saves would be replayed against other questions, and session.stet needs a new edition.
   Another pins 60 drills on lab trees, which have an edition of their own so that a page from before
-  them won't replay one. Page tests open saves from other editions, and press buttons in a tab that
-  has fallen behind.
+  them won't replay one. Page tests open saves from other editions, and press every button that
+  saves, on every screen, in a tab that has fallen behind.
 
 ## The code
 
 | In site/src | What it has |
 |-|-|
-| rules/ | Trees, Newick, kinship, A to Z, the false methods, the evidence and the choice of questions, with the claims |
+| rules/ | Trees, Newick, kinship, A to Z, the search for a name, the false methods, the evidence and the choice of questions, with the claims |
 | picture/ | Where each line, portrait and name goes, and how one drawing melts into another |
 | explanation.stet, habits.stet, refusals.stet, words.stet | What the page says |
 | session.stet | The saved drill, which is a seed, any lab tree and the student's steps, and the tree in use |
@@ -301,4 +319,4 @@ also leaves tooltips and shortcuts: every hint is written out so that it shows o
 question has only a few controls to Tab through. The box for Newick is a plain text area and not
 extra/code_view's CodeField, which doesn't wrap, since a tree is usually one very long line. The
 message about "A to Z" isn't a toast, since it belongs by the buttons and lasts as long as the
-drawing does.
+drawing does. Nor is the notice about ignored labels, which has to stay while the text is mended.
