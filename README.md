@@ -53,6 +53,9 @@ It's written in Stet, whose pages are experimental. It has only been tried in Ch
 10. **The order that "A to Z" gives doesn't depend on how the tree was spun or styled,** so a second
     press moves nothing. It's alphabetical whenever any spins could make it so, and the page never
     says that it is when it isn't.
+11. **No press overwrites a change that its tab has missed, or discards the tree in use without
+    asking.**
+12. **The species that "Your tree" lists are exactly those that new drills draw from.**
 
 No spin can change a count of forks or a length. Those two methods are upset by changes of style:
 drawing in extinct side branches, or drawing the branches to scale. Extinct branches are never asked
@@ -240,7 +243,7 @@ question or a demonstration is always found.
 - How names are compared, without their capitals, accents or extra spaces, is only tested. So are
   the message's words.
 
-**Saving**
+**Rule 11**
 
 These two rest on Stet's model of a page, which is experimental.
 
@@ -249,10 +252,10 @@ These two rest on Stet's model of a page, which is experimental.
 - No press removes or replaces the tree in use unless it has asked a question and been told yes.
   What the question says, and that a yes is only for the tree that it was about, is only tested.
 
-**The list of species**
+**Rule 12**
 
-- It has every species on the tree, once, and no other, in the order that "A to Z" gives names.
-  That the tab shows this list, and that new drills can draw on all of it, is only tested.
+- The list has every species on the tree, once, and no other, in the order that "A to Z" gives
+  names. That the tab shows this list, and that new drills can draw on all of it, is only tested.
 
 **The drill**
 
