@@ -8,12 +8,11 @@ import ./species { Species }
 pub fn matching(offered: [Species], typed: Str) -> List<Species> {
   look = look_of(typed)
   wanted = plain(look)
-  offered
-    .filter(species => plain(look_of(species.label())).contains(wanted))
-    .sorted_by(species => {
-      own = look_of(species.label())
-      (plain(own) != wanted, own != look)
-    })
+  found = offered.filter(species => plain(look_of(species.label())).contains(wanted))
+  found.sorted_by(species => {
+    own = look_of(species.label())
+    (plain(own) != wanted, own != look)
+  })
 }
 
 // Texts look alike if they differ only in their spacing, or in how an accent is encoded.
