@@ -114,21 +114,28 @@ fn pick_branch(tab: BrowserTab, tree: Reading, way: Way, a: Str, b: Str) {
   tab.click("Check this branch")
 }
 
+// The button under an explanation, whose label depends on what comes next.
+pub const onward_button = ".side > .primary"
+
+pub fn go_on(tab: BrowserTab) { tab.click(css(onward_button)) }
+
 // Answers that many questions, and goes on past each one's explanation.
 pub fn play(tab: BrowserTab, way: Way, count: Int) {
   for _ in 0..count {
     answer(tab, way)
-    tab.click(css(".side > .primary"))
+    go_on(tab)
   }
 }
 
 // Keeps to the way until it's been spotted, and stops at the explanation that comes before its
-// name.
-pub fn play_to_naming(tab: BrowserTab, way: Way) {
+// name. Returns all that was on the screen at each explanation.
+pub fn play_to_naming(tab: BrowserTab, way: Way) -> ignorable List<Text> {
+  var screens = List<Text>()
   loop {
     answer(tab, way)
-    if tab.is_visible("Show me my shortcut") { return }
-    tab.click(css(".side > .primary"))
+    screens.push(tab.screen())
+    if tab.is_visible("Show me my shortcut") { return screens }
+    go_on(tab)
   }
 }
 

@@ -2,7 +2,7 @@ import random
 import ./drawing
 import ./invent
 import ./newick
-import ./samples { every_shape, initials, parse, trio, written }
+import ./samples { every_shape, hangings, initials, parse, trio, written }
 
 fn row_of(text: Str) -> List<Text> {
   arranged(newick.read(text)).tips().map(it => Text(it.label()))
@@ -23,21 +23,6 @@ test "a branch is never split to make room for a name" {
   start = parse("(d(hb))")
   expect written(arranged(start)) == "((bh)d)" and obstacle(start) == some(trio("bhd"))
   expect written(arranged(parse("(h(db))"))) == "((bd)h)" and obstacle(parse("(h(db))")) is none
-}
-
-// Every way to hang the tree, found by spinning it.
-fn hangings(start: Tree) -> List<Tree> {
-  var seen = Set.of([start.tips()]), found = [start].list(), done = 0
-  while done < found.size {
-    for fork in copy found[done].forks() {
-      spun = found[done].spun(fork.ancestor)
-      if seen.add(spun.tips()) { found.push(spun) }
-    }
-
-    done += 1
-  }
-
-  found
 }
 
 test "from any spin of any shape, the row is the one that a dictionary would list first" {

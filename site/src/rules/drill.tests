@@ -138,7 +138,7 @@ test "on a lab's tree of any shape, a student who keeps to one method has that o
   expect_only_that_method_named(seed, method, given)
 }
 
-test "each method is named and shaken off on the ticket's trees" {
+test "each method is named and shaken off on the example, a bush and the smallest tree" {
   set_time_limit(120s)
   (given, method) =
     (LabTree(each(example, bush, "((P,Q,R),S,T)")), each(Method.tips, Method.forks, Method.lengths))

@@ -54,6 +54,21 @@ fn rows(tips: Str) -> List<Text> {
 expect every_shape("bdh") == ["(b(dh))", "(bdh)", "((bd)h)"]
 expect every_shape("bdhjkmn").size == 903
 
+// Every way to hang the tree, found by spinning it.
+pub fn hangings(start: Tree) -> List<Tree> {
+  var seen = Set.of([start.tips()]), found = [start].list(), done = 0
+  while done < found.size {
+    for fork in copy found[done].forks() {
+      spun = found[done].spun(fork.ancestor)
+      if seen.add(spun.tips()) { found.push(spun) }
+    }
+
+    done += 1
+  }
+
+  found
+}
+
 pub fn written(branch: Tree) -> Text {
   match branch {
     :tip(species) => initials([species])

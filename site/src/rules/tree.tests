@@ -1,4 +1,4 @@
-import ./samples { every_shape, initials, parse, written }
+import ./samples { every_shape, hangings, initials, parse, written }
 
 test "a spin mirrors one branch and leaves the rest where it was" {
   start = parse("(((bd)h)(jk))")
@@ -31,28 +31,12 @@ test "an unresolved fork's branches go round, through all six of their orders" {
   expect seen == ["hj", "j(bd)", "(bd)j", "jh", "h(bd)", "(bd)h"]
 }
 
-// Every row of tips that some run of spins leads to.
-fn reachable_orders(start: Tree) -> Int {
-  var seen = Set.of([start.tips()]), waiting = [start].list()
-  while waiting.pop() is some(branch) {
-    for fork in branch.forks() {
-      spun = branch.spun(fork.ancestor)
-      if not seen.has(spun.tips()) {
-        seen.add(spun.tips())
-        waiting.push(spun)
-      }
-    }
-  }
-
-  seen.size
-}
-
 test "spins reach just as many orders as are counted, on every shape of tree" {
   set_time_limit(120s)
   for shape in every_shape("hkbmjd") {
-    expect reachable_orders(parse(shape)) == parse(shape).order_count()
+    expect hangings(parse(shape)).size == parse(shape).order_count()
   }
 
-  expect reachable_orders(parse("(nhkbmjd)")) == 5040 and parse("(nhkbmjd)").order_count() == 5040
+  expect hangings(parse("(nhkbmjd)")).size == 5040 and parse("(nhkbmjd)").order_count() == 5040
   expect parse("((bd)h(jkm))").order_count() == 72
 }

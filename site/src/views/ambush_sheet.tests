@@ -1,26 +1,28 @@
 import test_tabs { BrowserTab, css }
-import ../playing { Way, answer, compare, glowing, open_drill, settle, text_of, watch_ambush }
+import ../playing {
+  Way, compare, glowing, open_drill, play_to_naming, settle, text_of, watch_ambush,
+}
 import ../reading { Reading, painted_length, read_tree }
 
 with test_tabs
 
 const titles = ["Reading along the tips", "Counting forks", "Measuring the branches"]
 
-// Returns the numbers of the questions that were marked wrong on the way.
-fn play_until_named(tab: BrowserTab, way: Way) -> List<Int> {
-  var mistakes = List<Int>()
-  for number in 1..=12 {
-    answer(tab, way)
-    for title in titles {
-      expect not tab.screen().lower_ascii().contains(title.lower_ascii())
-    }
-
-    if text_of(tab, "#verdict h3") == "Not quite" { mistakes.push(number) }
-    if tab.is_visible("Show me my shortcut") { break }
-    tab.click("Next")
+// Opens the demonstration, which comes within the usual twelve questions and is the first screen to
+// give a name. Returns the numbers of the questions that were marked wrong on the way.
+fn open_demonstration(tab: BrowserTab, way: Way) -> ignorable List<Int> {
+  screens = play_to_naming(tab, way)
+  expect screens.size <= 12 and screens[..screens.size - 1].all(it => it.contains("Next"))
+  for title in titles {
+    expect not screens.any(it => it.lower_ascii().contains(title.lower_ascii()))
   }
 
   tab.click("Show me my shortcut")
+  var mistakes = List<Int>()
+  for index, screen in screens {
+    if screen.contains("Not quite") { mistakes.push(index + 1) }
+  }
+
   mistakes
 }
 
@@ -56,7 +58,7 @@ test "someone who goes by the look of the picture is told how, after four mistak
     (Way.by_lengths, titles[2], "short branches between them", "how much has changed"),
   )
   tab = open_drill(each(4, 5))
-  [a, b, c, d] = play_until_named(tab, way) else panic("it took some other number of mistakes")
+  [a, b, c, d] = open_demonstration(tab, way) else panic("it took some other number of mistakes")
   expect text_of(tab, "#prompt") == title
   expect text_of(tab, ".evidence").ends_with("to questions {a}, {b}, {c} and {d}.")
   expect text_of(tab, ".evidence").contains(belief)
@@ -68,7 +70,7 @@ test "the tree is redrawn until the method fails, and the gauge follows the pict
   set_time_limit(120s)
   way = each(Way.by_tips, Way.by_forks, Way.by_lengths)
   tab = open_drill(6)
-  _ = play_until_named(tab, way)
+  open_demonstration(tab, way)
   pairs = tab.texts(css(".measure > span:first-child"))
   (subject, near, far) = (pairs[0][..4], pairs[0][8..], pairs[1][8..])
   start = read_tree(tab, ".plate")
@@ -119,7 +121,7 @@ test "the tree is redrawn until the method fails, and the gauge follows the pict
 
 test "a reload during the naming comes back to it" {
   tab = open_drill(2)
-  _ = play_until_named(tab, :by_tips)
+  open_demonstration(tab, :by_tips)
   tab.click("Spin a branch")
   tab.reload()
   expect text_of(tab, "#prompt") == "Reading along the tips"
@@ -129,7 +131,7 @@ test "a reload during the naming comes back to it" {
 
 test "someone who double-clicks sees every drawing, and can carry on" {
   tab = open_drill(2)
-  _ = play_until_named(tab, :by_tips)
+  open_demonstration(tab, :by_tips)
   for story in ["It's a new picture", "It's a new picture", "Now it's wrong"] {
     tab.double_click(css(".story + button"))
     expect text_of(tab, ".story").starts_with(story)
@@ -140,7 +142,7 @@ test "someone who double-clicks sees every drawing, and can carry on" {
 
 test "a drill can be started over during the naming" {
   tab = open_drill(2)
-  _ = play_until_named(tab, :by_tips)
+  open_demonstration(tab, :by_tips)
   tab.click("Start over")
   tab.click("Yes, start over")
   expect text_of(tab, ".sheet > header .eyebrow") == "Question 1 · a new tree"
@@ -148,7 +150,7 @@ test "a drill can be started over during the naming" {
 
 test "the route that the gauge calls longer is painted longer" {
   tab = open_drill(4)
-  _ = play_until_named(tab, :by_lengths)
+  open_demonstration(tab, :by_lengths)
   for _ in 0..3 { tab.click(css(".story + button")) }
   settle()
   expect text_of(tab, ".measure") == "Dova to Bika 11 units | Dova to Hazo 9 units"
@@ -160,7 +162,7 @@ test "at every step and in every style, a route's paint is just as long as what'
   var styles = Set<Text>()
   for seed in [3, 6, 8, 9, 20, 27, 41] {
     tab = open_drill(seed)
-    _ = play_until_named(tab, :by_lengths)
+    open_demonstration(tab, :by_lengths)
     for _ in 0..=3 {
       settle()
       tree = read_tree(tab, ".plate")

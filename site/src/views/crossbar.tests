@@ -1,7 +1,7 @@
 // With square lines, the branches of an unresolved fork leave from different places on one bar.
 import random
 import test_tabs { BrowserTab, css, open_tab }
-import ../playing { answer, give_tree, open_drill, open_lab_drill, play, settle, text_of }
+import ../playing { answer, give_tree, go_on, open_drill, open_lab_drill, play, settle, text_of }
 import ../reading { expect_lines_to_meet_at_ancestors, wide_fork_count }
 import ../rules/samples { bush, example, random_newick }
 
@@ -137,7 +137,7 @@ test "so they do on every screen of a drill, whose caption speaks of any crossba
         and tab.count(css(".crossbar.tone-subject")) == 1
       expect text_of(tab, ".reason").contains(sentence) == is_tie_on_crossbar
       if is_tie_on_crossbar { seen.add("tie") }
-      tab.click(css(".side > .primary"))
+      go_on(tab)
     }
 
     _ = expect_honest_drawings(tab)

@@ -1,5 +1,7 @@
 import test_tabs { css, open_tab }
-import ../playing { Way, answer, open_drill, play, play_to_naming, settle, text_of, watch_ambush }
+import ../playing {
+  Way, answer, onward_button, open_drill, play, play_to_naming, settle, text_of, watch_ambush,
+}
 import ../reading { read_tree }
 
 with test_tabs
@@ -141,7 +143,7 @@ test "on a comparison, even the longest labels have room inside their button" {
     expect tab.is_visible(css("#drawing-a"))
 
     // The label is centered, so it has the room on its left that its arrow has on its right.
-    (button, arrow) = (tab.bounding_box(label), tab.bounding_box(css(".side > .primary svg")))
+    (button, arrow) = (tab.bounding_box(label), tab.bounding_box(css("{onward_button} svg")))
     expect button.x + button.width - (arrow.x + arrow.width) >= 16.0
     tab.click(label)
     if tab.is_visible(css(".story")) { watch_ambush(tab) }
@@ -177,7 +179,7 @@ test "a second habit goes unnamed until its own screen, and is then followed by 
   play_to_naming(tab, :by_tips)
   tab.click("Show me my shortcut")
   watch_ambush(tab)
-  always(
+  _ = always(
     () => not tab.screen().lower_ascii().contains("counting forks"),
     () => play_to_naming(tab, :by_forks),
   )

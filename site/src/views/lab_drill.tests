@@ -1,7 +1,7 @@
 // Whole drills on a lab's tree, taken from what's on the screen.
 import test_tabs { BrowserTab, css }
 import ../playing {
-  Way, answer, compare, open_lab_drill, pair_in, play, play_to_naming, settle, text_of,
+  Way, answer, compare, go_on, open_lab_drill, pair_in, play, play_to_naming, settle, text_of,
 }
 import ../reading { coat, expect_legible, read_tree }
 import ../rules/samples { bush, example, ladder, untidy_example }
@@ -26,7 +26,7 @@ test "a student who is always right ends at 12, and has met a tie at an unresolv
       == text_of(tab, ".choice.tone-right").starts_with("They disagree")
     expect reason.contains("doesn't show which split off first") == asks_about_three_branches(tab)
     if asks_about_three_branches(tab) { unresolved_ties += 1 }
-    tab.click(css(".side > .primary"))
+    go_on(tab)
   }
 
   expect text_of(tab, "#results") == "12 of 12 right" and unresolved_ties > 0
@@ -101,7 +101,7 @@ test "a drill on 200 species with names of 30 characters can be read on a phone"
     expect_legible(tab, "#drawing")
     answer(tab, :by_tips)
     expect_legible(tab, "#drawing")
-    tab.click(css(".side > .primary"))
+    go_on(tab)
   }
 
   expect text_of(tab, "#prompt") == "Reading along the tips"

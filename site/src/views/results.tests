@@ -1,6 +1,6 @@
 import test_tabs { BrowserTab, css }
 import ../playing {
-  Way, answer, compare, open_drill, play, play_to_naming, settle, text_of, watch_ambush,
+  Way, answer, compare, go_on, open_drill, play, play_to_naming, settle, text_of, watch_ambush,
 }
 import ../reading { read_tree }
 import ../rules/students { sit }
@@ -175,7 +175,7 @@ test "a student who never accepts a tie is shown that, and the ties still count 
         pairs[1][9..],
       ) == 0
     if is_tie { tab.click(pairs[0]) } else { answer(tab, :by_ancestors) }
-    tab.click(css(".side > .primary"))
+    go_on(tab)
   }
 
   expect text_of(tab, "#results") == "9 of 12 right"

@@ -1,5 +1,5 @@
 import test_tabs { BrowserTab, css, wait }
-import ../playing { Way, answer, glowing, open_drill, play, settle, text_of, watch_ambush }
+import ../playing { Way, answer, glowing, go_on, open_drill, play, settle, text_of, watch_ambush }
 import ../reading { coat, read_tree }
 
 with test_tabs
@@ -13,7 +13,7 @@ test "answers read from the drawn lines are all marked right" {
     answer(tab, :by_ancestors)
     expect text_of(tab, "#verdict h3") == "Right"
     expect tab.is_focused(css("#verdict"))
-    tab.click(css(".side > .primary"))
+    go_on(tab)
   }
 }
 
