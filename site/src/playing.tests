@@ -1,24 +1,21 @@
 // Takes the drill in a page test, going only by what's on the screen.
-import json
 import test_tabs { BrowserTab, css, open_blank_tab, wait }
 import ./reading { Reading, read_tree }
-import ./session
+import ./saves { drill_save }
 
 pub type Way = by_ancestors | by_tips | by_forks | by_lengths
 
-pub fn open_drill(seed: Int) -> BrowserTab {
+pub fn open_drill(seed: Int) -> BrowserTab { open_saved(drill_save(seed)) }
+
+pub fn open_lab_drill(seed: Int, newick: Str) -> BrowserTab {
+  open_saved(drill_save(seed, lab: newick))
+}
+
+fn open_saved(save: Str) -> BrowserTab {
   tab = open_blank_tab()
   tab.set_frame_rate(4)
   tab.visit("/")
-  tab.store(:local, "drill", "\{\"log\":\{\"seed\":{seed}},\"edition\":{session.edition}}")
-  tab.reload()
-  tab
-}
-
-pub fn open_lab_drill(seed: Int, newick: Str) -> BrowserTab {
-  tab = open_drill(seed)
-  log = "\{\"seed\":{seed},\"lab\":{json.quote(newick)}}"
-  tab.store(:local, "drill", "\{\"log\":{log},\"edition\":{session.lab_edition}}")
+  tab.store(:local, "drill", save)
   tab.reload()
   tab
 }

@@ -1,13 +1,13 @@
 // Presses in a tab that has missed what another one saved.
 import test_tabs { BrowserTab, css, open_tab }
 import ./playing { answer, give_tree, listed_species, open_drill, play, text_of }
+import ./saves { drill_save, tree_save }
 
 with test_tabs
 
-const at_question_2 =
-  `{"log":{"seed":2,"steps":[{"answer":{"closer":"tie"}},"advance"]},"edition":3}`
+const at_question_2 = drill_save(2, steps: [:answer(:closer(:tie)), :advance])
 
-const five_species = `{"lab":"((P,Q,R),S,T);"}`
+const five_species = tree_save("((P,Q,R),S,T);")
 
 fn expect_question_2(tab: BrowserTab) {
   expect tab.stored(:local, "drill") == at_question_2
@@ -67,7 +67,7 @@ fn saves(tab: BrowserTab) -> (Text?, Text?) {
 // Goes as far toward the screen as a save can keep.
 fn open_at(screen: Screen) -> BrowserTab {
   tab = if screen == :welcome { open_tab("/") } else { open_drill(2) }
-  tab.store(:local, "tree", `{"lab":"((A,B,C),D,E);"}`)
+  tab.store(:local, "tree", tree_save("((A,B,C),D,E);"))
   match screen {
     :explanation => answer(tab, :by_tips)
     :demonstration => play(tab, :by_tips, 4)
@@ -122,10 +122,10 @@ test "on any screen, each press that would save is dropped if a change was misse
   // The third is from a later edition, which this page can't read.
   missed: List<(Text, Text?)> = [
     ("drill", at_question_2),
-    ("drill", if screen == :welcome { `{"log":{"seed":2},"edition":2}` } else { none }),
-    ("drill", `{"log":{"seed":2},"edition":9}`),
+    ("drill", if screen == :welcome { drill_save(2, edition: 2) } else { none }),
+    ("drill", drill_save(2, edition: 9)),
     ("tree", five_species),
-    ("tree", "\{}"),
+    ("tree", tree_save(none)),
   ]
   for label in saving {
     for (key, text) in missed {
@@ -145,7 +145,7 @@ test "on any screen, each press that would save is dropped if a change was misse
 test "a tab that can't save isn't taken to have fallen behind" {
   tab = open_tab("/")
   tab.set_frame_rate(4)
-  tab.store(:local, "drill", each(at_question_2, `{"log":{"seed":2},"edition":9}`))
+  tab.store(:local, "drill", each(at_question_2, drill_save(2, edition: 9)))
   tab.store(:local, "tree", five_species)
   tab.set_storage_full(true)
   give_tree(tab, "((Avahi,Indri,Lemur),Mirza,Phaner)")

@@ -3,6 +3,7 @@ import ../playing {
   Way, answer, onward_button, open_drill, play, play_to_naming, settle, text_of, watch_ambush,
 }
 import ../reading { read_tree }
+import ../saves { drill_save }
 
 with test_tabs
 
@@ -54,7 +55,7 @@ test "a reload or a second tab finds the drill where it was, and can't answer ag
 
 test "a tab that has fallen behind doesn't give its answer to a later question" {
   tab = open_drill(2)
-  moved_on = `{"log":{"seed":2,"steps":[{"answer":{"closer":"tie"}},"advance"]},"edition":3}`
+  moved_on = drill_save(2, steps: [:answer(:closer(:tie)), :advance])
   tab.store(:local, "drill", moved_on, is_heard: false)
   tab.click("Rano and Sira")
   expect text_of(tab, ".bead.marked") == "1: right" and text_of(tab, "[aria-current=step]") == "2"
@@ -67,13 +68,12 @@ test "a press changes no saved drill but the one that's on the screen" {
   if is_answered { answer(tab, :by_tips) }
 
   // Another tab has gone on, started over, or saved with an earlier edition of the page.
-  (seed, edition, steps) = each(
-    (2, 3, `{"answer":{"closer":"first"}},"advance"`),
-    (2, 3, `{"answer":{"closer":"first"}},"advance",{"answer":{"closer":"tie"}}`),
-    (5, 3, ""),
-    (2, 2, ""),
+  elsewhere = each(
+    drill_save(2, steps: [:answer(:closer(:first)), :advance]),
+    drill_save(2, steps: [:answer(:closer(:first)), :advance, :answer(:closer(:tie))]),
+    drill_save(5),
+    drill_save(2, edition: 2),
   )
-  elsewhere = "\{\"log\":\{\"seed\":{seed},\"steps\":[{steps}]},\"edition\":{edition}}"
   tab.store(:local, "drill", elsewhere, is_heard: false)
   tab.click(if is_answered { "Next" } else { "Rano and Sira" })
   expect tab.stored(:local, "drill") == elsewhere
@@ -113,7 +113,7 @@ test "a drill can be taken when the browser won't save it" {
 
 test "a damaged save leads back to the first screen" {
   tab = open_tab("/")
-  tab.store(:local, "drill", `{"log":{"seed":-1}}`)
+  tab.store(:local, "drill", drill_save(-1, edition: 1))
   tab.reload()
   expect tab.is_visible("Start the drill") and not tab.is_visible(start_again)
 }
@@ -233,21 +233,13 @@ test "a student who swaps one shortcut for another isn't told that the first is 
   expect text_of(tab, "#prompt") == "Measuring the branches"
 }
 
-const five_answers = """
-  \{"seed":2,"steps":[
-  \{"answer":\{"closer":"first"}},"advance",\{"answer":\{"closer":"tie"}},"advance",
-  \{"answer":\{"branch":["jiro","sira"]}},"advance","advance",\{"answer":\{"agree":true}},"advance",
-  \{"answer":\{"closer":"tie"}},"advance"]}
-  """
-
 const start_again = "The drill has changed since your last visit, so it must be started again."
 
 test "a drill from an earlier edition has to be started again, and the new one is kept" {
   tab = open_tab("/")
   expect tab.is_visible("Start the drill") and not tab.is_visible(start_again)
 
-  // The first edition didn't write its number.
-  tab.store(:local, "drill", "\{\"log\":{five_answers}{each("", `,"edition":2`)}}")
+  tab.store(:local, "drill", each(saves.from_edition_1, saves.from_edition_2))
   tab.reload()
   expect tab.is_visible(start_again) and tab.count(css(".bead")) == 0
 
@@ -263,7 +255,7 @@ test "a new drill is saved with its edition, and a later edition's save isn't re
   tab.click("Start the drill")
   expect (tab.stored(:local, "drill") else "").contains(`"edition":3`)
 
-  tab.store(:local, "drill", `{"log":{"seed":2},"edition":4}`)
+  tab.store(:local, "drill", drill_save(2, edition: 4))
   tab.reload()
   expect tab.is_visible("Start the drill")
 }

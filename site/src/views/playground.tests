@@ -5,6 +5,7 @@ import ../playing {
 }
 import ../reading { Reading, expect_legible, read_tree }
 import ../rules/samples { example, untidy_example }
+import ../saves
 
 with test_tabs
 
@@ -527,13 +528,10 @@ test "the message about A to Z stays just until the drawing changes" {
   }
 }
 
-// It was saved before there was such a button.
-const five_answers = `{"log":{"seed":2,"steps":[{"answer":{"closer":"second"}},"advance",{"answer":{"closer":"second"}},"advance",{"answer":{"branch":[{"real":"Varecia"},{"real":"sifaka"},{"real":"Mirza"}]}},"advance",{"answer":{"agree":false}},"advance",{"answer":{"closer":"second"}},"advance"],"lab":"((sifaka,Varecia,Mirza),(Indri,aye-aye),Lemur catta,Lemur);"},"edition":4}`
-
 test "A to Z leaves the drill as it was, whether it's new or was saved earlier" {
   tab = open_lab_drill(2, mixed_capitals)
   if each(false, true) {
-    tab.store(:local, "drill", five_answers)
+    tab.store(:local, "drill", saves.from_before_a_to_z)
   } else {
     play(tab, :by_ancestors, 3)
     play(tab, :by_tips, 2)

@@ -6,6 +6,7 @@ import ../playing {
 }
 import ../reading { read_tree }
 import ../rules/samples { ladder, random_newick, untidy_example }
+import ../saves { drill_save, tree_save }
 
 with test_tabs
 
@@ -130,11 +131,7 @@ test "a tree that's pasted in one tab reaches the other's next drill, and not th
 
 test "a drill that was saved before there were lab trees opens at the same question" {
   tab = open_with_example()
-  tab.store(
-    :local,
-    "drill",
-    `{"log":{"seed":2,"steps":[{"answer":{"closer":"tie"}},"advance",{"answer":{"closer":"second"}},"advance",{"answer":{"branch":["rano","jiro","sira"]}},"advance",{"answer":{"agree":true}},"advance",{"answer":{"closer":"tie"}},"advance"]},"edition":3}`,
-  )
+  tab.store(:local, "drill", saves.from_before_lab_trees)
   tab.reload()
   expect text_of(tab, ".bead.marked") == "1: right | 2: right | 3: wrong | 4: right | 5: right"
   expect tab.attribute(css(".tree"), "aria-label")
@@ -150,7 +147,7 @@ test "a drill on a lab's tree is saved as an edition that the earlier page won't
 
   // Nor is it replayed on invented lemurs if its tree is damaged, or is from a later edition.
   (text, edition) = each(("((P,Q,R),S", 4), ("((P,Q,R),S,T)", 5))
-  tab.store(:local, "drill", "\{\"log\":\{\"seed\":2,\"lab\":\"{text}\"},\"edition\":{edition}}")
+  tab.store(:local, "drill", drill_save(2, lab: text, edition: edition))
   tab.reload()
   expect tab.is_visible("Start the drill")
 }
@@ -188,7 +185,7 @@ test "the labels of a tree that's no longer in use aren't named" {
   tab = open_tab("/")
   give_tree(tab, "((Indri,Avahi,Lemur) Mirza,Phaner,Varecia);")
   expect notice(tab).contains("Mirza")
-  (saved, count) = each((`{"lab":"((P,Q,R),S,T);"}`, 5), ("\{}", 0))
+  (saved, count) = each((tree_save("((P,Q,R),S,T);"), 5), (tree_save(none), 0))
   tab.store(:local, "tree", saved)
   expect notice(tab) == "" and listed_species(tab).size == count
 }
