@@ -1,5 +1,5 @@
 // Takes the drill in a page test, going only by what's on the screen.
-import test_tabs { BrowserTab, css, open_blank_tab, wait }
+import test_tabs { BrowserTab, css, open_blank_tab, open_tab, wait }
 import ./reading { Reading, read_tree }
 import ./saves { drill_save }
 
@@ -17,6 +17,13 @@ fn open_saved(save: Str) -> BrowserTab {
   tab.visit("/")
   tab.store(:local, "drill", save)
   tab.reload()
+  tab
+}
+
+pub fn open_with_tree(newick: Str) -> BrowserTab {
+  tab = open_tab("/")
+  tab.set_frame_rate(4)
+  give_tree(tab, newick)
   tab
 }
 

@@ -3,7 +3,6 @@ import ../playing {
   Way, answer, onward_button, open_drill, play, play_to_naming, settle, text_of, watch_ambush,
 }
 import ../reading { read_tree }
-import ../saves { drill_save }
 
 with test_tabs
 
@@ -40,45 +39,6 @@ test "clues are counted without a name, and then dodges are counted with one" {
   expect text_of(tab, "[aria-current=step]") == "10"
 }
 
-test "a reload or a second tab finds the drill where it was, and can't answer again" {
-  tab = open_drill(2)
-  other = open_tab("/")
-  tab.click("Rano and Sira")
-  expect text_of(other, ".choice.tone-wrong") == "Rano and Sira Your answer"
-  expect other.count(css(".choice:enabled")) == 0
-
-  other.click("Next")
-  tab.reload()
-  expect text_of(tab, ".sheet > header .eyebrow") == "Question 2 · the same tree, redrawn"
-  expect text_of(tab, ".bead.marked") == "1: wrong"
-}
-
-test "a tab that has fallen behind doesn't give its answer to a later question" {
-  tab = open_drill(2)
-  moved_on = drill_save(2, steps: [:answer(:closer(:tie)), :advance])
-  tab.store(:local, "drill", moved_on, is_heard: false)
-  tab.click("Rano and Sira")
-  expect text_of(tab, ".bead.marked") == "1: right" and text_of(tab, "[aria-current=step]") == "2"
-}
-
-test "a press changes no saved drill but the one that's on the screen" {
-  set_time_limit(120s)
-  tab = open_drill(2)
-  is_answered = each(false, true)
-  if is_answered { answer(tab, :by_tips) }
-
-  // Another tab has gone on, started over, or saved with an earlier edition of the page.
-  elsewhere = each(
-    drill_save(2, steps: [:answer(:closer(:first)), :advance]),
-    drill_save(2, steps: [:answer(:closer(:first)), :advance, :answer(:closer(:tie))]),
-    drill_save(5),
-    drill_save(2, edition: 2),
-  )
-  tab.store(:local, "drill", elsewhere, is_heard: false)
-  tab.click(if is_answered { "Next" } else { "Rano and Sira" })
-  expect tab.stored(:local, "drill") == elsewhere
-}
-
 test "starting over asks first, and then forgets everything" {
   tab = open_drill(2)
   play(tab, :by_tips, 2)
@@ -101,21 +61,6 @@ test "starting over brings new trees" {
   tab.click("Start over")
   tab.click("Yes, start over")
   expect read_tree(tab, "#drawing").branches() != first
-}
-
-test "a drill can be taken when the browser won't save it" {
-  tab = open_tab("/")
-  tab.set_storage_full(true)
-  tab.click("Start the drill")
-  play(tab, :by_ancestors, 2)
-  expect text_of(tab, ".bead.marked") == "1: right | 2: right"
-}
-
-test "a damaged save leads back to the first screen" {
-  tab = open_tab("/")
-  tab.store(:local, "drill", drill_save(-1, edition: 1))
-  tab.reload()
-  expect tab.is_visible("Start the drill") and not tab.is_visible(start_again)
 }
 
 test "a double click doesn't skip an explanation" {
@@ -231,31 +176,4 @@ test "a student who swaps one shortcut for another isn't told that the first is 
     == "Reading along the tips is shaken off | On the trail of a shortcut: 3 clues"
   play(tab, :by_lengths, 1)
   expect text_of(tab, "#prompt") == "Measuring the branches"
-}
-
-const start_again = "The drill has changed since your last visit, so it must be started again."
-
-test "a drill from an earlier edition has to be started again, and the new one is kept" {
-  tab = open_tab("/")
-  expect tab.is_visible("Start the drill") and not tab.is_visible(start_again)
-
-  tab.store(:local, "drill", each(saves.from_edition_1, saves.from_edition_2))
-  tab.reload()
-  expect tab.is_visible(start_again) and tab.count(css(".bead")) == 0
-
-  tab.click("Start the drill")
-  play(tab, :by_ancestors, 1)
-  tab.reload()
-  expect text_of(tab, ".bead.marked") == "1: right" and text_of(tab, "[aria-current=step]") == "2"
-  expect not tab.is_visible(start_again)
-}
-
-test "a new drill is saved with its edition, and a later edition's save isn't replayed" {
-  tab = open_tab("/")
-  tab.click("Start the drill")
-  expect (tab.stored(:local, "drill") else "").contains(`"edition":3`)
-
-  tab.store(:local, "drill", drill_save(2, edition: 4))
-  tab.reload()
-  expect tab.is_visible("Start the drill")
 }

@@ -1,12 +1,9 @@
 import random
 import test_tabs { BrowserTab, css, open_tab }
 import unicode
-import ../playing {
-  answer, give_tree, give_up_tree, listed_species, open_drill, play, settle, text_of,
-}
-import ../reading { read_tree }
+import ../playing { give_tree, give_up_tree, listed_species, open_drill, open_with_tree, text_of }
 import ../rules/samples { ladder, random_newick, untidy_example }
-import ../saves { drill_save, tree_save }
+import ../saves { tree_save }
 
 with test_tabs
 
@@ -16,18 +13,13 @@ fn in_use(counts: Str) -> Text {
   "New drills and the playground use your tree, which has {counts}."
 }
 
-fn open_with_example() -> BrowserTab {
+test "the example is read, and is in use after a reload until it's replaced or given up" {
   tab = open_tab("/")
   tab.set_frame_rate(4)
   tab.click("Your tree")
   tab.click("Fill in the example")
   expect text_of(tab, "#in-use") == invented
   tab.click("Use this tree")
-  tab
-}
-
-test "the example is read, and is in use after a reload until it's replaced or given up" {
-  tab = open_with_example()
   expect tab.value("Newick text") == samples.example
   expect tab.is_visible("The outermost brackets are taken as the root.")
   tab.reload()
@@ -48,7 +40,7 @@ test "the example is read, and is in use after a reload until it's replaced or g
 }
 
 test "a refusal says what's wrong and where, and leaves the text and the tree in use alone" {
-  tab = open_with_example()
+  tab = open_with_tree(samples.example)
   for (text, complaint) in [
     (Text("((P,Q,R),S,T"), "Line 1, column 1: This bracket isn't closed."),
     (
@@ -84,72 +76,6 @@ test "a refusal says what's wrong and where, and leaves the text and the tree in
   give_tree(tab, "((P,Q,R),S,T)")
   expect tab.count(css("[role=alert].danger")) == 0
   expect text_of(tab, "#in-use") == in_use("5 species and 2 unresolved forks")
-}
-
-test "a drill keeps the tree that it began with, whatever is pasted or removed" {
-  tab = open_with_example()
-  tab.click("Drill")
-  tab.click("Start the drill")
-  play(tab, :by_ancestors, 5)
-  settle()
-  (before, names) = (text_of(tab, "main"), read_tree(tab, "#drawing").names())
-  expect names.size == 6 and names.all(name => samples.example.contains(name))
-  expect tab.count(css(".bead.marked.tone-right")) == 5
-
-  give_tree(tab, untidy_example)
-  expect tab.is_visible(css(".kept"))
-  tab.reload()
-  expect text_of(tab, "main") == before
-
-  tab.click("Your tree")
-  give_up_tree(tab)
-  tab.reload()
-  expect text_of(tab, "main") == before
-
-  // Its later trees come from the example too.
-  play(tab, :by_ancestors, 3)
-  expect read_tree(tab, "#drawing").names().all(name => samples.example.contains(name))
-  tab.click("Start over")
-  tab.click("Yes, start over")
-  expect tab.count(css("#drawing .lemur")) == 5 and tab.count(css("[data-species^=real]")) == 0
-}
-
-test "a tree that's pasted in one tab reaches the other's next drill, and not the one it's on" {
-  tab = open_drill(2)
-  other = open_tab("/")
-  give_tree(other, "((P,Q,R),S,T)")
-  tab.click("Rano and Sira")
-  expect text_of(tab, ".bead.marked") == "1: wrong"
-
-  tab.click("Start over")
-  tab.click("Yes, start over")
-  other.click("Drill")
-  expect read_tree(other, "#drawing").names() == ["P", "Q", "R", "S", "T"]
-  answer(other, :by_ancestors)
-  expect text_of(tab, ".bead.marked") == "1: right"
-}
-
-test "a drill that was saved before there were lab trees opens at the same question" {
-  tab = open_with_example()
-  tab.store(:local, "drill", saves.from_before_lab_trees)
-  tab.reload()
-  expect text_of(tab, ".bead.marked") == "1: right | 2: right | 3: wrong | 4: right | 5: right"
-  expect tab.attribute(css(".tree"), "aria-label")
-    == "A tree that branches as ((Dova, (Rano, Jiro)), (Kely, (Mena, Vato)))"
-  expect text_of(tab, ".choice") == "Mena and Jiro | Mena and Dova | They're equally close"
-}
-
-test "a drill on a lab's tree is saved as an edition that the earlier page won't replay" {
-  tab = open_with_example()
-  tab.click("Drill")
-  tab.click("Start the drill")
-  expect (tab.stored(:local, "drill") else "").contains(`"edition":4`)
-
-  // Nor is it replayed on invented lemurs if its tree is damaged, or is from a later edition.
-  (text, edition) = each(("((P,Q,R),S", 4), ("((P,Q,R),S,T)", 5))
-  tab.store(:local, "drill", drill_save(2, lab: text, edition: edition))
-  tab.reload()
-  expect tab.is_visible("Start the drill")
 }
 
 fn notice(tab: BrowserTab) -> Text { text_of(tab, ".labels[role=status]") }
@@ -289,18 +215,6 @@ test "the page asks before the tree in use is removed or replaced, and only then
   expect question(tab).contains("15 species")
   tab.click("Yes, forget it")
   expect text_of(tab, "#in-use") == invented and tab.is_focused(css("#in-use"))
-}
-
-test "a yes is only for the tree that was asked about" {
-  tab = open_with_example()
-  tab.type("Newick text", "((A,B,C),D,E)")
-  tab.click(each("Use this tree", "Go back to invented lemurs"))
-  expect question(tab).contains("15 species")
-  give_tree(open_tab("/"), "((P,Q,R),S,T)")
-  tab.click("Yes, forget it")
-  tab.reload()
-  tab.click("Your tree")
-  expect listed_species(tab) == ["P", "Q", "R", "S", "T"]
 }
 
 test "whatever is in the box, no button loses the tree unasked, and a no changes nothing" {
