@@ -1,26 +1,17 @@
 import test_tabs { BrowserTab, css, open_tab, wait }
+import ../exploring {
+  add, branching, choose_only, drawn_branches, has_seen, open_lab_playground, open_playground,
+  press_all, remove, row,
+}
 import ../playing {
   Way, compare, give_tree, give_up_tree, open_drill, open_lab_drill, play, play_to_naming, settle,
   text_of, watch_ambush,
 }
-import ../reading { Reading, expect_legible, read_tree }
+import ../reading { expect_legible, read_tree }
 import ../rules/samples { example, untidy_example }
 import ../saves
 
 with test_tabs
-
-fn open_playground() -> BrowserTab {
-  tab = open_tab("/")
-  tab.set_frame_rate(4)
-  tab.click("Playground")
-  tab
-}
-
-fn drawn_branches(tree: Reading) -> Set<Text> {
-  var found = Set<Text>()
-  for branch in tree.branches() { found.add(words.in_a_row(branch)) }
-  found
-}
 
 test "the ledger matches the drawn lines through every spin and style" {
   tab = open_playground()
@@ -48,7 +39,7 @@ test "the ledger matches the drawn lines through every spin and style" {
     }
   }
 
-  expect text_of(tab, ".ledger p").starts_with("You've seen {rows.size} of the 64 orders")
+  expect has_seen(tab, rows.size, 64)
 }
 
 test "each style's button draws the tree in that style" {
@@ -116,11 +107,6 @@ test "a method can be tried out only once it's been named, and the drill waits m
   tab.click("Playground")
   expect text_of(tab, ".playground .side > h3") == "Reading along the tips"
   expect tab.count(css(".playground .gauge")) == 1
-}
-
-// Presses the three lemurs, or lets them go.
-fn press_all(tab: BrowserTab, names: [Text]) {
-  for name in names { tab.click(css(".playground .lemur[aria-label={name}]")) }
 }
 
 test "a name is held back here too, until the drill has shown it" {
@@ -206,31 +192,6 @@ test "each named method has its own gauge, which follows the picture" {
   }
 }
 
-fn open_lab_playground(newick: Str) -> BrowserTab {
-  tab = open_playground()
-  give_tree(tab, newick)
-  tab.click("Playground")
-  tab
-}
-
-fn remove(tab: BrowserTab, name: Str) { tab.click("Remove: {name}") }
-
-fn add(tab: BrowserTab, name: Str) {
-  tab.type("Species to show", name.lower_ascii())
-  tab.click(css("[role=option]", text: name))
-}
-
-fn choose_only(tab: BrowserTab, names: [Str]) {
-  for name in read_tree(tab, ".playground").names() { remove(tab, name) }
-  for name in names { add(tab, name) }
-  tab.press("escape")
-  settle()
-}
-
-fn branching(tab: BrowserTab) -> Text {
-  (tab.attribute(css(".playground .tree"), "aria-label") else "")["A tree that branches as ".size..]
-}
-
 const six = ["Mirza", "Daubentonia", "Varecia", "Lemur", "Indri", "Avahi"]
 
 test "six of the example's species are drawn with their unresolved fork, and five without it" {
@@ -253,12 +214,12 @@ test "six of the example's species are drawn with their unresolved fork, and fiv
     for fork in [2, 3, 2, 0, 2, 3, 2, 0, 1] { tab.click("Spin the branch of {ledger[fork]}") }
   }
 
-  expect text_of(tab, ".ledger p").starts_with("You've seen 48 of the 48 orders")
+  expect has_seen(tab, 48, 48)
   expect tab.texts(css(".ledger li")) == ledger
 
   remove(tab, "Mirza")
   expect branching(tab) == "(Daubentonia, ((Varecia, Lemur), (Indri, Avahi)))"
-  expect text_of(tab, ".ledger p").starts_with("You've seen 1 of the 16 orders")
+  expect has_seen(tab, 1, 16)
   expect tab.count(css(".unresolved")) == 0
 }
 
@@ -320,7 +281,7 @@ test "the playground follows the tree in use, over a reload and from another tab
   tab.click("Playground")
   expect branching(tab)
     == "((Lemur catta, “Eulemur (red), Ranomafana”), Indri indri, (Avahi, Mirza, Coquerel's sifaka))"
-  expect text_of(tab, ".ledger p").starts_with("You've seen 1 of the 72 orders")
+  expect has_seen(tab, 1, 72)
 
   other = open_tab("/")
   give_tree(other, "((P,Q,R),S,T)")
@@ -377,16 +338,7 @@ const seven = ["Varecia", "Prolemur", "Indri", "Avahi", "Lepilemur", "Phaner", "
 const seven_in_order = "Avahi, Indri, Lepilemur, Mirza, Phaner, Prolemur, Varecia"
 const mixed_capitals = "((sifaka,Varecia,Mirza),(Indri,aye-aye),'Lemur catta',Lemur)"
 
-fn row(tab: BrowserTab) -> Text {
-  settle()
-  read_tree(tab, ".playground").row().join(", ")
-}
-
 fn message(tab: BrowserTab) -> Text { text_of(tab, ".sorting[role=status]") }
-
-fn has_seen(tab: BrowserTab, count: Int, possible: Int) -> Bool {
-  text_of(tab, ".ledger p").starts_with("You've seen {count} of the {possible} orders")
-}
 
 test "A to Z glides the tips into order, and a second press moves nothing" {
   tab = open_lab_playground(example)

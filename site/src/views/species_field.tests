@@ -1,24 +1,11 @@
 import random { Rng }
-import test_tabs { BrowserTab, css, open_tab }
+import test_tabs { BrowserTab, css }
 import unicode
-import ../playing { give_tree }
+import ../exploring { open_lab_playground, remove_all }
 import ../rules/invent { pick }
 import ../rules/samples { example }
 
 with test_tabs
-
-// Opens the playground on the tree, with no species chosen.
-fn open_empty_field(newick: Str) -> BrowserTab {
-  tab = open_tab("/")
-  give_tree(tab, newick)
-  tab.click("Playground")
-  clear_chips(tab)
-  tab
-}
-
-fn clear_chips(tab: BrowserTab) {
-  for _ in 0..tab.count(css(".chip")) { tab.click(css(".chip:first-of-type .chip-remove")) }
-}
 
 fn offers(tab: BrowserTab, typed: Str) -> List<Text> {
   tab.type("Species to show", typed)
@@ -29,21 +16,23 @@ fn offers(tab: BrowserTab, typed: Str) -> List<Text> {
 fn enter(tab: BrowserTab) -> Text {
   tab.press("enter")
   label = tab.attribute(css(".chip-remove"), "aria-label") else panic("nothing was added")
-  clear_chips(tab)
+  remove_all(tab)
   label["Remove: ".size..]
 }
 
 test "a name that's typed in full comes first, and Enter adds it" {
-  tab = open_empty_field(example)
+  tab = open_lab_playground(example)
+  remove_all(tab)
   expect offers(tab, each("lemur", "Lemur"))
     == ["Lemur", "Eulemur", "Hapalemur", "Lepilemur", "Prolemur"]
   expect enter(tab) == "Lemur"
 }
 
 test "a name is found however its spaces and accents were pasted" {
-  tab = open_empty_field(
+  tab = open_lab_playground(
     "((Indri,Avahi,'Lemur\u{a0}catta'),(Mirza,Le\u{301}mur_vari,Phaner),'Eulemur  fulvus');"
   )
+  remove_all(tab)
   for (typed, name) in [
     ("Lemur catta", "Lemur\u{a0}catta"),
     ("L\u{e9}mur vari", "Le\u{301}mur vari"),
@@ -87,7 +76,8 @@ test "however names are spelled and typed, those that match are offered, the clo
   // The last two are typed, but aren't on the tree.
   names = looks.keys()[..10].map(name => (spelled(edit rng, name), name)).sorted_by(it => it.0)
   quoted = names.map(it => "'{it.0}'")
-  tab = open_empty_field("(({quoted[..3].join(",")}),{quoted[3..].join(",")})")
+  tab = open_lab_playground("(({quoted[..3].join(",")}),{quoted[3..].join(",")})")
+  remove_all(tab)
   for wanted in looks {
     expected = names.filter(((_, name)) => name == wanted)
       + names.filter(((_, name)) => name != wanted and bases(name) == bases(wanted))
