@@ -1,7 +1,8 @@
 import random { Rng }
 import test_tabs { BrowserTab, css }
 import unicode
-import ../exploring { open_lab_playground, remove_all }
+import ../exploring { add, branching, choose_only, open_lab_playground, remove, remove_all }
+import ../playing { text_of }
 import ../rules/invent { pick }
 import ../rules/samples { example }
 
@@ -18,6 +19,33 @@ fn enter(tab: BrowserTab) -> Text {
   label = tab.attribute(css(".chip-remove"), "aria-label") else panic("nothing was added")
   remove_all(tab)
   label["Remove: ".size..]
+}
+
+test "the playground draws three to seven species, and waits while there are more or fewer" {
+  tab = open_lab_playground(example)
+  choose_only(tab, ["Lemur", "Indri", "Mirza"])
+  expect branching(tab) == "(Lemur, Indri, Mirza)"
+  for label in ["Shuffle the picture", "Lengths", "Fossils"] { tab.click(label) }
+  remove(tab, "Indri")
+  expect text_of(tab, "#species-advice") == "Choose 1 more, and the tree will be redrawn."
+  expect tab.count(css(".lemur")) == 3
+
+  for name in ["Avahi", "Phaner", "Varecia", "Eulemur", "Prolemur", "Allocebus"] { add(tab, name) }
+  expect text_of(tab, "#species-advice") == "Take 1 away, and the tree will be redrawn."
+  expect branching(tab) == "((Varecia, (Eulemur, (Lemur, Prolemur))), Avahi, (Phaner, Mirza))"
+  remove(tab, "Avahi")
+  expect branching(tab) == "((Varecia, (Eulemur, (Lemur, Prolemur))), (Phaner, (Allocebus, Mirza)))"
+  expect text_of(tab, "#species-advice") == "Choose any 3 to 7."
+}
+
+test "any name can be chosen, and the whole list is back after a pick" {
+  tab = open_lab_playground("((' P ','Q,\"q\"',<b>),1,2,'R;r')")
+  for _ in 0..3 { tab.click(css(".chip:first-of-type .chip-remove")) }
+  expect branching(tab) == "((“Q,\"q\"”, <b>), R;r)"
+  add(tab, "P")
+  expect branching(tab) == "(( P , “Q,\"q\"”, <b>), R;r)"
+  tab.press("down")
+  expect tab.texts(css("[role=option]")) == ["1", "2"]
 }
 
 test "a name that's typed in full comes first, and Enter adds it" {
