@@ -201,6 +201,22 @@ test "a tab that has missed a tree lists it, and doesn't replace it" {
   expect listed_species(tab).size == 15
 }
 
+test "a tab that has missed a tree doesn't ask about giving up the one before" {
+  tab = open_with_tree("((A,B,C),D,E);")
+  tab.store(:local, "tree", tree_save("((P,Q,R),S,T,U);"), is_heard: false)
+  tab.click("Go back to invented lemurs")
+  expect text_of(tab, "dialog") == "" and listed_species(tab) == ["P", "Q", "R", "S", "T", "U"]
+  tab.click("Go back to invented lemurs")
+  expect text_of(tab, "dialog").contains("6 species")
+}
+
+test "a tab that has missed a change to the drill still asks before starting over" {
+  tab = open_drill(5)
+  tab.store(:local, "drill", at_question_2, is_heard: false)
+  tab.click("Start over")
+  expect text_of(tab, "dialog").starts_with("Start over?")
+}
+
 test "a tab that has missed a tree doesn't start a drill on the one before" {
   tab = open_tab("/")
   give_tree(tab, "((A,B,C),D,E)")
@@ -304,6 +320,16 @@ test "a drill can be taken when the browser won't save it" {
   tab.click("Start the drill")
   play(tab, :by_ancestors, 2)
   expect text_of(tab, ".bead.marked") == "1: right | 2: right"
+}
+
+test "answers that couldn't be saved are saved with the next one, once there's room" {
+  tab = open_drill(5)
+  tab.set_storage_full(true)
+  play(tab, :by_ancestors, 2)
+  tab.set_storage_full(false)
+  answer(tab, :by_ancestors)
+  tab.reload()
+  expect text_of(tab, ".bead.marked") == "1: right | 2: right | 3: right"
 }
 
 test "a tab that can't save isn't taken to have fallen behind" {

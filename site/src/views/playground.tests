@@ -1,7 +1,7 @@
 import test_tabs { css, open_tab }
 import ../exploring {
   branching, choose_only, drawn_branches, has_seen, open_lab_playground, open_playground, press_all,
-  remove,
+  remove, row,
 }
 import ../playing { compare, give_tree, give_up_tree, open_drill, play_to_naming, settle, text_of }
 import ../reading { read_tree }
@@ -38,6 +38,12 @@ test "the ledger matches the drawn lines through every spin and style" {
   }
 
   expect has_seen(tab, rows.size, 64)
+}
+
+test "in the ledger, names with a capital come before those without, unlike in A to Z" {
+  tab = open_lab_playground("((Varecia,aye-aye,Indri),Mirza,Avahi);")
+  expect tab.texts(css(".ledger li"))
+    == ["Avahi, Indri, Mirza, Varecia and aye-aye", "Indri, Varecia and aye-aye"]
 }
 
 test "two lemurs show their branch, and three are compared" {
@@ -125,6 +131,25 @@ test "only a tie at an unresolved fork is said not to show who split off first" 
 
   press_all(tab, ["Lemur", "Indri", "Mirza"])
   expect text_of(tab, ".playground .measure b") == "3 forks | 2 forks"
+}
+
+test "another choice of species keeps only the lines and the direction, and a pick keeps nothing" {
+  tab = open_lab_playground("((P,Q,R),S,T);")
+  for label in ["Square", "Point up", "Fossils", "P", "Spin the branch of P, Q and R"] {
+    tab.click(label)
+  }
+
+  expect row(tab) == "Q, R, P, S, T" and has_seen(tab, 2, 36)
+  expect tab.count(css(".fossil")) > 0 and text_of(tab, ".lemur[aria-pressed=true]") == "P"
+
+  remove(tab, "T")
+  expect row(tab) == "P, Q, R, S" and has_seen(tab, 1, 12)
+  expect tab.is_visible(css(".tree[data-shape=square][data-facing=up]"))
+  expect tab.count(css(".fossil, .lemur[aria-pressed=true]")) == 0
+
+  tab.click("Pick for me")
+  expect row(tab) == "P, Q, R, S, T" and has_seen(tab, 1, 36)
+  expect tab.is_visible(css(".tree[data-shape=curved][data-facing=right]"))
 }
 
 test "the playground follows the tree in use, over a reload and from another tab" {

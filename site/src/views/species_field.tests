@@ -56,6 +56,27 @@ test "a name that's typed in full comes first, and Enter adds it" {
   expect enter(tab) == "Lemur"
 }
 
+test "names that match only in part are offered with capitals first, unlike in A to Z" {
+  tab = open_lab_playground("((Varecia,aye-aye,Indri),Mirza,Avahi);")
+  remove_all(tab)
+  expect offers(tab, "a") == ["Avahi", "Mirza", "Varecia", "aye-aye"]
+}
+
+test "a species that's chosen already isn't offered, even if it's typed in full" {
+  tab = open_lab_playground("((Lemur,Eulemur,Prolemur),Indri,Avahi);")
+  for name in ["Eulemur", "Prolemur"] { remove(tab, name) }
+  expect offers(tab, "Lemur") == ["Eulemur", "Prolemur"]
+  tab.press("enter")
+  expect branching(tab) == "((Lemur, Eulemur), Indri, Avahi)"
+}
+
+test "a zero-width space in a quoted name isn't found by typing a space" {
+  tab = open_lab_playground("((Indri,Avahi,'Propi\u{200b}thecus'),Mirza,Phaner);")
+  remove_all(tab)
+  expect offers(tab, "Propi") == ["Propi\u{200b}thecus"]
+  expect offers(tab, "Propi thecus") == []
+}
+
 test "a name is found however its spaces and accents were pasted" {
   tab = open_lab_playground(
     "((Indri,Avahi,'Lemur\u{a0}catta'),(Mirza,Le\u{301}mur_vari,Phaner),'Eulemur  fulvus');"

@@ -124,6 +124,26 @@ test "extinct branches in B are explained away, and no method is named" {
   }
 }
 
+test "B's extinct branches and their caption go when it's turned into A, and come back with it" {
+  tab = open_drill(3)
+  play(tab, :by_forks, 3)
+  tab.click("They agree")
+  settle()
+  set = read_tree(tab, "#drawing")
+  expect tab.count(css("#drawing .fossil")) == 4 and text_of(tab, "figcaption").contains("†")
+
+  tab.click("Turn B into A")
+  settle()
+  expect tab.count(css(".fossil")) == 0 and not text_of(tab, "figcaption").contains("†")
+
+  tab.click(css("#drawing .knot:nth-child(1 of .knot)"))
+  settle()
+  expect read_tree(tab, "#drawing").row() == read_tree(tab, "#drawing-a").row().reversed()
+  tab.click("Put B back")
+  settle()
+  expect read_tree(tab, "#drawing") == set and text_of(tab, "figcaption").contains("†")
+}
+
 test "drawings that disagree each show the branch in dispute" {
   tab = open_drill(2)
   play(tab, :by_tips, 4)

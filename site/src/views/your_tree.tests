@@ -13,6 +13,10 @@ fn in_use(counts: Str) -> Text {
   "New drills and the playground use your tree, which has {counts}."
 }
 
+fn notice(tab: BrowserTab) -> Text { text_of(tab, ".labels[role=status]") }
+
+fn question(tab: BrowserTab) -> Text { text_of(tab, "dialog") }
+
 test "the example is read, and is in use after a reload until it's replaced or given up" {
   tab = open_tab("/")
   tab.set_frame_rate(4)
@@ -78,7 +82,30 @@ test "a refusal says what's wrong and where, and leaves the text and the tree in
   expect text_of(tab, "#in-use") == in_use("5 species and 2 unresolved forks")
 }
 
-fn notice(tab: BrowserTab) -> Text { text_of(tab, ".labels[role=status]") }
+test "the box has the tree that was kept after a reload, and keeps a refusal until it's changed" {
+  tab = open_with_tree("[x]((P_p:0.1,'Q q',(R))98:2,'S_s','T, t')")
+  tab.reload()
+  tab.click("Your tree")
+  expect tab.value("Newick text") == "((P p,Q q,R),'S_s','T, t');"
+  tab.click("Use this tree")
+  expect question(tab) == "" and text_of(tab, "[role=alert].danger") == ""
+
+  give_tree(tab, "((P,Q")
+  tab.click("Playground")
+  tab.click("Your tree")
+  expect tab.value("Newick text") == "((P,Q"
+  expect text_of(tab, "[role=alert].danger")
+    == "Line 1, column 2, after “(”: This bracket isn't closed."
+  tab.type("Newick text", "((P,Q,")
+  expect text_of(tab, "[role=alert].danger") == ""
+}
+
+test "a zero-width space is a space in a bare name, and when names are checked for repeats" {
+  tab = open_with_tree("((Indri,Avahi,Propi\u{200b}thecus),Mirza,Phaner);")
+  expect listed_species(tab) == ["Avahi", "Indri", "Mirza", "Phaner", "Propi thecus"]
+  give_tree(tab, "(('P\u{200b}p',Q,R),S,'P p');")
+  expect text_of(tab, "[role=alert].danger").ends_with("The name “P p” is used twice.")
+}
 
 test "a species that a missing comma has made a label is named, and the rest are listed" {
   tab = open_tab("/")
@@ -181,8 +208,6 @@ test "new drills draw on every species that's listed, and on no other" {
 
   expect drawn == listed
 }
-
-fn question(tab: BrowserTab) -> Text { text_of(tab, "dialog") }
 
 test "the page asks before the tree in use is removed or replaced, and only then" {
   tab = open_tab("/")
