@@ -69,7 +69,7 @@ pub fn of_trio(shown: Drawing, trio: Trio) -> Explanation {
     meeting = common_branch(tree, subject, near)
     marks.flags = flag_on(meeting, "X", :subject)
     var text = "{subject.label()} meets both {near.label()} and {far.label()} at the same ancestor, X. So it's a tie."
-    if kinship.is_unresolved(tree, trio) {
+    if kinship.is_three_way_tie(tree, trio) {
       text += " The three are on different branches of one fork, so the tree doesn't show which split off first."
     }
 

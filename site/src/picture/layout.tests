@@ -153,7 +153,7 @@ test "the drawn lengths are in proportion to the ones that are measured" (recipe
   shown = Drawing { ..Recipe { ..recipe, extra: :stretches }.drawing(), facing: :right }
   drawn = figure_of(shown)
   longest = shown.tree.tips().map(it => shown.stretch(it)).max() else 0
-  expect longest == 6 or (longest > 6 and shown.tree.unresolved_count() > 0)
+  expect longest == 6 or (longest > 6 and shown.tree.has_unresolved_fork())
   unit = 420.0 / (F64(recipe.size - 1 + longest) + 0.7)
   for fork in shown.tree.forks() {
     (a, b) = (fork.branches[0].tips()[0], fork.branches[1].tips()[0])

@@ -8,7 +8,7 @@ test "each method can be ambushed on every shape of tree that the page draws" {
     for shape in every_shape("hkbmjdn"[..size]).map(it => parse(it)) {
       if not shape.forks()[1..].any(fork => fork.members().size >= 3) { continue }
       ambush = plan(edit rng, method, Drawing { tree: shape }) else panic("no ambush")
-      expect ambush.moves.size == 3 or (method == :tips and shape.unresolved_count() > 0)
+      expect ambush.moves.size == 3 or (method == :tips and shape.has_unresolved_fork())
       end = ambush.drawing_after(ambush.moves.size)
       Trio { subject, first, second } = ambush.trio
       expect kinship.closer(end.tree, ambush.trio) == :first

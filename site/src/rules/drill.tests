@@ -124,7 +124,7 @@ fn expect_only_that_method_named(seed: u32, method: Method, given: LabTree) {
   expect run.book.named == [method] and run.book.attempts.size == 18
   expect run.ambush(method) is some(shown) and shown.start.tree.is_real()
   expect run.book.attempts.any(it => examiner.is_unresolved_tie(it.question))
-    == (given.tree.unresolved_count() > 0)
+    == given.tree.has_unresolved_fork()
 }
 
 test "on a lab's tree of any shape, a student who keeps to one method has that one named" (

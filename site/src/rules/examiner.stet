@@ -103,7 +103,7 @@ pub fn next_question(
   claim follows_the_lab(lab, result)
 
   owes_tie = lab is some(given)
-    and given.tree.unresolved_count() > 0
+    and given.tree.has_unresolved_fork()
     and not book.attempts.any(attempt => is_unresolved_tie(attempt.question))
   is_due = owes_tie and book.attempts.size == tie_deadline
   start = starting_point(edit rng, book, lab, owes_tie)
@@ -137,7 +137,7 @@ fn may_ask(question: Question, book: Casebook, is_tie_due: Bool) -> Bool {
 pub fn is_unresolved_tie(question: Question) -> Bool {
   claim if is_well_posed(question) { result == asks_an_unresolved_tie(question) }
 
-  question is :closer(shown, trio) and kinship.is_unresolved(shown.tree, trio)
+  question is :closer(shown, trio) and kinship.is_three_way_tie(shown.tree, trio)
 }
 
 // A drill that owes a tie at an unresolved fork asks it as its first tie.
@@ -171,7 +171,9 @@ fn starting_point(edit rng: Rng, book: Casebook, lab: LabTree?, owes_tie: Bool) 
 
   size = TreeSize(min(5 + asked / questions_per_tree, 7))
   given = lab else return Drawing { tree: invent.new_tree(edit rng, size) }
-  Drawing { tree: given.sample(edit rng, size, owes_tie) }
+  Drawing {
+    tree: given.sample(edit rng, size, if owes_tie { :an_unresolved_fork } else { :any_forks }),
+  }
 }
 
 fn draft(edit rng: Rng, plan: Plan, start: Drawing, is_first: Bool = false) -> Question {
@@ -196,7 +198,7 @@ fn pick_trio(edit rng: Rng, plan: Plan, shown: Drawing) -> Trio {
   if plan.is_unresolved {
     return pick(
       edit rng,
-      kinship.trios(shown.tree).filter(it => kinship.is_unresolved(shown.tree, it)),
+      kinship.trios(shown.tree).filter(it => kinship.is_three_way_tie(shown.tree, it)),
     )
   }
 

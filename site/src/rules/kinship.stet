@@ -67,7 +67,7 @@ pub spec fn splits_three_ways(tree: Tree, trio: Trio) -> Bool {
 }
 
 // Whether it's the kind of tie in which the tree doesn't show who split off first.
-pub fn is_unresolved(tree: Tree, trio: Trio) -> Bool {
+pub fn is_three_way_tie(tree: Tree, trio: Trio) -> Bool {
   claim if holds_all(tree, trio) { result == splits_three_ways(tree, trio) }
 
   closer(tree, trio) == :tie and common_branch(tree, trio.first, trio.second).has(trio.subject)

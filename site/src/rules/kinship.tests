@@ -56,9 +56,9 @@ test "two trees of the same species have a disputed branch just when they disagr
 test "three species on three branches of one fork tie, whichever is the subject" {
   branch = parse("(b((dh)(jk)m))")
   asked = trio(each("hjm", "jmh", "mhj"))
-  expect closer(branch, asked) == :tie and is_unresolved(branch, asked)
-  expect closer(branch, trio("hjk")) == :tie and not is_unresolved(branch, trio("hjk"))
-  expect closer(branch, trio("jkm")) == :first and not is_unresolved(branch, trio("jkm"))
+  expect closer(branch, asked) == :tie and is_three_way_tie(branch, asked)
+  expect closer(branch, trio("hjk")) == :tie and not is_three_way_tie(branch, trio("hjk"))
+  expect closer(branch, trio("jkm")) == :first and not is_three_way_tie(branch, trio("jkm"))
 }
 
 test "a complete branch takes every branch of an unresolved fork" {

@@ -44,20 +44,23 @@ pub fn LabTree.excerpt(self, chosen: [Species]) -> Tree? {
   @tree.without(@tree.tips().filter(species => not chosen.has(species)))
 }
 
+// What a sample has to show. It can only show an unresolved fork if the lab's tree has one.
+pub type Showing = any_forks | an_unresolved_fork
+
 // The tree of `size` species, or of all if there are fewer. They're left out in a random order, but
-// one stays if a branch of three needs it, or the last unresolved fork that's to be kept. Five
+// one stays if a branch of three needs it, or the last unresolved fork that's to be shown. Five
 // species are always enough for both.
-pub fn LabTree.sample(self, edit rng: Rng, size: TreeSize, keeps_unresolved: Bool) -> Tree {
+pub fn LabTree.sample(self, edit rng: Rng, size: TreeSize, showing: Showing) -> Tree {
   claim is_part_of(result, @tree)
 
   var part = copy @tree, order = @tree.tips()
   rng.shuffle(edit order)
-  needs_unresolved = keeps_unresolved and part.unresolved_count() > 0
+  needs_unresolved = showing == :an_unresolved_fork and part.has_unresolved_fork()
   for species in order {
     if part.tip_count() <= size { break }
     if part.without([species]) is some(rest)
         and has_branch_of_three(rest)
-        and (not needs_unresolved or rest.unresolved_count() > 0) {
+        and (not needs_unresolved or rest.has_unresolved_fork()) {
       part = rest
     }
   }

@@ -38,9 +38,9 @@ test "species are left out along with the forks that then have one branch" {
 
 test "six of the example's species are related as in the whole" {
   six = excerpt(["Daubentonia", "Varecia", "Lemur", "Indri", "Avahi", "Mirza"])
-  expect kinship.is_unresolved(six, asking("Lemur", "Indri", "Mirza"))
+  expect kinship.is_three_way_tie(six, asking("Lemur", "Indri", "Mirza"))
   expect kinship.closer(six, asking("Lemur", "Indri", "Avahi")) == :tie
-  expect not kinship.is_unresolved(six, asking("Lemur", "Indri", "Avahi"))
+  expect not kinship.is_three_way_tie(six, asking("Lemur", "Indri", "Avahi"))
   expect kinship.closer(six, asking("Indri", "Avahi", "Mirza")) == :first
   expect kinship.common_branch(six, :real("Lemur"), :real("Indri")).members()
     == reals(["Avahi", "Indri", "Lemur", "Mirza", "Varecia"])
@@ -55,10 +55,10 @@ test "a sample has the size that was asked for, and what a drill needs" (
 ) {
   var rng = random.new(seed)
   given = LabTree(random_newick(edit rng, whole_size)) catch :no_branch_of_three { return }
-  part = given.sample(edit rng, size, true)
+  part = given.sample(edit rng, size, :an_unresolved_fork)
   expect part.members().size == min(size, whole_size)
   expect part.forks().any(fork => 3 <= fork.members().size < part.members().size)
-  expect (part.unresolved_count() > 0) == (given.tree.unresolved_count() > 0)
+  expect part.has_unresolved_fork() == given.tree.has_unresolved_fork()
   for trio in kinship.trios(part) {
     expect kinship.closer(part, trio) == kinship.closer(given.tree, trio)
   }
@@ -67,13 +67,14 @@ test "a sample has the size that was asked for, and what a drill needs" (
 test "a sample finds the one branch of three, or the one unresolved fork, among 200 species" {
   var rng = random.new(1)
   star = LabTree("(((P,Q),R),{List.filled_by(197, i => "S{i}").join(",")})")
-  expect star.sample(edit rng, 5, true).members()[..3] == reals(["P", "Q", "R"])
+  expect star.sample(edit rng, 5, :an_unresolved_fork).members()[..3] == reals(["P", "Q", "R"])
   tall = LabTree(ladder(198).replace("Microcebus_mittermeieri_MM0197", "(P,Q,R)"))
-  expect tall.sample(edit rng, 5, true).members()[2..] == reals(["P", "Q", "R"])
+  expect tall.sample(edit rng, 5, :an_unresolved_fork).members()[2..] == reals(["P", "Q", "R"])
 }
 
 test "samples differ, and leave out no species for good" {
   var rng = random.new(1)
-  parts = List.filled_by(40, _ => LabTree(example).sample(edit rng, 5, true).members())
+  parts =
+    List.filled_by(40, _ => LabTree(example).sample(edit rng, 5, :an_unresolved_fork).members())
   expect Set.of(parts).size > 30 and Set.of(parts.flat_map(it => it)).size == 15
 }

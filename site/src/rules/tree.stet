@@ -192,6 +192,12 @@ pub fn Tree.unresolved_count(self) -> Int {
   Int(fork.is_unresolved()) + fork.branches.sum(branch => branch.unresolved_count())
 }
 
+pub fn Tree.has_unresolved_fork(self) -> Bool {
+  claim result == has_unresolved_fork(self)
+
+  @unresolved_count() > 0
+}
+
 pub fn Tree.tip_count(self) -> Int {
   :fork(fork) = self else return 1
   fork.branches.sum(branch => branch.tip_count())

@@ -69,13 +69,13 @@ test "a fork with a crossbar can be pressed, in every direction" {
 
 test "the results' advice speaks of crossbars if the drill's own tree has an unresolved fork" {
   set_time_limit(120s)
-  (newick, is_unresolved) = each((example, true), ("(((P,Q),R),(S,T))", false), ("", false))
+  (newick, has_unresolved_fork) = each((example, true), ("(((P,Q),R),(S,T))", false), ("", false))
   tab = if newick == "" { open_drill(2) } else { open_lab_drill(2, newick) }
-  give_tree(tab, if is_unresolved { "(((P,Q),R),(S,T))" } else { example })
+  give_tree(tab, if has_unresolved_fork { "(((P,Q),R),(S,T))" } else { example })
   tab.click("Drill")
   play(tab, :by_ancestors, 12)
   expect text_of(tab, ".notes").contains("until their lines meet")
-  expect text_of(tab, ".notes").contains(sentence) == is_unresolved
+  expect text_of(tab, ".notes").contains(sentence) == has_unresolved_fork
 }
 
 // Checks each drawing on the screen, and returns how many crossbars each one has.

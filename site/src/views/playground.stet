@@ -45,7 +45,7 @@ task follow_the_tree_in_use {
 fn new_bench(seed: Int, lab: LabTree?) -> Bench {
   var seeded = random.new(seed)
   grown = if lab is some(given) {
-    given.sample(edit seeded, most, true)
+    given.sample(edit seeded, most, :an_unresolved_fork)
   } else {
     invent.new_tree(edit seeded, most)
   }

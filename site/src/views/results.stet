@@ -41,7 +41,7 @@ pub view Results(run: Drill, on.restart) {
       for method in run.revealed key method {
         <Habit book={run.book} method={method} on.watch={open(:ambush(method))}/>
       }
-      <TheRule has_unresolved_fork={run.lab is some(given) and given.tree.unresolved_count() > 0}/>
+      <TheRule has_unresolved_fork={run.lab is some(given) and given.tree.has_unresolved_fork()}/>
     </section>
   </div>
   <section id="review">
