@@ -3,13 +3,11 @@ import json { Json }
 import random
 import ./ambush { Ambush }
 import ./casebook { Attempt, Casebook, has_open_trail }
-import ./examiner {
-  asks_an_unresolved_tie, compares_a_new_trio, follows_the_lab, is_clear_cut, keeps_the_history,
-  meets_the_deadline, tie_deadline,
-}
+import ./examiner { compares_a_new_trio, follows_the_lab, is_clear_cut, keeps_the_history }
 import ./kinship { grouped_alike }
 import ./lab { LabTree }
 import ./method { Method }
+import ./owed_tie { asks_an_unresolved_tie, meets_the_deadline, tie_deadline }
 import ./question { Answer, Question, is_well_posed }
 import ./species { Species }
 import ./tree { has_unresolved_fork, is_part_of, sets_apart }

@@ -123,7 +123,7 @@ fn expect_only_that_method_named(seed: u32, method: Method, given: LabTree) {
   run = sit(seed, method, lab: given)
   expect run.book.named == [method] and run.book.attempts.size == 18
   expect run.ambush(method) is some(shown) and shown.start.tree.is_real()
-  expect run.book.attempts.any(it => examiner.is_unresolved_tie(it.question))
+  expect run.book.attempts.any(it => owed_tie.is_unresolved_tie(it.question))
     == given.tree.has_unresolved_fork()
 }
 

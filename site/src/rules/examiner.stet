@@ -3,12 +3,13 @@ import random { Rng }
 import ./casebook { Attempt, Casebook, chances }
 import ./drawing { Detail, Drawing, Move }
 import ./invent { TreeSize, pick }
-import ./kinship { Closer, Trio, are_at_odds, grouped_alike, is_trio_of, splits_three_ways }
+import ./kinship { Closer, Trio, are_at_odds, grouped_alike, is_trio_of }
 import ./lab { LabTree }
 import ./method { Method }
+import ./owed_tie { OwedTie, meets_the_deadline }
 import ./question { Kind, Question, is_well_posed }
 import ./species { Species }
-import ./tree { has_unresolved_fork, is_part_of, same_history, same_species }
+import ./tree { is_part_of, same_history, same_species }
 
 // Each tree is asked about this many times, and is redrawn in between.
 pub const questions_per_tree = 4
@@ -21,13 +22,13 @@ const max_drafts = 300
 // Lengths are judged by eye, so a trap that rests on them has to be obvious.
 const plain_length_gap = 2
 
-// The index of the last question about relatives that every drill asks. If the lab's tree has an
-// unresolved fork and no tie at one has come up by then, this is it.
-pub const tie_deadline = 9
-
 // Ties make the easiest traps, and would crowd out the other answers if they were left to chance.
 // So the right answer to a question about relatives is drawn first.
-data Plan { kind: Kind, target: Method?, closer: Closer, is_unresolved: Bool = false }
+data Plan { kind: Kind, target: Method?, closer: Closer, tie: OwedTie = :not_owed }
+
+fn Plan.asks_the_owed_tie(self) -> Bool {
+  @tie != :not_owed and @kind == :closer and @closer == :tie
+}
 
 // Whether the question at this index is on the same tree as the one before it.
 pub fn is_redrawn(index: Int) -> Bool { index % questions_per_tree != 0 }
@@ -67,23 +68,6 @@ pub spec fn is_clear_cut(question: Question) -> Bool {
   }
 }
 
-pub spec fn asks_an_unresolved_tie(question: Question) -> Bool {
-  question is :closer(shown, trio)
-    and is_trio_of(shown.tree, trio)
-    and splits_three_ways(shown.tree, trio)
-}
-
-// Rule 8, for a question that's asked after the `earlier` ones.
-pub spec fn meets_the_deadline(lab: LabTree?, earlier: [Attempt], question: Question) -> Bool {
-  given = lab else return true
-  if earlier.size == tie_deadline and has_unresolved_fork(given.tree) {
-    asks_an_unresolved_tie(question)
-      or any attempt in earlier { asks_an_unresolved_tie(attempt.question) }
-  } else {
-    true
-  }
-}
-
 // With no `lab`, the trees are invented.
 pub fn next_question(
   edit rng: Rng,
@@ -102,48 +86,51 @@ pub fn next_question(
   claim meets_the_deadline(lab, book.attempts, result)
   claim follows_the_lab(lab, result)
 
-  owes_tie = lab is some(given)
-    and given.tree.has_unresolved_fork()
-    and not book.attempts.any(attempt => is_unresolved_tie(attempt.question))
-  is_due = owes_tie and book.attempts.size == tie_deadline
-  start = starting_point(edit rng, book, lab, owes_tie)
-  is_first = book.attempts.is_empty()
+  tie = OwedTie(lab, book.attempts)
+  start = starting_point(edit rng, book, lab, tie)
+  find_trap(edit rng, book, start, tie, drafts) else any_fair_question(edit rng, book, start, tie)
+}
 
+fn find_trap(
+  edit rng: Rng,
+  book: Casebook,
+  start: Drawing,
+  tie: OwedTie,
+  drafts: Int,
+) -> Question? {
   // Some trees have no fresh trap left with the answer that's drawn first, so the others follow.
-  for closer in if is_due { [Closer.tie].list() } else { rng.sample(Closer.all, 3) } {
-    plan = plan_for(book, closer, owes_tie)
+  for closer in if tie == :due { [Closer.tie].list() } else { rng.sample(Closer.all, 3) } {
+    plan = plan_for(book, closer, tie)
     for _ in 0..drafts {
-      question = draft(edit rng, plan, start, is_first: is_first)
-      if suits(question, plan) and may_ask(question, book, is_due) { return question }
+      question = draft(edit rng, plan, start, is_first: book.attempts.is_empty())
+      if suits(question, plan) and may_ask(question, book, tie) { return question }
     }
   }
 
-  // The smallest tree has ten trios, and at most three have been used, so this soon ends. While an
-  // unresolved tie is owed, the tree has one that hasn't been used.
+  none
+}
+
+// The smallest tree has ten trios, and at most three have been used, so this soon ends. While an
+// unresolved tie is owed, the tree has one that hasn't been used.
+fn any_fair_question(edit rng: Rng, book: Casebook, start: Drawing, tie: OwedTie) -> Question {
+  plan = plan_for(book, :tie, tie)
   loop {
-    question = draft(edit rng, plan_for(book, :tie, owes_tie), start, is_first: is_first)
-    if may_ask(question, book, is_due) { return question }
+    question = draft(edit rng, plan, start, is_first: book.attempts.is_empty())
+    if may_ask(question, book, tie) { return question }
   }
 }
 
-fn may_ask(question: Question, book: Casebook, is_tie_due: Bool) -> Bool {
+fn may_ask(question: Question, book: Casebook, tie: OwedTie) -> Bool {
   if question is :agree(one, other) and not kinship.agree(one.tree, other.tree) {
     if not kinship.contradict(one.tree, other.tree) { return false }
   }
 
-  is_fresh(question, book) and (not is_tie_due or is_unresolved_tie(question))
+  is_fresh(question, book) and tie.allows(question)
 }
 
-pub fn is_unresolved_tie(question: Question) -> Bool {
-  claim if is_well_posed(question) { result == asks_an_unresolved_tie(question) }
-
-  question is :closer(shown, trio) and kinship.is_three_way_tie(shown.tree, trio)
-}
-
-// A drill that owes a tie at an unresolved fork asks it as its first tie.
-fn plan_for(book: Casebook, closer: Closer, owes_tie: Bool) -> Plan {
+fn plan_for(book: Casebook, closer: Closer, tie: OwedTie) -> Plan {
   (kind, target) = kind_and_target(book)
-  Plan { kind, target, closer, is_unresolved: owes_tie and kind == :closer and closer == :tie }
+  Plan { kind, target, closer, tie }
 }
 
 fn kind_and_target(book: Casebook) -> (Kind, Method?) {
@@ -164,16 +151,14 @@ fn kind_and_target(book: Casebook) -> (Kind, Method?) {
 }
 
 // The last question's picture, or a new and larger tree when that one has been used up.
-fn starting_point(edit rng: Rng, book: Casebook, lab: LabTree?, owes_tie: Bool) -> Drawing {
+fn starting_point(edit rng: Rng, book: Casebook, lab: LabTree?, tie: OwedTie) -> Drawing {
   asked = book.attempts.size
   previous = book.attempts.last()?.question.drawing()
   if previous is some(shown) and is_redrawn(asked) { return Drawing { ..shown, detail: :plain } }
 
   size = TreeSize(min(5 + asked / questions_per_tree, 7))
   given = lab else return Drawing { tree: invent.new_tree(edit rng, size) }
-  Drawing {
-    tree: given.sample(edit rng, size, if owes_tie { :an_unresolved_fork } else { :any_forks }),
-  }
+  Drawing { tree: given.sample(edit rng, size, tie.showing) }
 }
 
 fn draft(edit rng: Rng, plan: Plan, start: Drawing, is_first: Bool = false) -> Question {
@@ -195,7 +180,7 @@ fn draft(edit rng: Rng, plan: Plan, start: Drawing, is_first: Bool = false) -> Q
 fn pick_trio(edit rng: Rng, plan: Plan, shown: Drawing) -> Trio {
   claim is_trio_of(shown.tree, result)
 
-  if plan.is_unresolved {
+  if plan.asks_the_owed_tie() {
     return pick(
       edit rng,
       kinship.trios(shown.tree).filter(it => kinship.is_three_way_tie(shown.tree, it)),

@@ -1,4 +1,5 @@
 import ./drawing { Stretch }
+import ./owed_tie { is_unresolved_tie }
 import ./samples { bush, example, initials, parse, random_newick, trio, written }
 import ./students { sit }
 
@@ -147,8 +148,8 @@ test "drawing B has A's branches or contradicts them, and is never a resolved or
 
   expect seen.has("(T(RPQ)S)") and seen.has("((PQS)RT)")
   expect seen.keys()
-    .all(it => may_ask(:agree(start, Drawing { tree: parse(it) }), Casebook(), false))
+    .all(it => may_ask(:agree(start, Drawing { tree: parse(it) }), Casebook(), :not_owed))
   for never_drawn in ["(((PQ)R)ST)", "((PQR)(ST))", "(PQRST)", "((PQ)R(ST))"] {
-    expect not may_ask(:agree(start, Drawing { tree: parse(never_drawn) }), Casebook(), false)
+    expect not may_ask(:agree(start, Drawing { tree: parse(never_drawn) }), Casebook(), :not_owed)
   }
 }
