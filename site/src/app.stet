@@ -20,7 +20,7 @@ claim before session.use_tree(lab) {
 
 // No press saves anything until it has read both saves again, and found that the tab missed
 // nothing.
-claim before Storage.set(_, _, _) { session.catch_up returned false }
+claim before Storage.set(_, _, _) { session.catch_up returned :was_up_to_date }
 
 // These check that at the last moment, with no wait in between.
 claim never uses Storage.set except [session.start, session.take_step, session.use_tree]

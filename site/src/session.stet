@@ -40,18 +40,22 @@ pub live current: Drill? = if @is_outdated or @is_superseded {
 }
 
 pub fn start() {
-  if catch_up() { return }
+  if catch_up() == :was_behind { return }
   log = Log { seed: u32(Random.below(1 << 32)), lab: @tree_in_use }
   fresh = Saved { log, edition: edition_for(log) }
   @saved.change(it => it = copy fresh)
 }
 
 pub fn take_step(step: Step) {
-  if catch_up() { return }
+  if catch_up() == :was_behind { return }
   shown = @saved.value
-  @saved.change(it => {
-    if it == shown and edit it.log is some(log) { log.steps.push(step) }
-  })
+  @saved.change(it => it.add_step(step, shown))
+}
+
+// Another tab can still save in the instant after `catch_up`, and `change` then runs on that save.
+// The step mustn't be added to it, since it would be marked against another question.
+fn Saved.add_step(edit self, step: Step, shown: Saved) {
+  if self == shown and edit @log is some(log) { log.steps.push(step) }
 }
 
 data SavedTree { lab: LabTree? = none }
@@ -62,23 +66,24 @@ live saved_tree = storage.slot("tree", SavedTree {})
 // What supplies new drills and the playground. It's none for invented lemurs.
 pub live tree_in_use: LabTree? = @saved_tree.value.lab
 
-// Returns false if the press was dropped.
-pub fn use_tree(lab: LabTree?) -> Bool {
-  if catch_up() { return false }
+pub fn use_tree(lab: LabTree?) -> Standing {
+  if catch_up() == :was_behind { return :was_behind }
   @saved_tree.change(it => it.lab = copy lab)
-  true
+  :was_up_to_date
 }
 
 // What this tab knows of the two saves. One that it can't read has the same value as none at all.
 live known = (@saved.value, @saved.is_unreadable, @saved_tree.value, @saved_tree.is_unreadable)
 
-// A tab can miss what another one saves. This reads both saves again, and returns whether it had.
-// A press is meant for what its tab showed, so it's then dropped. A slot whose last save failed
-// isn't read again, so saves go through `change`, which then won't erase another tab's, as `set`
-// would.
-pub fn catch_up() -> Bool {
+// Whether a tab had missed what another one saved. A press is meant for what its tab showed, so one
+// that finds the tab behind is dropped.
+pub type Standing = was_up_to_date | was_behind
+
+// Reads both saves again, as every press does before it saves. A slot whose last save failed isn't
+// read again, so saves go through `change`, which then won't erase another tab's, as `set` would.
+pub fn catch_up() -> Standing {
   shown = copy @known
   @saved.read_again()
   @saved_tree.read_again()
-  @known != shown
+  if @known == shown { :was_up_to_date } else { :was_behind }
 }

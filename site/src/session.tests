@@ -156,6 +156,16 @@ test "a press changes no saved drill but the one that's on the screen" {
   expect tab.stored(:local, "drill") == elsewhere
 }
 
+// A page test can't make another tab save in the middle of a press.
+test "a step is only added to the save that its tab showed" {
+  (tie, first) = (Step.answer(:closer(:tie)), Step.answer(:closer(:first)))
+  shown = Saved { log: Log { seed: 2 }, edition }
+  var newest = copy shown
+  newest.add_step(tie, shown)
+  newest.add_step(first, shown)
+  expect newest == Saved { log: Log { seed: 2, steps: [tie] }, edition }
+}
+
 test "a tab on the welcome screen catches up with a drill, and doesn't start another" {
   tab = open_tab("/")
   tab.store(:local, "drill", at_question_2, is_heard: false)
@@ -183,6 +193,14 @@ test "a yes is only for the tree that was asked about" {
   tab.reload()
   tab.click("Your tree")
   expect listed_species(tab) == ["P", "Q", "R", "S", "T"]
+}
+
+test "a yes to starting over still counts if another tab has only changed the tree" {
+  tab = open_drill(5)
+  tab.click("Start over")
+  tab.store(:local, "tree", five_species)
+  tab.click("Yes, start over")
+  expect tab.texts(css("#drawing .lemur > text")) == ["P", "Q", "R", "S", "T"]
 }
 
 test "a tab that has missed a tree lists it, and doesn't replace it" {

@@ -1,6 +1,5 @@
 // The drill, at whichever stage it has reached.
 import icons { Icon }
-import widgets/dialog
 import ../rules/casebook { Attempt }
 import ../rules/drill { Drill }
 import ../rules/examiner { is_redrawn, questions_per_tree }
@@ -8,6 +7,7 @@ import ../rules/method { Method }
 import ../rules/question { Answer, Question }
 import ../session
 import ./ambush_sheet { AmbushSheet }
+import ./asking { may_forget }
 import ./clicks { is_deliberate }
 import ./notebook { Findings, Progress, Remark }
 import ./results { Results }
@@ -107,16 +107,15 @@ fn focus_on_heading() {
   Window.focus(if session.current?.stage == some(:finished) { "results" } else { "prompt" })
 }
 
+// The question is the same for any drill, so the tab needn't catch up before it asks.
 fn start_over() {
-  seen = copy session.current
-  is_sure = await dialog.confirm(
+  is_agreed = await may_forget(
+    () => session.current,
     "Start over?",
     detail: "Your answers will be forgotten, and you'll get new trees.",
     accept: "Yes, start over",
   )
-
-  // Another tab may have changed the drill meanwhile, which the question wasn't about.
-  if is_sure and session.current == seen { start() }
+  if is_agreed { start() }
 }
 
 pub fn start() {

@@ -1,11 +1,11 @@
 // Takes the lab's own tree, in place of invented lemurs.
-import widgets/dialog
 import ../refusals
 import ../rules/a_to_z
 import ../rules/lab { LabTree, min_species }
 import ../rules/newick { max_name_length, max_species }
 import ../session
 import ../words
+import ./asking { may_forget }
 
 const example = "(Daubentonia,((Varecia,(Eulemur,(Lemur,(Hapalemur,Prolemur)))),(Indri,(Avahi,Propithecus)),(Lepilemur,(Phaner,(Cheirogaleus,(Allocebus,(Mirza,Microcebus)))))));"
 
@@ -39,23 +39,21 @@ fn go_back() {
 
 // Asks first if that would lose a tree, and returns whether it was done.
 fn change_tree(lab: LabTree?) -> Bool {
-  // The question mustn't be about a tree that's already gone.
-  if session.catch_up() { return false }
+  // Whether to ask, and what the question says, depend on the tree, so the tab catches up first.
+  if session.catch_up() == :was_behind { return false }
 
-  seen = copy session.tree_in_use
-  if seen is some(given) and seen != lab {
-    is_sure = await dialog.confirm(
+  if session.tree_in_use is some(given) and lab != some(given) {
+    is_agreed = await may_forget(
+      () => session.tree_in_use,
       if lab is none { "Go back to invented lemurs?" } else { "Replace your tree?" },
       detail: "The tree in use, which has {given.tree.tip_count()} species, will be forgotten.",
       accept: "Yes, forget it",
       is_destructive: true,
     )
-
-    // Another tab may have put in a tree meanwhile, which the question wasn't about.
-    if not is_sure or session.tree_in_use != seen { return false }
+    if not is_agreed { return false }
   }
 
-  session.use_tree(lab)
+  session.use_tree(lab) == :was_up_to_date
 }
 
 pub view YourTree() {
