@@ -4,7 +4,7 @@ import ./rules/casebook { Attempt }
 import ./rules/drawing { Detail, Drawing }
 import ./rules/kinship { Trio, common_branch }
 import ./rules/question { Question }
-import ./rules/species { Species, alphabetical }
+import ./rules/species { Species, in_code_order }
 import ./rules/tree { Tree }
 import ./words { listed }
 
@@ -90,7 +90,7 @@ pub fn of_pair(tree: Tree, a: Species, b: Species) -> Explanation {
 
 fn of_branch(branch: Tree, pair: [Species], picked: Set<Species>) -> Explanation {
   missed = branch.members().filter(it => not picked.has(it))
-  strays = alphabetical(picked.keys()).filter(it => not branch.has(it))
+  strays = in_code_order(picked.keys()).filter(it => not branch.has(it))
 
   var text = "{listed(pair)} meet at ancestor X. Everything that descends from X makes the branch: {listed(branch.members())}."
   if not missed.is_empty() { text += " You left out {listed(missed)}." }

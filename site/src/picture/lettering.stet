@@ -1,5 +1,6 @@
 // Breaks a name into lines, and says how much room they need.
 import unicode
+import ../rules/spelling { single_spaced }
 
 // The size of a name on a phone, where it's largest in the canvas's units.
 pub const font_size = 22.0
@@ -14,7 +15,7 @@ const max_width = 260.0
 
 // A line that was broken at a space ends with it.
 pub fn lines_of(name: Str) -> List<Text> {
-  whole = unicode.words(name).join(" ")
+  whole = single_spaced(name)
   pieces = whole.split(' ').list().flat_map(word => chopped("{word} "))
   for limit in [usual_width, max_width] {
     lines = filled(pieces, limit)

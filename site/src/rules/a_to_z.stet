@@ -1,29 +1,24 @@
 // Puts a tree's tips in alphabetical order, where spinning its branches can.
-import text_search
-import unicode
 import ./kinship { Trio }
 import ./species { Species }
+import ./spelling { sort_key }
 import ./tree { Tree, are_apart, holds, precedes, same_history, sets_apart }
 
-// A name without its capitals, accents or extra spaces.
-pub fn plain(name: Str) -> Text { text_search.fold(unicode.words(name).join(" ")) }
-
-// Where a species comes in the alphabet, in which no two tie. Drills go by `Tree.members`, in which
-// capitals count, and saved ones need that order to stay as it is.
+// Where a species comes in the alphabet, in which no two tie.
 fn rank(species: Species) -> (Text, Text, Bool) {
-  claim result == place(species)
+  claim result == spec_rank(species)
 
-  (plain(species.label()), species.label(), species is :real(_))
+  (sort_key(species.label()), species.label(), species is :real(_))
 }
 
-// The same, for proofs, which can't take it for granted that there's memory for the plain name.
-spec fn place(species: Species) -> (Str, Str, Bool) {
+// The same, for proofs, which can't take it for granted that there's memory for the sort key.
+spec fn spec_rank(species: Species) -> (Str, Str, Bool) {
   opaque
   name = species.label()
-  (if plain(name) returns _ { plain(name) } else { "" }, name, species is :real(_))
+  (if sort_key(name) returns _ { sort_key(name) } else { "" }, name, species is :real(_))
 }
 
-pub spec fn sorts_before(a: Species, b: Species) -> Bool { place(a) < place(b) }
+pub spec fn sorts_before(a: Species, b: Species) -> Bool { spec_rank(a) < spec_rank(b) }
 
 // All of a tree's species from A to Z, whether or not its tips could be printed in that order.
 pub fn roll_of(root: Tree) -> List<Species> {
@@ -75,7 +70,7 @@ fn in_order(branches: [Tree]) -> List<Tree> {
   claim are_apart(result) and are_in_order(result)
 
   prove every a: Species {
-    every b: Species { a == b or place(a) != place(b) }
+    every b: Species { a == b or spec_rank(a) != spec_rank(b) }
   } by {
     no_ties(a, b)
   }
@@ -163,7 +158,7 @@ proof fn nothing_else_is_in_the_way(root: Tree) {
   }
 }
 
-proof fn no_ties(a: Species, b: Species) { claim a == b or place(a) != place(b) }
+proof fn no_ties(a: Species, b: Species) { claim a == b or spec_rank(a) != spec_rank(b) }
 
 // Where the lines to `a` and `b` part, the earliest name is on the side of `a`. That doesn't depend
 // on how the tree hangs.

@@ -52,7 +52,7 @@ test "no three species are compared twice on one tree, right up to the last ques
     for on_one_tree in attempts.chunks(4) {
       compared = on_one_tree.filter_map(attempt => {
         :closer(_, asked) = attempt.question else return none
-        initials(species.alphabetical(asked.members()))
+        initials(species.in_code_order(asked.members()))
       })
 
       expect Set.of(compared).size == compared.size

@@ -2,6 +2,7 @@
 import scan { Scanner }
 import unicode
 import ./species { Species }
+import ./spelling { look_in_newick, single_spaced_in_newick }
 import ./tree { Tree }
 
 pub const max_species = 200
@@ -70,7 +71,7 @@ fn parse(text: Str) -> (Tree, Set<Text>) {
       Bracket { branches, .. } = take open.remove(open.size - 1)
       if branches.size > 1 { forks += 1 }
       branch = tree.join(forks, branches)
-      labels.add(single_spaced(read_name(edit input)))
+      labels.add(single_spaced_in_newick(read_name(edit input)))
     }
 
     skip_blanks(edit input)
@@ -102,7 +103,7 @@ fn expect_end(edit input: Scanner) {
 fn read_tip(edit input: Scanner, edit names: Set<Text>) -> Species {
   offset = input.offset()
   name = read_name(edit input)
-  look = unicode.nfc(single_spaced(name))
+  look = look_in_newick(name)
   if look.is_empty() { fail Misreading { mistake: :nameless_tip, offset } }
   if unicode.nfc(name).char_count() > max_name_length {
     fail Misreading { mistake: :long_name(name), offset }
@@ -121,7 +122,7 @@ fn read_name(edit input: Scanner) -> Text {
 
   var name = Text(input.eat_until_one_of(punctuation))
   while skip_comment(edit input) { name.add(input.eat_until_one_of(punctuation)) }
-  single_spaced(name.replace("_", " "))
+  single_spaced_in_newick(name.replace("_", " "))
 }
 
 fn read_quoted(edit input: Scanner) -> Text {
@@ -135,10 +136,6 @@ fn read_quoted(edit input: Scanner) -> Text {
   }
 
   parts.join("'")
-}
-
-fn single_spaced(name: Str) -> Text {
-  unicode.split_where(name, is_blank).filter(word => not word.is_empty()).join(" ")
 }
 
 fn skip_length(edit input: Scanner) {
@@ -184,7 +181,8 @@ fn written(branch: Tree) -> Text {
 }
 
 fn written_name(name: Str) -> Text {
-  is_plain =
-    name.bytes.find_in(punctuation) is none and not name.has('_') and single_spaced(name) == name
+  is_plain = name.bytes.find_in(punctuation) is none
+    and not name.has('_')
+    and single_spaced_in_newick(name) == name
   if is_plain { name } else { "'{name.replace("'", "''")}'" }
 }

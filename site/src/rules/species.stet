@@ -44,7 +44,10 @@ pub fn Species.id(self) -> Text {
   if self is :real(name) { "real {name}" } else { @label().lower_ascii() }
 }
 
-pub fn alphabetical(take group: List<Species>) -> List<Species> {
+// By the codes of their characters, so that Zebu comes before aye-aye, which it doesn't in "A to
+// Z". Questions are drawn from lists in this order, so a change to it would have saved answers
+// replayed against other questions, and would need a new edition in session.stet.
+pub fn in_code_order(take group: List<Species>) -> List<Species> {
   claim is_permutation(result, group)
 
   group.sort_with((a, b) => a.label() < b.label())

@@ -1,5 +1,5 @@
 // A family tree of species, with its branches in the order that they're drawn.
-import ./species { Species, alphabetical }
+import ./species { Species, in_code_order }
 
 // An ancestor keeps its number however the tree is spun.
 pub type Ancestor = Int
@@ -148,12 +148,13 @@ pub fn Tree.tips(self) -> List<Species> {
   }
 }
 
-// The species in alphabetical order, which doesn't depend on how the tree is drawn.
+// The species in code order, which doesn't depend on how the tree is drawn. It isn't the order of
+// "A to Z", and saved drills need it to stay as it is.
 pub fn Tree.members(self) -> List<Species> {
   claim every species: Species { result.has(species) == holds(self, species) }
   claim result.all_distinct(species => species)
 
-  alphabetical(@tips())
+  in_code_order(@tips())
 }
 
 // Whether the species are the lab's own, and not invented.
@@ -272,8 +273,9 @@ fn Tree.mirrored(self) -> Tree {
   :fork(Fork { ..fork, branches: fork.branches.map(branch => branch.mirrored()).reversed() })
 }
 
-// The first branch goes round to the back. Each time that this brings the alphabetically first one
-// to the front, those behind it go round too. Like an odometer, that passes through every order.
+// The first branch goes round to the back. Each time that this brings the one that's first in code
+// order to the front, those behind it go round too. Like an odometer, that passes through every
+// order.
 fn next_order(branches: [Tree]) -> List<Tree> {
   claim result.size == branches.size
   claim every branch in result { branches.has(branch) }
