@@ -233,7 +233,7 @@ test "real names of any length fit the canvas, and touch no name, portrait, line
     text = text.replace("{initial}", "{initial}{rest}")
   }
 
-  grown = newick.read(text)
+  grown = newick.read(text).tree
   shown = Drawing { tree: grown, shape: recipe.shape }.after_all([
     :show(recipe.extra.detail(edit rng, grown)),
     :face(recipe.facing),

@@ -5,7 +5,7 @@ import ./newick
 import ./samples { every_shape, hangings, initials, parse, trio, written }
 
 fn row_of(text: Str) -> List<Text> {
-  arranged(newick.read(text)).tips().map(it => Text(it.label()))
+  arranged(newick.read(text).tree).tips().map(it => Text(it.label()))
 }
 
 test "capitals, accents and extra spaces are ignored, and a shorter name comes first" {
@@ -38,7 +38,7 @@ test "from any spin of any shape, the row is the one that a dictionary would lis
 
 test "spins make no difference, whatever the names are" (names: [Text; 7], seed: u32) {
   var rng = random.new(seed)
-  start = renamed(newick.read(samples.random_newick(edit rng, 7)), names)
+  start = renamed(newick.read(samples.random_newick(edit rng, 7)).tree, names)
   spun = drawing.Drawing { tree: start }.after_all(invent.spins(edit rng, start, 3)).tree
   expect arranged(spun) == arranged(start) and arranged(arranged(start)) == arranged(start)
   expect obstacle(spun) == obstacle(start)

@@ -1,7 +1,7 @@
 // The lab's own tree, and the parts of it that are small enough to draw.
 import random { Rng }
 import ./invent { TreeSize }
-import ./newick { Misreading }
+import ./newick { Misreading, Parsed }
 import ./species { Species }
 import ./tree { Tree, holds, is_part_of }
 
@@ -11,12 +11,18 @@ pub type Refusal = misread(Misreading) | too_few_species(Int) | no_branch_of_thr
 
 pub type LabTree { pub readonly tree: Tree }
 
-pub fn LabTree.new(text: Str) -> LabTree fails Refusal {
-  root = newick.read(text) catch e { fail Refusal.misread(e) }
+// What a pasted text gives. Only the tree is saved.
+pub data Accepted { lab: LabTree, worded_labels: List<Text> }
+
+pub fn accept(text: Str) -> Accepted fails Refusal {
+  parsed = newick.read(text) catch e { fail Refusal.misread(e) }
+  Parsed { tree: root, worded_labels } = take parsed
   if root.tip_count() < min_species { fail Refusal.too_few_species(root.tip_count()) }
   if not has_branch_of_three(root) { fail Refusal.no_branch_of_three }
-  LabTree { tree: root }
+  Accepted { lab: LabTree { tree: root }, worded_labels }
 }
+
+pub fn LabTree.new(text: Str) -> LabTree fails Refusal { accept(text).lab }
 
 // It's saved as Newick, and so meets the same checks when it's opened.
 pub LabTree is StandIn {

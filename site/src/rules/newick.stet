@@ -25,23 +25,18 @@ pub type Mistake =
 // `offset` counts the bytes before the mistake.
 pub data Misreading { mistake: Mistake, offset: Size }
 
+// `worded_labels` are the labels on forks that were passed over, if they begin with a letter. Such
+// a one may be a species that has lost its comma, where others are usually figures of support.
+pub data Parsed { tree: Tree, worded_labels: List<Text> }
+
 // A bracket that's still open, and the branches that have been read inside it.
 data Bracket { offset: Size, branches: List<Tree> = [] }
 
 const punctuation = ascii_set("()[]':;,")
 
-pub fn read(text: Str) -> Tree { parse(text).0 }
-
-// The labels on forks that `read` passes over, if they begin with a letter. Such a one may be a
-// species that has lost its comma, where others are usually figures of support.
-pub fn read_worded_labels(text: Str) -> List<Text> {
-  parse(text).1.keys().filter(label => label.chars.list().first().map(unicode.is_letter) == true)
-}
-
-// Returns the tree and its forks' labels. It doesn't recurse, since there's no limit on the
-// brackets round a single branch. Those take no ancestor's number, so a tree is the same value
-// however it was written.
-fn parse(text: Str) -> (Tree, Set<Text>) {
+// It doesn't recurse, since there's no limit on the brackets round a single branch. Those take no
+// ancestor's number, so a tree is the same value however it was written.
+pub fn read(text: Str) -> Parsed {
   var input = scan.new(text), open = List<Bracket>(), names = Set<Text>(), forks = 0
   var labels = Set<Text>()
   skip_blanks(edit input)
@@ -60,7 +55,7 @@ fn parse(text: Str) -> (Tree, Set<Text>) {
       skip_length(edit input)
       if open.is_empty() {
         expect_end(edit input)
-        return (branch, labels)
+        return Parsed { tree: branch, worded_labels: labels.keys().filter(is_worded) }
       }
 
       expect_more(input, open)
@@ -77,6 +72,8 @@ fn parse(text: Str) -> (Tree, Set<Text>) {
     skip_blanks(edit input)
   }
 }
+
+fn is_worded(label: Str) -> Bool { label.chars.list().first().map(unicode.is_letter) == true }
 
 fn here(input: Scanner, take mistake: Mistake) -> Misreading {
   Misreading { mistake, offset: input.offset() }

@@ -1,9 +1,11 @@
 import ./samples
 
-fn names(text: Str) -> List<Text> { read(text).tips().map(species => Text(species.label())) }
+fn tree_in(text: Str) -> Tree { read(text).tree }
+
+fn names(text: Str) -> List<Text> { tree_in(text).tips().map(species => Text(species.label())) }
 
 test "lengths, labels, comments and single branches are passed over" {
-  found = read(samples.untidy_example)
+  found = tree_in(samples.untidy_example)
   expect found.tips().map(species => Text(species.label())) == [
     "Lemur catta",
     "Eulemur (red), Ranomafana",
@@ -24,7 +26,11 @@ test "a tree is the same value however it's written" {
     "[it's (a, tree);]([x](P[&a=\{1,2}]:[&b]1[c],[a [nested] one]Q[])[y]95[z],'R'[w])",
     "((P,Q){"a label of any length ".repeat(3)},R)",
   )
-  expect read(text) == read("((P,Q),R)") and write(read(text)) == "((P,Q),R);"
+  expect tree_in(text) == tree_in("((P,Q),R)") and write(tree_in(text)) == "((P,Q),R);"
+}
+
+test "the labels that begin with a letter come with the tree, each once" {
+  expect read("(((P)b,(Q)98,(R)'#1')É_e,S)b").worded_labels == ["b", "É e"]
 }
 
 test "a quoted name is taken as written, and a bare one is tidied" {
@@ -84,8 +90,8 @@ test "a tree may have 200 species, and any number of brackets" {
 }
 
 test "any name that's accepted is written so that it reads back" (name: Text) {
-  found = read("(P,'{name.replace("'", "''")}')") catch _ { return }
-  expect found.tips()[1] == :real(name) and read(write(found)) == found
+  found = tree_in("(P,'{name.replace("'", "''")}')") catch _ { return }
+  expect found.tips()[1] == :real(name) and tree_in(write(found)) == found
 }
 
 type Part = Int where 0 <= it < 12
@@ -93,6 +99,6 @@ type Part = Int where 0 <= it < 12
 test "any jumble of parts is refused, or reads back" (parts: List<Part>) {
   text =
     parts.map(it => ["(", ")", ",", "P", "Q", "R_", "'", "[", "]", ":1", ";", " "][it]).join("")
-  found = read("(S,{text})") catch _ { return }
-  expect read(write(found)) == found
+  found = tree_in("(S,{text})") catch _ { return }
+  expect tree_in(write(found)) == found
 }

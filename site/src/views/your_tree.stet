@@ -1,7 +1,7 @@
 // Takes the lab's own tree, in place of invented lemurs.
 import ../refusals
 import ../rules/a_to_z
-import ../rules/lab { LabTree, min_species }
+import ../rules/lab { Accepted, LabTree, accept, min_species }
 import ../rules/newick { max_name_length, max_species }
 import ../session
 import ../words
@@ -15,22 +15,19 @@ var pasted = session.tree_in_use.map(given => newick.write(given.tree)) else ""
 // Why the text was refused, until it's changed.
 var complaint: Text? = none
 
-// The tree from the text that was accepted last, and the labels to name while it's in use.
-data Accepted { lab: LabTree, labels: List<Text> }
-
+// The text that was accepted last, whose labels are named while its tree is in use.
 var latest: Accepted? = none
 
 fn fill(text: Str) { (@pasted, @complaint) = (text, none) }
 
 fn submit() {
-  given = LabTree(@pasted) catch e {
+  accepted = accept(@pasted) catch e {
     @complaint = refusals.explain(e, @pasted)
     return
   }
 
   @complaint = none
-  labels = newick.read_worded_labels(@pasted) catch _ { panic("the text has just been read") }
-  if await change_tree(given) { @latest = Accepted { lab: given, labels } }
+  if await change_tree(accepted.lab) { @latest = accepted }
 }
 
 fn go_back() {
@@ -83,10 +80,10 @@ pub view YourTree() {
       <section class="in-use">
         <p id="in-use" role="status" tabindex="-1">{report(session.tree_in_use)}</p>
         <div class="labels" role="status">
-          if @latest is some(Accepted { lab, labels })
+          if @latest is some(Accepted { lab, worded_labels })
               and session.tree_in_use == some(lab)
-              and not labels.is_empty() {
-            <p class="alert warning">{name_labels(labels)}</p>
+              and not worded_labels.is_empty() {
+            <p class="alert warning">{name_labels(worded_labels)}</p>
           }
         </div>
         if session.current is some(run) and run.lab != session.tree_in_use {
