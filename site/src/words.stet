@@ -31,16 +31,17 @@ expect listed([:real("Eulemur, red"), :real("Indri")]) == "“Eulemur, red” an
 
 pub const crossbar_rule = "A whole crossbar is one ancestor."
 
-// The pasted tree gives only the branching, so a caption owns up to the rest. `beside` is a plain
-// drawing that shares the caption.
-pub fn legend(shown: Drawing, beside: read Drawing? = none) -> Text {
+// The pasted tree gives only the branching, so a caption owns up to the rest.
+pub fn legend(shown: Drawing) -> Text {
   var text = Text(meaning(shown.detail))
   if shown.tree.is_real() { text += admission(shown.detail) }
-  if shown.has_crossbar() or (beside is some(other) and other.has_crossbar()) {
-    text += " {crossbar_rule}"
-  }
-
+  if shown.has_crossbar() { text += " {crossbar_rule}" }
   text
+}
+
+// Drawing A is always plain, so a crossbar is all that it can add to B's caption.
+pub fn legend_of_two(a: Drawing, b: Drawing) -> Text {
+  if a.has_crossbar() and not b.has_crossbar() { "{legend(b)} {crossbar_rule}" } else { legend(b) }
 }
 
 table meaning(detail: Detail) -> Str {

@@ -1,10 +1,12 @@
 // One question: its picture, the choices, and once it's answered, the explanation.
 import icons { Icon }
 import ../explanation { Explanation }
+import ../picture/marks { Marks }
 import ../rules/casebook { Attempt }
 import ../rules/drawing { Drawing, Move }
 import ../rules/question { Answer, Question }
 import ../rules/species { Species }
+import ../rules/tree { Ancestor }
 import ../words
 import ./choices { Choices }
 import ./clicks { is_deliberate }
@@ -52,35 +54,27 @@ pub view Worksheet(
       <h2 id="prompt" tabindex="-1">{prompt(question)}</h2>
     </header>
     <figure class="plate">
-      <div class="drawings">
-        if question is :agree(one, _) {
-          <div class="lettered" id="drawing-a">
-            <b>"A"</b><TreePicture shown={one} marks={@marks}/>
-          </div>
-        }
-        <div class="lettered" id="drawing">
-          if question is :agree(..) { <b>"B"</b> }
-          // B mustn't glide out of the last picture, which would hint that it's the same tree.
-          <TreePicture
-            key={question is :agree(..)}
-            shown={spinnable(question, @scribbles)}
-            marks={
-              if question is :agree(..) { @explained?.other_marks else @marks } else { @marks }
-            }
-            pickable={if attempt is none { pickable(question) } else { [] }}
-            can_spin={attempt is not none}
-            on.pick={toggle(value)}
-            on.spin={redraw(:spin(value))}
-          />
-        </div>
-      </div>
-      <figcaption>
-        drawing_a: read Drawing? = if question is :agree(one, _) { one } else { none }
-        <span>{words.legend(spinnable(question, @scribbles), beside: drawing_a)}</span>
-        if attempt is not none {
-          <span>"Press a fork to spin it. The answer won't change."</span>
-        }
-      </figcaption>
+      // A view of its own keeps B from gliding out of the last picture, which would hint that it's
+      // the same tree.
+      if question is :agree(a, b) {
+        <TwoDrawings
+          a={a}
+          b={(if @scribbles.is_matched { a } else { b }).after_all(@scribbles.moves)}
+          marks_on_a={@marks}
+          marks_on_b={@explained?.other_marks else Marks {}}
+          can_spin={attempt is not none}
+          on.spin={redraw(:spin(value))}
+        />
+      } else {
+        <OneDrawing
+          shown={question.drawing().after_all(@scribbles.moves)}
+          marks={@marks}
+          pickable={if attempt is none { pickable(question) } else { [] }}
+          can_spin={attempt is not none}
+          on.pick={toggle(value)}
+          on.spin={redraw(:spin(value))}
+        />
+      }
     </figure>
     <div class="side">
       <Choices
@@ -112,22 +106,63 @@ pub view Worksheet(
   </div>
 }
 
+view OneDrawing(
+  shown: Drawing,
+  marks: Marks,
+  pickable: [Species],
+  can_spin: Bool,
+  on.pick: Species,
+  on.spin: Ancestor,
+) {
+  <div class="drawings">
+    <div class="lettered" id="drawing">
+      <TreePicture
+        shown={shown}
+        marks={marks}
+        pickable={pickable}
+        can_spin={can_spin}
+        on.pick={on.pick(value)}
+        on.spin={on.spin(value)}
+      />
+    </div>
+  </div>
+  <Caption legend={words.legend(shown)} can_spin={can_spin}/>
+}
+
+// Only B can be spun.
+view TwoDrawings(
+  a: Drawing,
+  b: Drawing,
+  marks_on_a: Marks,
+  marks_on_b: Marks,
+  can_spin: Bool,
+  on.spin: Ancestor,
+) {
+  <div class="drawings">
+    <div class="lettered" id="drawing-a"><b>"A"</b><TreePicture shown={a} marks={marks_on_a}/></div>
+    <div class="lettered" id="drawing">
+      <b>"B"</b>
+      <TreePicture shown={b} marks={marks_on_b} can_spin={can_spin} on.spin={on.spin(value)}/>
+    </div>
+  </div>
+  <Caption legend={words.legend_of_two(a, b)} can_spin={can_spin}/>
+}
+
+view Caption(legend: Str, can_spin: Bool) {
+  <figcaption>
+    <span>{legend}</span>
+    if can_spin {
+      <span>"Press a fork to spin it. The answer won't change."</span>
+    }
+  </figcaption>
+}
+
 fn prompt(question: Question) -> Text {
   match question {
     :closer(..) => "Which pair is more closely related?"
     :branch(_, a, b) => "What's the smallest complete branch with both {a.label()} and {b.label()}?"
     :agree(..) => "Do these two drawings agree on how the lemurs are related?"
   }
-}
-
-// The question's drawing, or the second of its two, as the student has left it.
-fn spinnable(question: Question, scribbles: Scribbles) -> Drawing {
-  start = match question {
-    :agree(_, other) if not scribbles.is_matched => other
-    else => question.drawing()
-  }
-
-  start.after_all(scribbles.moves)
 }
 
 fn pickable(question: Question) -> List<Species> {

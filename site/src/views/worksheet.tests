@@ -96,6 +96,18 @@ test "a branch is picked on the tree, by pointer or keyboard, and a slip can be 
   expect text_of(tab, ".tray li") == "Dova | Jiro | Rano | Sira"
 }
 
+// A glide into B would hint that it's the same tree.
+test "a redrawn tree glides out of the last one, but two drawings appear at once" {
+  tab = open_drill(2)
+  for is_redrawn in [true, true, false] {
+    answer(tab, :by_ancestors)
+    go_on(tab)
+    at_first = read_tree(tab, "#drawing")
+    settle()
+    expect (read_tree(tab, "#drawing") != at_first) == is_redrawn
+  }
+}
+
 test "a drawing of the same history can be turned into the other, and back" {
   tab = open_drill(2)
   play(tab, :by_ancestors, 3)
