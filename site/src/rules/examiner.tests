@@ -107,6 +107,10 @@ test "a drill on any tree has its usual questions, and asks about an unresolved 
   expect questions.map(it => it.drawing().tree.members().size)
     == [5, 5, 5, 5, 6, 6, 6, 6, 7, 7, 7, 7].map(it => min(it, size))
   expect questions.any(is_unresolved_tie) == given.tree.has_unresolved_fork()
+  if questions.first_where(it => it.right_answer() == :closer(:tie)) is some(first_tie) {
+    expect is_unresolved_tie(first_tie) == given.tree.has_unresolved_fork()
+  }
+
   for question in questions {
     if question is :branch(shown, a, b) {
       expect 2 < kinship.common_branch(shown.tree, a, b).tip_count() < shown.tree.tip_count()

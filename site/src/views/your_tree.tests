@@ -43,6 +43,12 @@ test "the example is read, and is in use after a reload until it's replaced or g
   expect text_of(tab, "#in-use") == invented
 }
 
+test "the tree in README.md gives what README.md says" {
+  tab = open_with_tree("(((Lemur,Varecia),(Indri,Avahi)),Daubentonia);")
+  expect text_of(tab, "#in-use") == in_use("5 species and 0 unresolved forks")
+  expect listed_species(tab) == ["Avahi", "Daubentonia", "Indri", "Lemur", "Varecia"]
+}
+
 test "a refusal says what's wrong and where, and leaves the text and the tree in use alone" {
   tab = open_with_tree(samples.example)
   for (text, complaint) in [
